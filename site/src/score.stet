@@ -1,0 +1,116 @@
+// A score is what the player lays out: actions in order, and the waits that link them. It has no
+// times in it, and its waits may contradict each other.
+import json { Json }
+import ./actions { Action, Kind, Number, max_actions }
+
+pub const longest_wait = 99
+pub const max_waits = 32
+
+pub type Ticks = Int where 0 <= it <= longest_wait
+
+// The action at position `to` lands from `least` to `most` ticks after the one at `from`.
+pub data Wait {
+  from: Size,
+  to: Size,
+  least: Ticks,
+  most: Ticks? = none,
+  reaches_next_cycle: Bool = false,
+}
+
+// How many times the wait crosses the end of the cycle.
+pub fn Wait.laps(self) -> Int {
+  if @reaches_next_cycle { 1 } else { 0 }
+}
+
+// Whether the wait is for the very next time that its second action comes round.
+fn Wait.is_for_next_turn(self) -> Bool { @reaches_next_cycle == (@to <= @from) }
+
+pub type Score { pub readonly actions: List<Action> = [], pub readonly waits: List<Wait> = [] }
+  claim @actions.size <= max_actions and @waits.size <= max_waits
+  claim every wait in @waits { wait.from < @actions.size and wait.to < @actions.size }
+  // allow(slow-guard): There are at most 16 actions.
+  claim every later in 0..@actions.size {
+    every earlier in 0..later { @actions[earlier] != @actions[later] }
+  }
+
+pub Score is Json
+
+pub fn Score.new() -> Score { Score {} }
+
+// Adds an action at the end, under the lowest number that's free. Returns none if there's no room.
+pub fn Score.add_action(edit self, kind: Kind) -> ignorable Action? {
+  claim @waits == old @waits
+  claim if result is some(added) { @actions == old @actions + [added] and added.kind == kind }
+
+  if @actions.size >= max_actions { return none }
+  for number in 1..=max_actions {
+    added = Action { kind, number: Number(number) }
+    if @actions.has(added) { continue }
+    @actions.push(added)
+    return added
+  }
+
+  none
+}
+
+// The action's waits go with it.
+pub fn Score.remove_action(edit self, position: Size) {
+  require position < @actions.size
+
+  @actions.remove(position)
+  @waits = @waits.filter(wait => wait.from != position and wait.to != position).map(wait => Wait {
+    ..wait,
+    from: after_removal(wait.from, position),
+    to: after_removal(wait.to, position),
+  })
+}
+
+fn after_removal(position: Size, removed: Size) -> Size {
+  if position > removed { position - 1 } else { position }
+}
+
+// Each wait follows its two actions. One that was for its second action's next turn still is, so
+// moving the last action to the front only changes where the loop is cut.
+pub fn Score.move_action(edit self, from: Size, to: Size) {
+  require from < @actions.size and to < @actions.size
+
+  moved = @actions.remove(from)
+  @actions.insert(to, moved)
+  @waits = @waits.map(wait => wait.after_move(from, to))
+}
+
+fn Wait.after_move(self, from: Size, to: Size) -> Wait {
+  moved = Wait { ..self, from: after_move(@from, from, to), to: after_move(@to, from, to) }
+  if @is_for_next_turn() {
+    Wait { ..moved, reaches_next_cycle: moved.to <= moved.from }
+  } else {
+    moved
+  }
+}
+
+fn after_move(position: Size, from: Size, to: Size) -> Size {
+  if position == from { return to }
+  closed_up = after_removal(position, from)
+  if closed_up >= to { closed_up + 1 } else { closed_up }
+}
+
+// Returns the new wait's position, or none if there's no room.
+pub fn Score.add_wait(edit self, wait: Wait) -> ignorable Size? {
+  require wait.from < @actions.size and wait.to < @actions.size
+
+  if @waits.size >= max_waits { return none }
+  @waits.push(wait)
+  @waits.size - 1
+}
+
+pub fn Score.replace_wait(edit self, position: Size, wait: Wait) {
+  require position < @waits.size and wait.from < @actions.size and wait.to < @actions.size
+
+  @waits[position] = wait
+}
+
+pub fn Score.remove_wait(edit self, position: Size) {
+  require position < @waits.size
+
+  @waits.remove(position)
+}

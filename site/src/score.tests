@@ -1,0 +1,59 @@
+import ./helpers { score_of }
+
+fn names(score: Score) -> List<Text> { score.actions.map(action => action.name()) }
+
+test "a new action takes the lowest number that its kind has free" {
+  var score = score_of([:strike, :pat, :strike], [])
+  expect names(score) == ["Strike 1", "Pat 1", "Strike 2"]
+  score.remove_action(0)
+  score.add_action(:strike)
+  expect names(score) == ["Pat 1", "Strike 2", "Strike 1"]
+}
+
+test "a score fills up at 16 actions and 32 waits" {
+  var score =
+    score_of(List.filled(15, Kind.pat), List.filled(31, Wait { from: 0, to: 1, least: 1 }))
+  expect score.add_action(:pat) == Action { kind: :pat, number: 16 }
+  expect score.add_action(:call) is none
+  expect score.add_wait(Wait { from: 1, to: 2, least: 1 }) == 31
+  expect score.add_wait(Wait { from: 2, to: 3, least: 1 }) is none
+}
+
+test "removing an action removes its waits, and the others keep their actions" {
+  var score = score_of(
+    [:strike, :pat, :call],
+    [
+      Wait { from: 0, to: 1, least: 3 },
+      Wait { from: 0, to: 2, least: 4 },
+      Wait { from: 1, to: 2, least: 5 },
+    ],
+  )
+  score.remove_action(1)
+  expect score.waits == [Wait { from: 0, to: 1, least: 4 }]
+}
+
+test "a wait follows its actions when one is moved" {
+  (from, to) = (each(0..4), each(0..4))
+  var score = score_of([:strike, :pat, :call, :splash], [Wait { from: 1, to: 2, least: 3 }])
+  moved = copy score.actions[from]
+  score.move_action(from, to)
+  wait = score.waits[0]
+  expect score.actions[to] == moved
+  expect score.actions[wait.from].kind == :pat and score.actions[wait.to].kind == :call
+  expect wait.reaches_next_cycle == (wait.to < wait.from)
+}
+
+test "a wait that skips a turn still reaches the next cycle after a move" {
+  var score =
+    score_of([:strike, :pat, :call], [Wait { from: 0, to: 1, least: 3, reaches_next_cycle: true }])
+  score.move_action(2, 0)
+  expect score.waits == [Wait { from: 1, to: 2, least: 3, reaches_next_cycle: true }]
+}
+
+test "a saved score is refused if a wait names a missing action, or two actions share a name" {
+  pat = `{"kind":"pat","number":1}`
+  expect json.try_decode<Score>(`{"actions":[` + pat + `]}`) is not none
+  expect json.try_decode<Score>(`{"actions":[` + pat + "," + pat + `]}`) is none
+  expect json.try_decode<Score>(`{"actions":[` + pat + `],"waits":[{"from":0,"to":1,"least":1}]}`)
+    is none
+}
