@@ -1,0 +1,136 @@
+// Finds the shortest period in which a set of bounds can all hold, or the chains that rule out
+// every period.
+import ./chain { Bound, Timing, excess, holds, is_path, laps_of, rules_out, ticks_of }
+
+// The `floor` is the chain that rules out every period shorter than some length. It's empty if
+// that length is one tick. The `ceiling` rules out that length and all longer ones.
+pub type Outcome =
+  | timed(timing: Timing, floor: List<Bound>)
+  | stuck(floor: List<Bound>, ceiling: List<Bound>)
+
+// Tries one tick, and whenever a chain doesn't fit, goes straight to the first period that it fits.
+pub fn fastest(count: Size, bounds: [Bound]) -> Outcome {
+  require every bound in bounds { bound.from < count and bound.to < count }
+  claim match result {
+    :timed(timing, floor) => timing.period >= 1
+      and is_layout(timing, count, bounds)
+      and every period in 1..timing.period { rules_out(floor, bounds, period) }
+    :stuck(floor, ceiling) => every period: Int {
+      period < 1 or rules_out(floor, bounds, period) or rules_out(ceiling, bounds, period)
+    }
+  }
+
+  var period = 1, floor = List<Bound>()
+  loop {
+    invariant period >= 1 and every shorter in 1..period { rules_out(floor, bounds, shorter) }
+
+    match try_period(count, bounds, period) {
+      :settled(starts) => return :timed(Timing { period, starts }, floor)
+      :overrun(found) => {
+        laps = laps_of(found)
+        if laps <= 0 { return :stuck(floor, found) }
+        period = ticks_of(found).ceil_div(laps)
+        floor = found
+      }
+    }
+  }
+}
+
+pub spec fn is_layout(timing: Timing, count: Size, bounds: [Bound]) -> Bool {
+  timing.starts.size == count
+    and (every start in timing.starts { start >= 0 })
+    and every bound in bounds { holds(bound, timing) }
+}
+
+type Attempt = settled(starts: List<Int>) | overrun(List<Bound>)
+
+spec fn is_sound(attempt: Attempt, count: Size, bounds: [Bound], period: Int) -> Bool {
+  match attempt {
+    :settled(starts) => is_layout(Timing { period, starts }, count, bounds)
+    :overrun(found) => rules_out(found, bounds, period)
+  }
+}
+
+// A chain that only runs forward is the easiest to follow, so maximum waits are left out at first.
+fn try_period(count: Size, bounds: [Bound], period: Int) -> Attempt {
+  require every bound in bounds { bound.from < count and bound.to < count }
+  claim is_sound(result, count, bounds, period)
+
+  forward = bounds.filter(bound => bound.cause is not :maximum(_))
+  if settle(count, forward, period) is :overrun(found) { return :overrun(found) }
+  settle(count, bounds, period)
+}
+
+// Where an action has been pushed to, and the path of bounds that pushed it there.
+data Place { start: Int = 0, trail: List<Bound> = [] }
+
+// This is the Bellman-Ford algorithm. Every action begins on tick 0, and each broken bound pushes
+// its second action later, until none is broken or an action turns out to be pushing itself.
+fn settle(count: Size, bounds: [Bound], period: Int) -> Attempt {
+  require every bound in bounds { bound.from < count and bound.to < count }
+  claim is_sound(result, count, bounds, period)
+
+  var places = List.filled(count, Place {})
+  loop {
+    invariant places.size == count
+    invariant every at in 0..count { is_explained(places[at], at, places, bounds, period) }
+
+    var has_moved = false
+    for done, bound in bounds {
+      invariant places.size == count
+      invariant every at in 0..count { is_explained(places[at], at, places, bounds, period) }
+      invariant has_moved or every kept in bounds[..done] {
+        places[kept.from].start + kept.ticks - kept.laps * period <= places[kept.to].start
+      }
+
+      start = places[bound.from].start + bound.push(period)
+      if start <= places[bound.to].start { continue }
+
+      pushed = Place { start, trail: places[bound.from].trail + [bound] }
+      proof extends(bound, pushed, places, bounds, period)
+      if pushed.trail.find_where(step => step.from == bound.to) is some(first) {
+        return :overrun(pushed.trail[first..])
+      }
+
+      places[bound.to] = pushed
+      has_moved = true
+    }
+
+    if not has_moved { return :settled(places.map(place => place.start)) }
+  }
+}
+
+// The trail leads to action `at`. No action on it has moved earlier since the trail passed through,
+// so a trail that comes back to push one of them later must have an excess.
+spec fn is_explained(
+  place: Place,
+  at: Size,
+  places: [Place],
+  bounds: [Bound],
+  period: Int,
+) -> Bool {
+  trail = place.trail
+  place.start >= 0
+    and is_path(trail, bounds)
+    and (trail.is_empty() or trail[trail.size - 1].to == at)
+    and every i in 0..trail.size {
+      trail[i].from < places.size
+        and place.start - excess(trail[i..], period) <= places[trail[i].from].start
+    }
+}
+
+proof fn extends(bound: Bound, pushed: Place, places: [Place], bounds: [Bound], period: Int) {
+  require bounds.has(bound) and bound.from < places.size and pushed.start >= 0
+  require is_explained(places[bound.from], bound.from, places, bounds, period)
+  require pushed.trail == places[bound.from].trail + [bound]
+  require pushed.start == places[bound.from].start + bound.ticks - bound.laps * period
+  claim is_explained(pushed, bound.to, places, bounds, period)
+
+  trail = places[bound.from].trail
+  prove every i in 0..=trail.size {
+    excess(pushed.trail[i..], period)
+      == excess(trail[i..], period) + bound.ticks - bound.laps * period
+  } by {
+    prove pushed.trail[i..] == trail[i..] + [bound]
+  }
+}
