@@ -1,9 +1,33 @@
 import ./actions { Kind }
-import ./score { Score, Wait }
+import ./score { Score, Ticks, Wait }
 
 pub fn score_of(kinds: [Kind], waits: [Wait]) -> Score {
   var score = Score()
   for kind in kinds { score.add_action(kind) }
   for wait in waits { score.add_wait(wait) }
   score
+}
+
+type Spot = Int where 0 <= it < 16
+type Short = Int where 0 <= it <= 9
+data WaitSketch { from: Spot, to: Spot, least: Short, slack: Short?, skips_a_turn: Bool }
+
+// The raw material for a generated score, which has at least one action.
+pub data Sketch { first: Kind, rest: List<Kind>, waits: List<WaitSketch> }
+
+// The waits are few and short, so that a good share of the scores have a rhythm.
+pub fn Sketch.score(self, max_actions: Int = 16) -> Score {
+  kinds = [@first] + @rest[..min(@rest.size, max_actions - 1)]
+  score_of(kinds, @waits[..min(@waits.size, kinds.size + 1)].map(wait => wait.among(kinds.size)))
+}
+
+fn WaitSketch.among(self, count: Size) -> Wait {
+  (from, to) = (@from % count, @to % count)
+  Wait {
+    from,
+    to,
+    least: @least,
+    most: @slack.map(slack => Ticks(@least + slack)),
+    reaches_next_cycle: to <= from or @skips_a_turn,
+  }
 }

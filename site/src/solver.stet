@@ -28,7 +28,8 @@ pub fn fastest(count: Size, bounds: [Bound]) -> Outcome {
       :settled(starts) => return :timed(Timing { period, starts }, floor)
       :overrun(found) => {
         laps = laps_of(found)
-        if laps <= 0 { return :stuck(floor, found) }
+        if laps == 0 { return :stuck([], found) }
+        if laps < 0 { return :stuck(floor, found) }
         period = ticks_of(found).ceil_div(laps)
         floor = found
       }

@@ -1,0 +1,166 @@
+// Turns a score into its fastest safe rhythm, or into the chain of waits that makes it impossible.
+import ./actions { Action, spacing }
+import ./chain { Bound, Timing, breaks_a_bound, holds, rules_out }
+import ./score { Score, Wait }
+import ./solver
+
+// The ticks from a wait's first action to its second.
+spec fn length(wait: Wait, timing: Timing) -> Int {
+  next_cycle = if wait.reaches_next_cycle { timing.period } else { 0 }
+  next_cycle + timing.starts[wait.to] - timing.starts[wait.from]
+}
+
+spec fn keeps_wait(wait: Wait, timing: Timing) -> Bool {
+  length(wait, timing) >= wait.least
+    and (wait.most is not some(most) or length(wait, timing) <= most)
+}
+
+// Action `to` has room after action `from`, on its next turn.
+spec fn keeps_spacing(score: Score, timing: Timing, from: Int, to: Int) -> Bool {
+  next_cycle = if to <= from { timing.period } else { 0 }
+  next_cycle + timing.starts[to] - timing.starts[from]
+    >= spacing(score.actions[from].kind, score.actions[to].kind)
+}
+
+// What it means for a timing to be right for a score.
+pub spec fn fits(score: Score, timing: Timing) -> Bool {
+  count = score.actions.size
+  timing.period >= 1
+    and timing.starts.size == count
+    and (every wait in score.waits { keeps_wait(wait, timing) })
+    and every from in 0..count {
+      every to in 0..count { keeps_spacing(score, timing, from, to) }
+    }
+}
+
+// Only this file can make a Rhythm, so anything that's played or drawn from one is safe.
+pub type Rhythm { pub readonly score: Score, pub readonly timing: Timing }
+  claim fits(@score, @timing)
+  claim every start in @timing.starts { start >= 0 }
+
+pub fn Rhythm.silent() -> Rhythm {
+  Rhythm { score: Score(), timing: Timing { period: 1, starts: [] } }
+}
+
+// A contradiction is one chain, `ceiling`, that fits no cycle. Or else that chain needs a short
+// cycle while `floor` needs a longer one.
+pub type Verdict =
+  | solved(rhythm: Rhythm, limit: List<Bound>)
+  | contradiction(floor: List<Bound>, ceiling: List<Bound>)
+
+pub fn solve(score: Score) -> Verdict {
+  claim match result {
+    :solved(rhythm, limit) => rhythm.score == score
+      and every period in 1..rhythm.timing.period { rules_out(limit, bounds_of(score), period) }
+    :contradiction(floor, ceiling) => every period: Int {
+      period < 1
+        or rules_out(floor, bounds_of(score), period)
+        or rules_out(ceiling, bounds_of(score), period)
+    }
+  }
+
+  match solver.fastest(score.actions.size, bounds_of(score)) {
+    :timed(timing, floor) => {
+      proof bounds_are_the_rules(score, timing)
+      :solved(Rhythm { score, timing }, floor)
+    }
+    :stuck(floor, ceiling) => :contradiction(floor, ceiling)
+  }
+}
+
+// The player's own waits come first, so that a chain is told in those where there's a tie.
+pub fn bounds_of(score: Score) -> List<Bound> {
+  claim every bound in result { is_asked_for(score, bound) }
+  claim every at, wait in score.waits {
+    result.has(minimum(wait, at))
+      and (wait.most is not some(most) or result.has(maximum(wait, at, most)))
+  }
+
+  claim every from in 0..score.actions.size {
+    every to in 0..score.actions.size { result.has(room(score, from, to)) }
+  }
+
+  var bounds = List<Bound>()
+  for at, wait in score.waits {
+    bounds.push(minimum(wait, at))
+    if wait.most is some(most) { bounds.push(maximum(wait, at, most)) }
+  }
+
+  for from in 0..score.actions.size {
+    for to in 0..score.actions.size { bounds.push(room(score, from, to)) }
+  }
+
+  bounds
+}
+
+fn minimum(wait: Wait, at: Size) -> Bound {
+  Bound { from: wait.from, to: wait.to, ticks: wait.least, laps: wait.laps(), cause: :minimum(at) }
+}
+
+fn maximum(wait: Wait, at: Size, most: Int) -> Bound {
+  Bound { from: wait.to, to: wait.from, ticks: -most, laps: -wait.laps(), cause: :maximum(at) }
+}
+
+fn room(score: Score, from: Size, to: Size) -> Bound {
+  ticks = spacing(score.actions[from].kind, score.actions[to].kind)
+  Bound { from, to, ticks, laps: if to <= from { 1 } else { 0 }, cause: :spacing }
+}
+
+// The bound says just what its cause does.
+spec fn is_asked_for(score: Score, bound: Bound) -> Bool {
+  bound.from < score.actions.size and bound.to < score.actions.size and match bound.cause {
+    :minimum(at) => at < score.waits.size and bound == minimum(score.waits[at], at)
+    :maximum(at) => at < score.waits.size
+      and score.waits[at].most is some(most)
+      and bound == maximum(score.waits[at], at, most)
+    :spacing => bound == room(score, bound.from, bound.to)
+  }
+}
+
+proof fn bounds_are_the_rules(score: Score, timing: Timing) {
+  require timing.period >= 1 and timing.starts.size == score.actions.size
+  claim fits(score, timing) == every bound in bounds_of(score) { holds(bound, timing) }
+}
+
+// If any timing fits a score, then the page finds a rhythm for it, and one that's no slower.
+pub proof fn nothing_is_faster(score: Score, other: Timing) {
+  require fits(score, other)
+  claim solve(score) is :solved(rhythm, _) and rhythm.timing.period <= other.period
+
+  bounds = bounds_of(score)
+  bounds_are_the_rules(score, other)
+  match solve(score) {
+    :solved(rhythm, limit) => if other.period < rhythm.timing.period {
+      breaks_a_bound(limit, bounds, other)
+    }
+    :contradiction(floor, ceiling) => if rules_out(floor, bounds, other.period) {
+      breaks_a_bound(floor, bounds, other)
+    } else {
+      breaks_a_bound(ceiling, bounds, other)
+    }
+  }
+}
+
+// Whether an action that lands on one tick is still in the mortar on another.
+pub spec fn is_in_mortar(action: Action, landing: Int, tick: Int) -> Bool {
+  landing <= tick < landing + action.kind.stay
+}
+
+// On no tick are a hand and a mallet both in the mortar, whichever cycles they belong to.
+pub proof fn no_hand_is_struck(
+  rhythm: Rhythm,
+  hand: Size,
+  mallet: Size,
+  cycles_apart: Int,
+  tick: Int,
+) {
+  require hand < rhythm.score.actions.size and rhythm.score.actions[hand].kind.tool == :hand
+  require mallet < rhythm.score.actions.size and rhythm.score.actions[mallet].kind.tool == :mallet
+
+  spec blow = rhythm.timing.starts[mallet] + cycles_apart * rhythm.timing.period
+  claim not (is_in_mortar(rhythm.score.actions[hand], rhythm.timing.starts[hand], tick)
+    and is_in_mortar(rhythm.score.actions[mallet], blow, tick))
+
+  prove keeps_spacing(rhythm.score, rhythm.timing, hand, mallet)
+  prove keeps_spacing(rhythm.score, rhythm.timing, mallet, hand)
+}

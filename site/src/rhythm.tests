@@ -1,0 +1,114 @@
+import ./actions { Kind }
+import ./helpers { Sketch, score_of }
+
+fn timing_of(score: Score) -> Timing? {
+  if solve(score) is :solved(rhythm, _) { rhythm.timing } else { none }
+}
+
+test "an empty score is silent" { expect solve(Score()) == :solved(Rhythm.silent(), []) }
+
+test "with no waits, the pounder's swing sets the pace" {
+  expect timing_of(score_of([:strike, :pat], [])) == Timing { period: 6, starts: [0, 2] }
+}
+
+test "the mortar takes one thing at a time, across the end of the cycle too" {
+  score = score_of([:strike, :pat, :counter, :splash], [])
+  expect timing_of(score) == Timing { period: 9, starts: [0, 2, 4, 6] }
+}
+
+test "a wait into the next cycle lengthens the cycle, and is part of the limiting chain" {
+  score = score_of(
+    [:strike, :pat],
+    [
+      Wait { from: 0, to: 1, least: 4 },
+      Wait { from: 1, to: 0, least: 5, reaches_next_cycle: true },
+    ],
+  )
+  :solved(rhythm, limit) = solve(score) else panic("it has a rhythm")
+  expect rhythm.timing == Timing { period: 9, starts: [0, 4] }
+  expect limit.map(bound => bound.cause) == [:minimum(0), :minimum(1)]
+}
+
+test "a maximum wait pulls its first action later" {
+  score = score_of(
+    [:strike, :call, :pat],
+    [Wait { from: 0, to: 2, least: 8 }, Wait { from: 1, to: 2, least: 0, most: 1 }],
+  )
+  expect timing_of(score) == Timing { period: 10, starts: [0, 7, 8] }
+}
+
+test "a wait can't hurry a hand under the mallet" {
+  score = score_of([:strike, :pat], [Wait { from: 0, to: 1, least: 0, most: 1 }])
+  :contradiction(floor, ceiling) = solve(score) else panic("it's unsafe")
+  expect floor.is_empty() and ceiling.map(bound => bound.cause) == [:spacing, :maximum(0)]
+}
+
+test "a cycle that has to be both long and short is shown as both chains" {
+  score =
+    score_of([:strike], [Wait { from: 0, to: 0, least: 0, most: 5, reaches_next_cycle: true }])
+  :contradiction(floor, ceiling) = solve(score) else panic("a swing takes six ticks")
+  expect floor.map(bound => bound.ticks) == [6] and ceiling.map(bound => bound.ticks) == [-5]
+}
+
+test "the largest score is solved" {
+  waits = List.filled_by(32, i => Wait {
+    from: i % 16,
+    to: (i + 1) % 16,
+    least: 99,
+    most: 99,
+    reaches_next_cycle: i % 16 == 15,
+  })
+
+  expect timing_of(score_of(List.filled(16, Kind.strike), waits))?.period == 16 * 99
+}
+
+// The slow model plays three cycles out, one after another, and looks at what happened.
+fn plays_well(score: Score, starts: [Int], period: Int) -> Bool {
+  for wait in score.waits {
+    gap = starts[wait.to] - starts[wait.from] + if wait.reaches_next_cycle { period } else { 0 }
+    if gap < wait.least or gap > (wait.most else gap) { return false }
+  }
+
+  var latest = 0, mortar_free = 0, player_free = Map<Text, Int>()
+  for cycle in 0..3 {
+    for i, action in score.actions {
+      (kind, tick) = (action.kind, cycle * period + starts[i])
+      if tick < latest or tick < player_free.get_or_insert(kind.player.name, 0) { return false }
+      if kind != :call {
+        if tick < mortar_free { return false }
+        mortar_free = tick + kind.stay
+      }
+
+      latest = tick
+      player_free[kind.player.name] = tick + kind.effort
+    }
+  }
+
+  true
+}
+
+// Tries every way of placing the remaining actions in order.
+fn can_play(score: Score, placed: [Int], period: Int) -> Bool {
+  if placed.size == score.actions.size { return plays_well(score, placed, period) }
+  for start in placed[placed.size - 1]..=period {
+    if can_play(score, placed + [start], period) { return true }
+  }
+
+  false
+}
+
+test "the solver agrees with trying every timing" (sketch: Sketch) {
+  set_time_limit(120s)
+  score = sketch.score(max_actions: 3)
+  if timing_of(score) is some(timing) {
+    expect plays_well(score, timing.starts, timing.period)
+    for period in 1..timing.period { expect not can_play(score, [0], period) }
+  } else {
+    for period in 1..30 { expect not can_play(score, [0], period) }
+  }
+}
+
+test "a cycle opens on its first action, and ends no sooner than its last" (sketch: Sketch) {
+  timing = timing_of(sketch.score()) else return
+  expect timing.starts[0] == 0 and timing.starts.all(start => start <= timing.period)
+}
