@@ -1,6 +1,5 @@
 // A score is what the player lays out: actions in order, and the waits that link them. It has no
 // times in it, and its waits may contradict each other.
-import json { Json }
 import ./actions { Action, Kind, Number, max_actions }
 
 pub const longest_wait = 99
@@ -28,14 +27,22 @@ fn Wait.is_for_next_turn(self) -> Bool { @reaches_next_cycle == (@to <= @from) }
 pub type Score { pub readonly actions: List<Action> = [], pub readonly waits: List<Wait> = [] }
   claim @actions.size <= max_actions and @waits.size <= max_waits
   claim every wait in @waits { wait.from < @actions.size and wait.to < @actions.size }
-  // allow(slow-guard): There are at most 16 actions.
   claim every later in 0..@actions.size {
     every earlier in 0..later { @actions[earlier] != @actions[later] }
   }
 
-pub Score is Json
-
 pub fn Score.new() -> Score { Score {} }
+
+// Returns none unless the parts make a score.
+pub fn Score.checked(actions: [Action], waits: [Wait]) -> Score? {
+  if actions.size > max_actions or waits.size > max_waits { return none }
+  if waits.any(wait => wait.from >= actions.size or wait.to >= actions.size) { return none }
+  for at, action in actions {
+    if actions[..at].has(action) { return none }
+  }
+
+  Score { actions, waits }
+}
 
 // Adds an action at the end, under the lowest number that's free. Returns none if there's no room.
 pub fn Score.add_action(edit self, kind: Kind) -> ignorable Action? {

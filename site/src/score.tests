@@ -49,11 +49,3 @@ test "a wait that skips a turn still reaches the next cycle after a move" {
   score.move_action(2, 0)
   expect score.waits == [Wait { from: 1, to: 2, least: 3, reaches_next_cycle: true }]
 }
-
-test "a saved score is refused if a wait names a missing action, or two actions share a name" {
-  pat = `{"kind":"pat","number":1}`
-  expect json.try_decode<Score>(`{"actions":[` + pat + `]}`) is not none
-  expect json.try_decode<Score>(`{"actions":[` + pat + "," + pat + `]}`) is none
-  expect json.try_decode<Score>(`{"actions":[` + pat + `],"waits":[{"from":0,"to":1,"least":1}]}`)
-    is none
-}

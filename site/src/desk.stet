@@ -1,0 +1,30 @@
+// The score that's being worked on, and the rhythm that the team plays meanwhile.
+import ./rhythm { Rhythm, Verdict, solve }
+import ./score { Score }
+
+pub type Desk {
+  pub readonly draft: Score,
+  pub readonly verdict: Verdict,
+  pub readonly rhythm: Rhythm,
+}
+
+pub fn Desk.new(score: Score) -> Desk {
+  var desk = Desk { draft: Score(), verdict: :solved(Rhythm.silent(), []), rhythm: Rhythm.silent() }
+  desk.revise(score)
+  desk
+}
+
+// A contradiction is kept as the draft, so that it can be mended, and leaves the rhythm as it was.
+pub fn Desk.revise(edit self, score: Score) {
+  claim @draft == score and @verdict == solve(score)
+  claim match @verdict {
+    :solved(found, _) => @rhythm == found and @rhythm.score == score
+    :contradiction(_, _) => identical(@rhythm, old @rhythm)
+  }
+
+  @draft = score
+  @verdict = solve(score)
+  if @verdict is :solved(found, _) { @rhythm = found }
+}
+
+pub fn Desk.is_solved(self) -> Bool { @verdict is :solved(_, _) }

@@ -1,0 +1,20 @@
+import ./helpers { score_of }
+import ./score { Wait }
+
+fn pat_after(least: Int, most: Int) -> Score {
+  score_of([:strike, :pat], [Wait { from: 0, to: 1, least, most }])
+}
+
+test "the last valid rhythm outlasts any number of contradictions" {
+  var desk = Desk(pat_after(5, 9))
+  desk.revise(pat_after(5, 4))
+  desk.revise(pat_after(8, 4))
+  expect not desk.is_solved() and desk.draft == pat_after(8, 4)
+  expect desk.rhythm.timing.starts == [0, 5]
+  desk.revise(pat_after(8, 8))
+  expect desk.is_solved() and desk.rhythm.timing.starts == [0, 8]
+}
+
+test "a desk that opens on a contradiction is silent" {
+  expect Desk(pat_after(5, 4)).rhythm == Rhythm.silent()
+}
