@@ -9,6 +9,14 @@ pub type Cause = minimum(wait: Size) | maximum(wait: Size) | spacing
 // wait is a bound that runs backward, so its ticks and laps are negative.
 pub data Bound { from: Size, to: Size, ticks: Int, laps: Int, cause: Cause }
 
+// The position of the player's wait that the bound came from, if it came from one.
+pub fn Bound.wait(self) -> Size? {
+  match @cause {
+    :minimum(position) | :maximum(position) => position
+    :spacing => none
+  }
+}
+
 // In cycle number n, action i lands on tick `n * period + starts[i]`.
 pub data Timing { period: Int, starts: List<Int> }
 

@@ -48,6 +48,14 @@ pub type Verdict =
   | solved(rhythm: Rhythm, limit: List<Bound>)
   | contradiction(floor: List<Bound>, ceiling: List<Bound>)
 
+// Every bound that the verdict rests on.
+pub fn Verdict.chain(self) -> List<Bound> {
+  match self {
+    :solved(_, limit) => limit
+    :contradiction(floor, ceiling) => floor + ceiling
+  }
+}
+
 pub fn solve(score: Score) -> Verdict {
   claim match result {
     :solved(rhythm, limit) => rhythm.score == score

@@ -1,0 +1,96 @@
+.board-scroll { overflow-x: auto; display: grid; align-content: center; }
+
+/* Every card has a column of the same width, so an arc's ends follow from the cards' positions. */
+.board {
+  --column: calc(100% / var(--count));
+  --rise: 26px;
+  position: relative;
+  width: 100%;
+  min-width: calc(var(--count) * 76px);
+  max-width: calc(var(--count) * 160px);
+  margin-inline: auto;
+}
+
+.board :global(.cards) {
+  display: grid;
+  grid-template-columns: repeat(var(--count), minmax(0, 1fr));
+  gap: 0;
+  margin: 0;
+  padding: 0;
+  list-style: none;
+}
+
+.action {
+  display: grid;
+  justify-items: center;
+  gap: 0;
+  width: min(100% - 8px, 92px);
+  margin-inline: auto;
+  padding: 8px 0 5px;
+  border-radius: 12px;
+  background: var(--kind);
+  color: var(--night);
+  font-size: 0.8rem;
+  line-height: 1.3;
+  white-space: nowrap;
+}
+
+.action :global(svg) { width: 22px; height: 22px; margin-bottom: 2px; }
+.action small { color: inherit; font-size: 0.75rem; font-variant-numeric: tabular-nums; }
+
+.arcs { position: relative; height: calc(max(var(--levels), 1) * var(--rise) + 18px); }
+
+/* A higher arc stands nearer the middle of its cards, so that the arcs nest without crossing. */
+.arc {
+  --inset: max(4px, 24px - var(--level) * 7px);
+  --line: var(--thread);
+  position: absolute;
+  left: calc((var(--left) + 0.5) * var(--column) + var(--inset));
+  width: calc((var(--right) - var(--left)) * var(--column) - 2 * var(--inset));
+  height: calc((var(--level) + 1) * var(--rise));
+  border: 2px solid var(--line);
+  pointer-events: none;
+}
+
+.arc.loop { left: calc((var(--left) + 0.5) * var(--column) - 28px); width: 56px; }
+.arc.in-chain { --line: var(--chain); border-width: 3px; }
+.arc.spacing { border-style: dotted; }
+.above .arc { bottom: 4px; border-bottom: 0; border-radius: 14px 14px 0 0; }
+.below .arc { top: 4px; border-top: 0; border-radius: 0 0 14px 14px; }
+
+/* This is the arrowhead. */
+.arc::after {
+  content: "";
+  position: absolute;
+  right: -7.5px;
+  width: 12px;
+  height: 9px;
+  background: var(--line);
+}
+
+.arc.leftward::after { right: auto; left: -7.5px; }
+.above .arc::after { bottom: -4px; clip-path: polygon(0 0, 100% 0, 50% 100%); }
+.below .arc::after { top: -4px; clip-path: polygon(0 100%, 100% 100%, 50% 0); }
+
+.arc-label {
+  position: absolute;
+  z-index: 1;
+  left: 50%;
+  translate: -50%;
+  height: 23px;
+  min-width: 32px;
+  padding: 0 7px;
+  border: 2px solid var(--line);
+  border-radius: 12px;
+  background: var(--panel);
+  font-size: 0.8rem;
+  font-weight: 700;
+  line-height: 19px;
+  text-align: center;
+  white-space: nowrap;
+}
+
+.above .arc-label { top: -13px; }
+.below .arc-label { bottom: -13px; }
+.in-chain .arc-label { background: var(--chain); color: var(--night); }
+.spacing .arc-label { border-style: dotted; background: var(--panel); color: var(--chain); }
