@@ -14,10 +14,21 @@
   --alarm: #ff7d7d;
   --font-heading: "Iowan Old Style", "Palatino Linotype", Palatino, Georgia, serif;
   --radius: 10px;
-  background: var(--night);
+  --background: var(--night);
+  --foreground: var(--rice);
+  --card: var(--panel);
+  --popover: var(--raised);
+  --secondary: var(--raised);
+  --muted: var(--raised);
+  --accent: #3a4076;
+  --muted-foreground: var(--faint);
+  --border: #3a4076;
+  --input: var(--thread);
+  --primary: var(--rice);
+  --primary-hover: white;
+  --primary-foreground: var(--night);
+  --ring: var(--rice);
 }
-
-body { background: var(--night); }
 
 .kind-strike { --kind: #f4a582; }
 .kind-counter { --kind: #cdb0f5; }

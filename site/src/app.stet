@@ -1,6 +1,6 @@
 // Pound, Turn and Pound: a page that works out the fastest safe rhythm for making mochi.
-import ./board { Board }
 import ./editor
+import ./workbench { Workbench }
 
 view Page() {
   <main class="dark" class.is-contradicted={not editor.desk.is_solved()}>
@@ -8,6 +8,6 @@ view Page() {
       <h1>"Pound, Turn and Pound"</h1>
       <p>"Say what waits for what, and the team finds its fastest safe rhythm."</p>
     </header>
-    <section class="panel workbench" aria-label="Score"><Board/></section>
+    <Workbench/>
   </main>
 }

@@ -6,7 +6,7 @@
   --rise: 26px;
   position: relative;
   width: 100%;
-  min-width: calc(var(--count) * 76px);
+  min-width: calc(var(--count) * 80px);
   max-width: calc(var(--count) * 160px);
   margin-inline: auto;
 }
@@ -20,12 +20,37 @@
   list-style: none;
 }
 
+.board :global(.sortable-row) {
+  position: relative;
+  display: block;
+  width: min(100% - 8px, 96px);
+  margin-inline: auto;
+  padding: 0;
+  border: 0;
+  border-radius: 12px;
+  background: none;
+}
+
+.board :global(.sortable-handle) {
+  position: absolute;
+  z-index: 1;
+  top: 5px;
+  left: 0;
+  width: 24px;
+  min-width: 0;
+  height: 28px;
+  min-height: 0;
+  margin: 0;
+  padding: 0;
+  background: none;
+  color: var(--night);
+}
+
 .action {
   display: grid;
   justify-items: center;
   gap: 0;
-  width: min(100% - 8px, 92px);
-  margin-inline: auto;
+  width: 100%;
   padding: 8px 0 5px;
   border-radius: 12px;
   background: var(--kind);
@@ -35,6 +60,7 @@
   white-space: nowrap;
 }
 
+.action[aria-pressed="true"] { box-shadow: 0 0 0 2px var(--panel), 0 0 0 4px var(--rice); }
 .action :global(svg) { width: 22px; height: 22px; margin-bottom: 2px; }
 .action small { color: inherit; font-size: 0.75rem; font-variant-numeric: tabular-nums; }
 

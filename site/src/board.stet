@@ -1,5 +1,6 @@
 // The board shows the score as a row of cards, with an arc for each wait.
 import icons { Icon }
+import extra/sortable { Sortable }
 import ./actions { Action, Kind }
 import ./arcs { Arc }
 import ./editor
@@ -11,26 +12,35 @@ pub view Board() {
   <div class="board-scroll">
     <div class="board" style.--count={editor.score.actions.size}>
       <Arcs shown={@all_arcs.filter(arc => not arc.is_below)} class="above"/>
-      <ul class="cards">
-        for at, action in editor.score.actions key action {
-          <li><Card action={action} at={at}/></li>
-        }
-      </ul>
+      <Sortable
+        class="cards"
+        label="Actions in order"
+        items={editor.score.actions}
+        id={action => action}
+        name={action => action.name()}
+        flow={:across}
+        on.move={editor.move_action(value.from.index, value.to.index)}
+      >
+        view row(action) { <Card action={action}/> }
+      </Sortable>
       <Arcs shown={@all_arcs.filter(arc => arc.is_below)} class="below"/>
     </div>
   </div>
 }
 
-view Card(action: Action, at: Size) {
-  desk = editor.desk
-
-  <div class="action kind-{action.kind.name}">
+view Card(action: Action) {
+  <button
+    class="plain action kind-{action.kind.name}"
+    aria-label={action.name()}
+    aria-pressed={editor.selection == :action(action)}
+    on.click={editor.select(:action(action))}
+  >
     <KindIcon kind={action.kind}/>
     <strong>{action.name()}</strong>
     <small>
-      if desk.is_solved() { "tick {desk.rhythm.timing.starts[at]}" } else { "tick ?" }
+      if editor.desk.start_of(action) is some(start) { "tick {start}" } else { "tick ?" }
     </small>
-  </div>
+  </button>
 }
 
 pub view KindIcon(kind: Kind) {

@@ -1,4 +1,5 @@
 // The score that's being worked on, and the rhythm that the team plays meanwhile.
+import ./actions { Action }
 import ./rhythm { Rhythm, Verdict, solve }
 import ./score { Score }
 
@@ -28,3 +29,9 @@ pub fn Desk.revise(edit self, score: Score) {
 }
 
 pub fn Desk.is_solved(self) -> Bool { @verdict is :solved(_, _) }
+
+// The tick that one of the draft's actions lands on, unless the draft is a contradiction.
+pub fn Desk.start_of(self, action: Action) -> Int? {
+  if not @is_solved() { return none }
+  @rhythm.timing.starts[try @rhythm.score.actions.find(action)]
+}

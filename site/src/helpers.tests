@@ -1,3 +1,4 @@
+import test_tabs { BrowserTab, css }
 import ./actions { Kind }
 import ./score { Score, Ticks, Wait }
 
@@ -30,4 +31,11 @@ fn WaitSketch.among(self, count: Size) -> Wait {
     most: @slack.map(slack => Ticks(@least + slack)),
     reaches_next_cycle: to <= from or @skips_a_turn,
   }
+}
+
+// The cards on the board, in order, as in "Pat 1 tick 4".
+pub fn cards(tab: BrowserTab) -> List<Text> {
+  ticks = tab.texts(css(".action small"))
+  names = tab.texts(css(".action strong"))
+  List.filled_by(names.size, i => "{names[i]} {ticks[i]}")
 }

@@ -1,0 +1,15 @@
+.inspector {
+  display: flex;
+  flex-wrap: wrap;
+  align-items: center;
+  gap: 8px 14px;
+  min-height: 52px;
+  padding: 8px 8px 8px 14px;
+  border-radius: 12px;
+  outline: none;
+  background: var(--night);
+}
+
+h3 { font-size: 1.05rem; }
+.hint { flex: 1 1 14rem; color: var(--faint); }
+.remove { margin-left: auto; }

@@ -1,0 +1,32 @@
+// The part of the page where the score is edited.
+import ./actions { Kind, max_actions }
+import ./board { Board, KindIcon }
+import ./editor
+import ./inspector { Inspector }
+
+pub view Workbench() {
+  <section class="panel workbench" aria-label="Score">
+    <div class="toolbar">
+      <span class="muted">
+        if editor.has_room_for_action { "Add" } else { "Full at {max_actions}" }
+      </span>
+      for kind in Kind.all {
+        <button
+          class="add kind-{kind.name}"
+          aria-label="Add {kind.label}"
+          disabled={not editor.has_room_for_action}
+          on.click={editor.add_action(kind)}
+        >
+          <KindIcon kind={kind}/>
+          {kind.label}
+        </button>
+      }
+    </div>
+    if editor.score.actions.is_empty() {
+      <p class="bare">"The mortar is waiting. Add a strike, and then a pat to turn the dough."</p>
+    } else {
+      <Board/>
+    }
+    <Inspector/>
+  </section>
+}
