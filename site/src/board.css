@@ -104,6 +104,8 @@
   left: 50%;
   translate: -50%;
   height: 23px;
+  min-height: 0;
+  width: auto;
   min-width: 32px;
   padding: 0 7px;
   border: 2px solid var(--line);
@@ -114,8 +116,10 @@
   line-height: 19px;
   text-align: center;
   white-space: nowrap;
+  pointer-events: auto;
 }
 
+.selected .arc-label { z-index: 2; box-shadow: 0 0 0 2px var(--panel), 0 0 0 4px var(--rice); }
 .above .arc-label { top: -13px; }
 .below .arc-label { bottom: -13px; }
 .in-chain .arc-label { background: var(--chain); color: var(--night); }

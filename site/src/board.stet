@@ -58,6 +58,7 @@ view Arcs(shown: List<Arc>, ...div) {
       <div
         class="arc"
         class.in-chain={arc.is_in_chain}
+        class.selected={arc.subject is :wait(at) and editor.selection == :wait(at)}
         class.spacing={arc.subject is :spacing(_)}
         class.leftward={arc.to <= arc.from}
         class.loop={arc.to == arc.from}
@@ -65,8 +66,24 @@ view Arcs(shown: List<Arc>, ...div) {
         style.--right={arc.right()}
         style.--level={arc.level}
       >
-        <span class="arc-label">{arc.label}</span>
+        <ArcLabel arc={arc}/>
       </div>
     }
   </div>
+}
+
+view ArcLabel(arc: Arc) {
+  cycle = if arc.is_below { ", next cycle" } else { "" }
+
+  match arc.subject {
+    :wait(at) => <button
+      class="plain arc-label"
+      aria-label="Wait {editor.score.route(arc.from, arc.to)}{cycle}: {arc.label}"
+      aria-pressed={editor.selection == :wait(at)}
+      on.click={editor.select(:wait(at))}
+    >
+      {arc.label}
+    </button>
+    :spacing(_) => <span class="arc-label">{arc.label}</span>
+  }
 }

@@ -1,7 +1,7 @@
 // The score that's being worked on, and the rhythm that the team plays meanwhile.
 import ./actions { Action }
 import ./rhythm { Rhythm, Verdict, solve }
-import ./score { Score }
+import ./score { Score, Ticks, Wait, longest_wait }
 
 pub type Desk {
   pub readonly draft: Score,
@@ -34,4 +34,13 @@ pub fn Desk.is_solved(self) -> Bool { @verdict is :solved(_, _) }
 pub fn Desk.start_of(self, action: Action) -> Int? {
   if not @is_solved() { return none }
   @rhythm.timing.starts[try @rhythm.score.actions.find(action)]
+}
+
+// How long a wait between two of the draft's actions is in its rhythm, as nearly as a wait can say.
+// A contradiction has no rhythm, so there it's the wait's minimum.
+pub fn Desk.present_length(self, wait: Wait) -> Ticks {
+  if not @is_solved() { return wait.least }
+  timing = @rhythm.timing
+  length = wait.laps() * timing.period + timing.starts[wait.to] - timing.starts[wait.from]
+  length.clamp(0, longest_wait)
 }

@@ -2,9 +2,9 @@
 import ./actions { Action, Kind, max_actions }
 import ./desk { Desk }
 import ./recipes { Recipe }
-import ./score { Score }
+import ./score { Score, Wait }
 
-pub type Selection = nothing | action(Action)
+pub type Selection = nothing | action(Action) | wait(position: Size)
 
 pub var desk = Desk(Recipe.classic.score())
 pub var selection = Selection.nothing
@@ -34,11 +34,25 @@ pub fn move_action(from: Size, to: Size) {
   revise(revised)
 }
 
+pub fn replace_wait(position: Size, wait: Wait) {
+  var revised = copy @score
+  revised.replace_wait(position, wait)
+  revise(revised)
+}
+
+// A new maximum begins at the wait's present length, so that it changes nothing by itself.
+pub fn limit_wait(position: Size, has_maximum: Bool) {
+  wait = @score.waits[position]
+  most = if has_maximum { some(@desk.present_length(wait)) } else { none }
+  replace_wait(position, Wait { ..wait, most })
+}
+
 pub fn remove_selected() {
   var revised = copy @score
   match @selection {
     :nothing => return
     :action(action) => revised.remove_action(revised.actions.find(action) else return)
+    :wait(position) => revised.remove_wait(position)
   }
 
   revise(revised)

@@ -13,3 +13,9 @@
 h3 { font-size: 1.05rem; }
 .hint { flex: 1 1 14rem; color: var(--faint); }
 .remove { margin-left: auto; }
+
+.setting, label { display: flex; align-items: center; gap: 7px; white-space: nowrap; }
+label { font-weight: inherit; }
+
+.stepper { display: flex; gap: 2px; }
+.stepper input { width: 2.6rem; padding-inline: 0; font-weight: 700; text-align: center; }

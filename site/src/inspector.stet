@@ -2,12 +2,16 @@
 import icons { Icon }
 import ./actions { Action, Kind }
 import ./editor
+import ./score { Ticks, Wait, longest_wait }
 
 pub view Inspector() {
   <div class="inspector" tabindex="-1">
     match editor.selection {
-      :nothing => <p class="hint">"Drag the cards to change their order."</p>
+      :nothing => <p class="hint">
+        "Drag the cards to change their order. Click a number to change that wait."
+      </p>
       :action(action) => <ActionDetails action={action}/>
+      :wait(at) => <WaitDetails key={at} at={at}/>
     }
   </div>
 }
@@ -26,6 +30,72 @@ fn describe(kind: Kind) -> Text {
   }
 
   "{place}. The {kind.player.label} is ready again after {kind.effort} ticks."
+}
+
+view WaitDetails(at: Size) {
+  wait = editor.score.waits.get(at) else return
+
+  <h3>{editor.score.route(wait.from, wait.to)}</h3>
+  <div class="setting">
+    "At least"
+    <Stepper
+      name="minimum"
+      ticks={wait.least}
+      on.set={editor.replace_wait(at, Wait { ..wait, least: value })}
+    />
+  </div>
+  <div class="setting">
+    <label>
+      <input
+        type="checkbox"
+        checked={wait.most is not none}
+        on.change={editor.limit_wait(at, checked)}
+      />
+      "At most"
+    </label>
+    if wait.most is some(most) {
+      <Stepper
+        name="maximum"
+        ticks={most}
+        on.set={editor.replace_wait(at, Wait { ..wait, most: value })}
+      />
+    }
+  </div>
+  <label>
+    <input
+      type="checkbox"
+      checked={wait.reaches_next_cycle}
+      on.change={editor.replace_wait(at, Wait { ..wait, reaches_next_cycle: checked })}
+    />
+    "Next cycle"
+  </label>
+  <RemoveButton/>
+}
+
+view Stepper(name: Str, ticks: Ticks, on.set: Ticks) {
+  fn step(change: Int) {
+    if Ticks.of(ticks + change) is some(next) { on.set(next) }
+  }
+
+  <div class="stepper">
+    <button class="icon" aria-label="Lower the {name}" disabled={ticks == 0} on.click={step(-1)}>
+      <Icon name={icons.minus}/>
+    </button>
+    <input
+      inputmode="numeric"
+      aria-label="The {name} in ticks"
+      value={ticks}
+      on.change={on.set(value)}
+    />
+    <button
+      class="icon"
+      aria-label="Raise the {name}"
+      disabled={ticks == longest_wait}
+      on.click={step(1)}
+    >
+      <Icon name={icons.plus}/>
+    </button>
+  </div>
 }
 
 view RemoveButton() {

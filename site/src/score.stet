@@ -5,7 +5,7 @@ import ./actions { Action, Kind, Number, max_actions }
 pub const longest_wait = 99
 pub const max_waits = 32
 
-pub type Ticks = Int where 0 <= it <= longest_wait
+pub type Ticks = Int where 0 <= it <= longest_wait, "A wait is from 0 to 99 whole ticks."
 
 // The action at position `to` lands from `least` to `most` ticks after the one at `from`.
 pub data Wait {
@@ -42,6 +42,11 @@ pub fn Score.checked(actions: [Action], waits: [Wait]) -> Score? {
   }
 
   Score { actions, waits }
+}
+
+// Two actions in words, as in "Pat 1 → Strike 2".
+pub fn Score.route(self, from: Size, to: Size) -> Text {
+  "{@actions[from].name()} → {@actions[to].name()}"
 }
 
 // Adds an action at the end, under the lowest number that's free. Returns none if there's no room.

@@ -1,0 +1,54 @@
+import test_tabs { css, open_tab }
+import ./helpers { cards }
+
+with test_tabs
+
+test "raising a minimum moves what waits for it" {
+  tab = open_tab("/")
+  tab.click("Wait Strike 1 → Pat 1: 4+")
+  tab.click("Raise the minimum")
+  expect tab.texts(css(".action small")) == ["tick 0", "tick 5", "tick 6", "tick 9", "tick 12"]
+  tab.type("The minimum in ticks", "0")
+  tab.press("enter")
+  expect cards(tab)[1] == "Pat 1 tick 2" and tab.is_disabled("Lower the minimum")
+}
+
+test "what isn't a whole number of ticks is turned down" {
+  tab = open_tab("/")
+  tab.click("Wait Strike 1 → Pat 1: 4+")
+  tab.type("The minimum in ticks", each("2.5", "-1", "100", "", "soon"))
+  tab.click("Wait Strike 2 → Splash 1: 3+")
+  expect tab.is_visible("Wait Strike 1 → Pat 1: 4+")
+  expect tab.value("The minimum in ticks") == "3"
+}
+
+test "a number that's left in the field goes to its own wait" {
+  tab = open_tab("/")
+  tab.click("Wait Strike 1 → Pat 1: 4+")
+  tab.type("The minimum in ticks", "7")
+  tab.click("Wait Strike 2 → Splash 1: 3+")
+  expect tab.is_visible("Wait Strike 1 → Pat 1: 7+")
+    and tab.is_visible("Wait Strike 2 → Splash 1: 3+")
+}
+
+test "a new maximum changes nothing until it's lowered" {
+  tab = open_tab("/")
+  before = cards(tab)
+  tab.click("Wait Splash 1 → Strike 1, next cycle: 5+")
+  tab.click("At most")
+  expect tab.value("The maximum in ticks") == "5" and cards(tab) == before
+  tab.click("Lower the maximum")
+  expect cards(tab)[0] == "Strike 1 tick ?"
+  tab.click("At most")
+  expect cards(tab) == before
+}
+
+test "a wait can be sent into the next cycle, or removed" {
+  tab = open_tab("/")
+  tab.click("Wait Strike 2 → Splash 1: 3+")
+  tab.click("Next cycle")
+  expect cards(tab)[4] == "Splash 1 tick 10"
+  expect tab.is_visible("Wait Strike 2 → Splash 1, next cycle: 3+")
+  tab.click("Remove")
+  expect tab.texts(css(".below button")) == ["5+"]
+}
