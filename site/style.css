@@ -28,6 +28,7 @@
   --primary-hover: white;
   --primary-foreground: var(--night);
   --ring: var(--rice);
+  --ring-foreground: var(--night);
 }
 
 .kind-strike { --kind: #f4a582; }

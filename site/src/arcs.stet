@@ -3,8 +3,9 @@
 import ./chain { Bound }
 import ./score { Score, Wait }
 
-// An arc is one of the player's waits, or the spacing that a chain relies on.
-pub type Subject = wait(position: Size) | spacing(ticks: Int)
+// An arc is one of the player's waits, the spacing that a chain relies on, or a wait that's still
+// being drawn.
+pub type Subject = wait(position: Size) | spacing | sketch
 
 pub data Arc {
   subject: Subject,
@@ -33,6 +34,24 @@ pub fn lay_out(score: Score, chain: [Bound]) -> List<Arc> {
   placed
 }
 
+// A sketch goes outside all the other arcs, so that they stay where they are while it's aimed.
+pub fn sketch(wait: Wait, others: [Arc]) -> Arc {
+  is_below = wait.reaches_next_cycle
+  level = height(others.filter(arc => arc.is_below == is_below))
+  Arc {
+    subject: :sketch,
+    from: wait.from,
+    to: wait.to,
+    label: "",
+    is_below,
+    is_in_chain: false,
+    level,
+  }
+}
+
+// How many levels these arcs take up.
+pub fn height(arcs: [Arc]) -> Int { arcs.map(arc => arc.level + 1).max() else 0 }
+
 // Two arcs can share a level if they only meet at a card, unless one of them loops back to it.
 fn Arc.is_in_the_way_of(self, other: Arc) -> Bool {
   shared = min(@right(), other.right()) - max(@left(), other.left())
@@ -56,7 +75,7 @@ fn arcs_of(score: Score, chain: [Bound]) -> List<Arc> {
   for bound in chain {
     if bound.cause != :spacing { continue }
     arc = Arc {
-      subject: :spacing(bound.ticks),
+      subject: :spacing,
       from: bound.from,
       to: bound.to,
       label: "{bound.ticks}+",

@@ -3,7 +3,7 @@
 /* Every card has a column of the same width, so an arc's ends follow from the cards' positions. */
 .board {
   --column: calc(100% / var(--count));
-  --rise: 26px;
+  --rise: 28px;
   position: relative;
   width: 100%;
   min-width: calc(var(--count) * 80px);
@@ -44,6 +44,7 @@
   padding: 0;
   background: none;
   color: var(--night);
+  opacity: 0.6;
 }
 
 .action {
@@ -64,7 +65,31 @@
 .action :global(svg) { width: 22px; height: 22px; margin-bottom: 2px; }
 .action small { color: inherit; font-size: 0.75rem; font-variant-numeric: tabular-nums; }
 
-.arcs { position: relative; height: calc(max(var(--levels), 1) * var(--rise) + 18px); }
+.knob {
+  position: absolute;
+  top: 6px;
+  right: 3px;
+  display: grid;
+  place-items: center;
+  width: 24px;
+  height: 24px;
+  min-height: 0;
+  padding: 0;
+  border-radius: 50%;
+  background: var(--night);
+  color: var(--rice);
+  cursor: crosshair;
+  touch-action: none;
+}
+
+.knob:hover { background: var(--rice); color: var(--night); }
+.knob :global(svg) { width: 14px; height: 14px; }
+
+/* While a wait is being drawn, the whole of each card is its target. */
+.is-linking .action { cursor: crosshair; }
+.is-linking .knob, .is-linking :global(.sortable-handle) { opacity: 0; pointer-events: none; }
+
+.arcs { position: relative; height: calc(max(var(--levels), 1) * var(--rise) + 24px); }
 
 /* A higher arc stands nearer the middle of its cards, so that the arcs nest without crossing. */
 .arc {
@@ -81,6 +106,7 @@
 .arc.loop { left: calc((var(--left) + 0.5) * var(--column) - 28px); width: 56px; }
 .arc.in-chain { --line: var(--chain); border-width: 3px; }
 .arc.spacing { border-style: dotted; }
+.arc.sketch { --line: var(--rice); height: calc(var(--level) * var(--rise) + 18px); border-style: dashed; }
 .above .arc { bottom: 4px; border-bottom: 0; border-radius: 14px 14px 0 0; }
 .below .arc { top: 4px; border-top: 0; border-radius: 0 0 14px 14px; }
 

@@ -1,16 +1,61 @@
 // The board shows the score as a row of cards, with an arc for each wait.
 import icons { Icon }
+import page
 import extra/sortable { Sortable }
+import extra/sortable/dragging
 import ./actions { Action, Kind }
 import ./arcs { Arc }
 import ./editor
 
-pub view Board() {
-  live chain = editor.desk.verdict.chain()
-  live all_arcs = arcs.lay_out(editor.score, @chain)
+// The card that a new wait would end on, if the player picked it now.
+var aim: Action? = none
 
+live link_drag = dragging.drag<Action>(
+  on.lift: begin_link(value),
+  on.follow: @aim = card_under_pointer(),
+  on.drop: drop_link(),
+  on.cancel: editor.select(:nothing),
+)
+
+live is_linking = editor.selection is :link_from(_)
+live settled_arcs = arcs.lay_out(editor.score, editor.desk.verdict.chain())
+
+live all_arcs = if sketched_arc() is some(sketch) {
+  @settled_arcs + [sketch]
+} else {
+  @settled_arcs
+}
+
+fn sketched_arc() -> Arc? {
+  :link_from(source) = editor.selection else return none
+  arcs.sketch(try editor.score.wait_between(source, try @aim), @settled_arcs)
+}
+
+fn begin_link(source: Action) {
+  editor.select(:link_from(source))
+  @aim = none
+}
+
+// A card's whole column counts, so that a drag needn't be exact.
+fn card_under_pointer() -> Action? {
+  board = try page.rect(".board")
+  pointer = @link_drag.pointer
+  if not (board.y <= pointer.y <= board.y + board.height) { return none }
+  column = (pointer.x - board.x) / board.width * F64(editor.score.actions.size)
+  editor.score.actions.get(try column.floor().to_int())
+}
+
+// A drag that ends where it began was most likely a shaky click, so the player goes on picking.
+fn drop_link() {
+  match @aim {
+    some(target) => if editor.selection != :link_from(target) { editor.link_to(target) }
+    none => editor.select(:nothing)
+  }
+}
+
+pub view Board() {
   <div class="board-scroll">
-    <div class="board" style.--count={editor.score.actions.size}>
+    <div class="board" class.is-linking={@is_linking} style.--count={editor.score.actions.size}>
       <Arcs shown={@all_arcs.filter(arc => not arc.is_below)} class="above"/>
       <Sortable
         class="cards"
@@ -32,14 +77,27 @@ view Card(action: Action) {
   <button
     class="plain action kind-{action.kind.name}"
     aria-label={action.name()}
-    aria-pressed={editor.selection == :action(action)}
-    on.click={editor.select(:action(action))}
+    aria-pressed={editor.selection == :action(action) or editor.selection == :link_from(action)}
+    on.click={if @is_linking { editor.link_to(action) } else { editor.select(:action(action)) }}
+    on.pointerenter={if not @link_drag.is_lifted { @aim = action }}
+    on.focus={@aim = action}
   >
     <KindIcon kind={action.kind}/>
     <strong>{action.name()}</strong>
     <small>
       if editor.desk.start_of(action) is some(start) { "tick {start}" } else { "tick ?" }
     </small>
+  </button>
+  <button
+    class="plain knob"
+    aria-label="Add a wait after {action.name()}"
+    on.click={begin_link(action)}
+    on.pointerdown={
+      event.stop_propagation()
+      @link_drag.begin(action, event.handle, on_handle: true)
+    }
+  >
+    <Icon name={icons.redo}/>
   </button>
 }
 
@@ -53,13 +111,14 @@ pub view KindIcon(kind: Kind) {
 }
 
 view Arcs(shown: List<Arc>, ...div) {
-  <div class="arcs" style.--levels={shown.map(arc => arc.level + 1).max() else 0} ...>
+  <div class="arcs" style.--levels={arcs.height(shown.filter(arc => arc.subject != :sketch))} ...>
     for arc in shown key (arc.subject, arc.from, arc.to) {
       <div
         class="arc"
         class.in-chain={arc.is_in_chain}
         class.selected={arc.subject is :wait(at) and editor.selection == :wait(at)}
-        class.spacing={arc.subject is :spacing(_)}
+        class.spacing={arc.subject == :spacing}
+        class.sketch={arc.subject == :sketch}
         class.leftward={arc.to <= arc.from}
         class.loop={arc.to == arc.from}
         style.--left={arc.left()}
@@ -84,6 +143,7 @@ view ArcLabel(arc: Arc) {
     >
       {arc.label}
     </button>
-    :spacing(_) => <span class="arc-label">{arc.label}</span>
+    :spacing => <span class="arc-label">{arc.label}</span>
+    :sketch => {}
   }
 }

@@ -1,10 +1,12 @@
 // The score that's on the page, and everything that changes it.
+import widgets/toasts
 import ./actions { Action, Kind, max_actions }
 import ./desk { Desk }
 import ./recipes { Recipe }
-import ./score { Score, Wait }
+import ./score { Score, Wait, max_waits }
 
-pub type Selection = nothing | action(Action) | wait(position: Size)
+// `link_from` is a wait that has its first action, while the player picks its second.
+pub type Selection = nothing | action(Action) | wait(position: Size) | link_from(Action)
 
 pub var desk = Desk(Recipe.classic.score())
 pub var selection = Selection.nothing
@@ -34,6 +36,25 @@ pub fn move_action(from: Size, to: Size) {
   revise(revised)
 }
 
+// Finishes the wait that has been begun. If there's such a wait already, that one is selected.
+pub fn link_to(target: Action) {
+  :link_from(source) = @selection else return
+  wait = @score.wait_between(source, target) else return
+  if @score.waits.find_where(other => other.has_ends_of(wait)) is some(existing) {
+    @selection = :wait(existing)
+    return
+  }
+
+  var revised = copy @score
+  if revised.add_wait(Wait { ..wait, least: @desk.present_length(wait) }) is some(added) {
+    revise(revised)
+    @selection = :wait(added)
+  } else {
+    toasts.show("A score has room for {max_waits} waits. Remove one first.")
+    @selection = :nothing
+  }
+}
+
 pub fn replace_wait(position: Size, wait: Wait) {
   var revised = copy @score
   revised.replace_wait(position, wait)
@@ -50,7 +71,7 @@ pub fn limit_wait(position: Size, has_maximum: Bool) {
 pub fn remove_selected() {
   var revised = copy @score
   match @selection {
-    :nothing => return
+    :nothing | :link_from(_) => return
     :action(action) => revised.remove_action(revised.actions.find(action) else return)
     :wait(position) => revised.remove_wait(position)
   }

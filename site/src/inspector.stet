@@ -8,8 +8,12 @@ pub view Inspector() {
   <div class="inspector" tabindex="-1">
     match editor.selection {
       :nothing => <p class="hint">
-        "Drag the cards to change their order. Click a number to change that wait."
+        "Click a number to change that wait, or a card's arrow to add one. Drag cards to reorder them."
       </p>
+      :link_from(source) => {
+        <p class="hint" role="status">"What has to wait for {source.name()}? Pick its card."</p>
+        <button on.click={editor.select(:nothing)}>"Cancel"</button>
+      }
       :action(action) => <ActionDetails action={action}/>
       :wait(at) => <WaitDetails key={at} at={at}/>
     }

@@ -21,6 +21,10 @@ pub fn Wait.laps(self) -> Int {
   if @reaches_next_cycle { 1 } else { 0 }
 }
 
+pub fn Wait.has_ends_of(self, other: Wait) -> Bool {
+  @from == other.from and @to == other.to and @reaches_next_cycle == other.reaches_next_cycle
+}
+
 // Whether the wait is for the very next time that its second action comes round.
 fn Wait.is_for_next_turn(self) -> Bool { @reaches_next_cycle == (@to <= @from) }
 
@@ -104,6 +108,12 @@ fn after_move(position: Size, from: Size, to: Size) -> Size {
   if position == from { return to }
   closed_up = after_removal(position, from)
   if closed_up >= to { closed_up + 1 } else { closed_up }
+}
+
+// The shortest wait from one action to the other's next turn, or none if either isn't in the score.
+pub fn Score.wait_between(self, first: Action, second: Action) -> Wait? {
+  (from, to) = (try @actions.find(first), try @actions.find(second))
+  Wait { from, to, least: 0, reaches_next_cycle: to <= from }
 }
 
 // Returns the new wait's position, or none if there's no room.

@@ -1,0 +1,71 @@
+import test_tabs { BrowserTab, css, open_tab }
+import ./helpers { cards }
+
+with test_tabs
+
+fn wait_count(tab: BrowserTab) -> Int { tab.count(css("button.arc-label")) }
+
+test "a new wait begins at its present length, so the rhythm stays as it was" {
+  tab = open_tab("/")
+  before = cards(tab)
+  tab.click("Add a wait after Pat 1")
+  expect tab.is_visible("What has to wait for Pat 1? Pick its card.")
+  tab.click("Splash 1")
+  expect tab.is_visible("Wait Pat 1 → Splash 1: 7+") and cards(tab) == before
+  expect tab.texts(css(".inspector h3")) == ["Pat 1 → Splash 1"]
+}
+
+test "a wait for an earlier card, or for the same one, reaches into the next cycle" {
+  tab = open_tab("/")
+  tab.click("Add a wait after Strike 2")
+  tab.click("Pat 1")
+  expect tab.is_visible("Wait Strike 2 → Pat 1, next cycle: 12+")
+  tab.click("Add a wait after Call 1")
+  tab.click("Call 1")
+  expect tab.is_visible("Wait Call 1 → Call 1, next cycle: 16+")
+}
+
+test "drawing a wait that's there already selects it" {
+  tab = open_tab("/")
+  tab.click("Add a wait after Call 1")
+  tab.click("Strike 2")
+  expect wait_count(tab) == 5 and tab.value("The maximum in ticks") == "3"
+}
+
+test "a wait that's begun can be given up" {
+  tab = open_tab("/")
+  tab.click("Add a wait after Pat 1")
+  tab.hover("Splash 1")
+  expect tab.count(css(".above .sketch")) == 1
+  if each(true, false) { tab.press("escape") } else { tab.click("Cancel") }
+  tab.click("Splash 1")
+  expect wait_count(tab) == 5 and tab.count(css(".sketch")) == 0
+}
+
+test "a wait is drawn by dragging, which moves no card" {
+  tab = open_tab("/")
+  before = cards(tab)
+  tab.drag("Add a wait after Pat 1", "Splash 1")
+  expect tab.is_visible("Wait Pat 1 → Splash 1: 7+") and cards(tab) == before
+  expect tab.texts(css(".inspector h3")) == ["Pat 1 → Splash 1"]
+}
+
+test "a drag that's dropped off the board, or interrupted, draws nothing" {
+  tab = open_tab("/")
+  tab.drag("Add a wait after Pat 1", css("h1"))
+  expect wait_count(tab) == 5 and not tab.is_visible("Cancel")
+  tab.finger_down("Add a wait after Pat 1", 10.0, 10.0)
+  tab.finger_move("Splash 1", 40.0, 40.0)
+  expect tab.count(css(".sketch")) == 1 and tab.is_visible("Cancel")
+  tab.cancel_touch()
+  expect wait_count(tab) == 5 and not tab.is_visible("Cancel")
+}
+
+test "each arc runs from its first card to its second" {
+  tab = open_tab("/")
+  arc = tab.bounding_box(css(".below .arc"))
+  (first, last) = (tab.bounding_box("Strike 1"), tab.bounding_box("Splash 1"))
+  expect first.x < arc.x < first.x + first.width
+  expect last.x < arc.x + arc.width < last.x + last.width
+  expect tab.count(css(".below .leftward")) == 1 and tab.count(css(".above .leftward")) == 0
+}
