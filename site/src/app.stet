@@ -1,6 +1,7 @@
 // Pound, Turn and Pound: a page that works out the fastest safe rhythm for making mochi.
 import widgets/toasts
 import ./editor
+import ./verdict_panel { VerdictPanel }
 import ./workbench { Workbench }
 
 view Page() {
@@ -14,6 +15,7 @@ view Page() {
       <p>"Say what waits for what, and the team finds its fastest safe rhythm."</p>
     </header>
     <Workbench/>
+    <VerdictPanel/>
     <toasts.ToastList/>
   </main>
 }

@@ -1,0 +1,27 @@
+import test_tabs { css, open_tab }
+
+with test_tabs
+
+test "the limiting chain is listed, and adds up to the cycle" {
+  tab = open_tab("/")
+  expect tab.texts(css(".verdict h2")) == ["Why 16 ticks, and no fewer?"]
+  expect tab.texts(css(".route"))
+    == ["Strike 1 → Pat 1", "Pat 1 → Strike 2", "Strike 2 → Splash 1", "Splash 1 → Strike 1"]
+  expect tab.texts(css(".amount")) == ["≥ 4", "≥ 4", "≥ 3", "≥ 5"]
+  expect tab.texts(css(".steps small")).last() == "Your minimum, next cycle"
+  expect tab.texts(css(".conclusion"))
+    == ["4 + 4 + 3 + 5 = 16 ticks, so a cycle takes at least 16."]
+}
+
+test "a contradiction is listed, and lit on the board" {
+  tab = open_tab("/")
+  tab.click("Add a wait after Strike 1")
+  tab.click("Strike 2")
+  tab.type("The minimum in ticks", "0")
+  tab.click("At most")
+  tab.click("Lower the maximum")
+  expect tab.texts(css(".verdict h2")) == ["These waits can't all hold"]
+  expect tab.is_visible("Until they're mended, the team keeps its last rhythm, of 16 ticks.")
+  expect tab.texts(css(".amount")) == ["≥ 4", "≥ 4", "≤ 7"]
+  expect tab.texts(css(".in-chain")) == ["4+", "4+", "0–7"]
+}
