@@ -1,11 +1,12 @@
 // The panel that lists the chain which limits the rhythm, or the one which makes it impossible.
 import ./editor
 import ./explain { Step }
+import ./remedy
 
 pub view VerdictPanel() {
   live passages = explain.passages(editor.score, editor.desk.verdict)
 
-  <section class="panel verdict" aria-label="Chain of waits">
+  <section class="panel verdict" aria-label="Chain of waits" tabindex="-1">
     <div role="status"><Headline/></div>
     for i, passage in @passages key i {
       <ol class="steps">
@@ -38,6 +39,8 @@ view Headline() {
 }
 
 view StepRow(step: Step) {
+  live suggestion = remedy.suggest(editor.score, editor.desk.verdict, step.cause)
+
   <li class.spacing={step.cause == :spacing}>
     <span class="amount">{step.amount}</span>
     <div>
@@ -46,5 +49,15 @@ view StepRow(step: Step) {
         {step.reason} if step.reaches_next_cycle { ", next cycle" }
       </small>
     </div>
+    if @suggestion is some(change) {
+      verb = if editor.desk.is_solved() { "Try" } else { "Make it" }
+      <button
+        class="small"
+        aria-label="{verb} {change.ticks} for {step.route}"
+        on.click={editor.replace_wait(change.position, change.wait)}
+      >
+        "{verb} {change.ticks}"
+      </button>
+    }
   </li>
 }

@@ -25,3 +25,24 @@ test "a contradiction is listed, and lit on the board" {
   expect tab.texts(css(".amount")) == ["≥ 4", "≥ 4", "≤ 7"]
   expect tab.texts(css(".in-chain")) == ["4+", "4+", "0–7"]
 }
+
+test "loosening the chain speeds the team up, until another chain takes over" {
+  tab = open_tab("/")
+  tab.click("Try 4 for Splash 1 → Strike 1")
+  expect tab.texts(css(".verdict h2")) == ["Why 15 ticks, and no fewer?"]
+  tab.click("Try 3 for Splash 1 → Strike 1")
+  tab.click("Try 3 for Strike 1 → Pat 1")
+  tab.click("Try 2 for Strike 2 → Splash 1")
+  expect tab.texts(css(".verdict h2")) == ["Why 13 ticks, and no fewer?"]
+  expect tab.texts(css(".steps small")).last() == "The mallet has to go up again, next cycle"
+}
+
+test "a contradiction is mended with one click" {
+  tab = open_tab("/")
+  tab.click("Wait Call 1 → Strike 2: 2–3")
+  tab.type("The minimum in ticks", "7")
+  tab.press("enter")
+  expect tab.texts(css(".steps button")) == ["Make it 3", "Make it 7"]
+  tab.click("Make it 7 for Call 1 → Strike 2")
+  expect tab.texts(css(".verdict h2")) == ["Why 19 ticks, and no fewer?"]
+}
