@@ -27,6 +27,7 @@
   --primary: var(--rice);
   --primary-hover: white;
   --primary-foreground: var(--night);
+  --primary-text: var(--rice);
   --ring: var(--rice);
   --ring-foreground: var(--night);
 }

@@ -1,5 +1,7 @@
 import test_tabs { BrowserTab, css }
 import ./actions { Kind }
+import ./notation
+import ./rhythm { Rhythm, solve }
 import ./score { Score, Ticks, Wait }
 
 pub fn score_of(kinds: [Kind], waits: [Wait]) -> Score {
@@ -38,4 +40,10 @@ pub fn cards(tab: BrowserTab) -> List<Text> {
   ticks = tab.texts(css(".action small"))
   names = tab.texts(css(".action strong"))
   List.filled_by(names.size, i => "{names[i]} {ticks[i]}")
+}
+
+pub fn rhythm_of(written: Str) -> Rhythm {
+  score = notation.read(written) else panic("that isn't a score")
+  :solved(rhythm, _) = solve(score) else panic("that's a contradiction")
+  rhythm
 }

@@ -1,0 +1,100 @@
+// A performance is a run of cycles on one clock of ticks. The rhythm may change from one cycle to
+// the next, and a change must be as safe as the rhythms on either side of it.
+import ./actions { Action, spacing }
+import ./rhythm { Rhythm, is_in_mortar }
+
+pub data Cycle { rhythm: Rhythm, origin: Int }
+
+pub fn Cycle.end(self) -> Int { @origin + @rhythm.timing.period }
+
+// An action, and the tick that it lands on.
+pub data Cue { action: Action, tick: Int }
+
+fn Cycle.cue(self, at: Size) -> Cue {
+  Cue { action: @rhythm.score.actions[at], tick: @origin + @rhythm.timing.starts[at] }
+}
+
+fn Cycle.size(self) -> Size { @rhythm.score.actions.size }
+
+spec fn leaves_room(earlier: Cycle, rhythm: Rhythm, origin: Int) -> Bool {
+  every i, first in earlier.rhythm.score.actions {
+    every j, second in rhythm.score.actions {
+      earlier.origin + earlier.rhythm.timing.starts[i] + spacing(first.kind, second.kind)
+        <= origin + rhythm.timing.starts[j]
+    }
+  }
+}
+
+pub type Performance { pub readonly cycles: List<Cycle> = [] }
+  claim every j, later in @cycles {
+    every earlier in @cycles[..j] { leaves_room(earlier, later.rhythm, later.origin) }
+  }
+
+pub fn Performance.new() -> Performance { Performance {} }
+
+// The tick up to which it's known what will be played.
+pub fn Performance.end(self) -> Int { @cycles.last()?.end() else 0 }
+
+// Adds a cycle. A new rhythm is held back if it would crowd the end of the old one, but the same
+// rhythm never is, so its waits into the next cycle hold exactly.
+pub fn Performance.book(edit self, rhythm: Rhythm) {
+  claim @cycles.size == old @cycles.size + 1 and @cycles[..@cycles.size - 1] == old @cycles
+  claim @cycles[@cycles.size - 1].rhythm == rhythm
+  claim @cycles[@cycles.size - 1].origin >= old @end()
+  claim if (old @cycles).last() is some(last) and last.rhythm == rhythm {
+    @cycles[@cycles.size - 1].origin == last.origin + rhythm.timing.period
+  }
+
+  var origin = @end()
+  if @cycles.last()?.rhythm != rhythm {
+    for cycle in @cycles { origin = make_room(cycle, rhythm, origin) }
+  }
+
+  @cycles.push(Cycle { rhythm, origin })
+}
+
+// The first tick from `earliest` on which a rhythm can follow a cycle.
+fn make_room(earlier: Cycle, rhythm: Rhythm, earliest: Int) -> Int {
+  claim result >= earliest and leaves_room(earlier, rhythm, result)
+
+  var origin = earliest
+  for i in 0..earlier.size() {
+    cue = earlier.cue(i)
+    for j, action in rhythm.score.actions {
+      origin =
+        max(origin, cue.tick + spacing(cue.action.kind, action.kind) - rhythm.timing.starts[j])
+    }
+  }
+
+  origin
+}
+
+// Drops the cycles in which everything was over by this tick, and by the time the latest one began.
+// Those can't be in the way of anything that's booked later.
+pub fn Performance.forget(edit self, before: Int) {
+  while @cycles.size > 1 and @cycles[0].is_over_by(min(before, @cycles[@cycles.size - 1].origin)) {
+    @cycles.remove(0)
+  }
+}
+
+fn Cycle.is_over_by(self, tick: Int) -> Bool {
+  @end() <= tick and @cues().all(cue => cue.tick + cue.action.kind.effort <= tick)
+}
+
+fn Cycle.cues(self) -> List<Cue> { List.filled_by(@size(), at => @cue(at)) }
+
+// Everything that's booked, in order.
+pub fn Performance.cues(self) -> List<Cue> { @cycles.flat_map(cycle => cycle.cues()) }
+
+pub fn Performance.cycle_at(self, tick: Int) -> read Cycle? {
+  @cycles.last_where(cycle => cycle.origin <= tick)
+}
+
+// On no tick of a performance are a hand and a mallet both in the mortar, however its rhythm
+// changes.
+pub proof fn no_hand_is_struck(performance: Performance, hand: Cue, mallet: Cue, tick: Int) {
+  require performance.cues().has(hand) and hand.action.kind.tool == :hand
+  require performance.cues().has(mallet) and mallet.action.kind.tool == :mallet
+  claim not (is_in_mortar(hand.action, hand.tick, tick)
+    and is_in_mortar(mallet.action, mallet.tick, tick))
+}
