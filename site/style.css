@@ -58,3 +58,33 @@ h1, h2, h3, p { margin: 0; }
 .masthead > p { flex: 1; color: var(--faint); }
 
 .panel { min-width: 0; padding: 14px 16px; border-radius: 16px; background: var(--panel); }
+
+.theater { grid-area: theater; }
+.wheel { grid-area: wheel; }
+.workbench { grid-area: workbench; }
+.verdict { grid-area: verdict; }
+.masthead { grid-area: masthead; }
+
+main { grid-template: "masthead" "theater" "workbench" "verdict" "wheel" / minmax(0, 1fr); }
+
+@media (width >= 760px) {
+  main {
+    grid-template:
+      "masthead masthead" "theater wheel" "workbench workbench" "verdict verdict"
+      / minmax(0, 2fr) minmax(0, 1fr);
+  }
+}
+
+@media (width >= 1100px) {
+  main {
+    grid-template:
+      "masthead masthead masthead" auto
+      "theater wheel verdict" auto
+      "workbench workbench verdict" 1fr
+      / minmax(0, 2fr) minmax(0, 1fr) 340px;
+    min-height: min(100dvh, 960px);
+  }
+
+  /* A long chain scrolls inside its panel, and doesn't stretch the stage. */
+  .verdict { contain: size; }
+}

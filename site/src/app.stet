@@ -1,6 +1,8 @@
 // Pound, Turn and Pound: a page that works out the fastest safe rhythm for making mochi.
 import widgets/toasts
 import ./editor
+import ./theater { Theater }
+import ./wheel { Wheel }
 import ./verdict_panel { VerdictPanel }
 import ./workbench { Workbench }
 
@@ -14,6 +16,8 @@ view Page() {
       <h1>"Pound, Turn and Pound"</h1>
       <p>"Say what waits for what, and the team finds its fastest safe rhythm."</p>
     </header>
+    <Theater/>
+    <Wheel/>
     <Workbench/>
     <VerdictPanel/>
     <toasts.ToastList/>

@@ -1,0 +1,13 @@
+.theater {
+  display: grid;
+  grid-template-rows: 1fr auto;
+  min-width: 0;
+  overflow: hidden;
+  border-radius: 16px;
+  background: var(--panel);
+}
+
+.transport { display: flex; flex-wrap: wrap; align-items: center; gap: 6px 12px; padding: 8px 12px; }
+.transport .primary { min-width: 9.6rem; }
+.transport input { flex: 1 1 4rem; width: 4rem; }
+.tempo { min-width: 7.6em; color: var(--faint); font-variant-numeric: tabular-nums; }

@@ -1,0 +1,23 @@
+// The stage, and the controls that start it and set its tempo.
+import icons { Icon }
+import ./playback
+
+pub view Theater() {
+  <section class="theater" aria-label="Performance">
+    <div class="transport">
+      <button class="primary" on.click={playback.toggle()}>
+        <Icon name={if playback.is_playing { icons.square } else { icons.play }}/>
+        if playback.is_playing { "Stop" } else { "Start pounding" }
+      </button>
+      <input
+        type="range"
+        aria-label="Ticks a second"
+        min={playback.slowest}
+        max={playback.fastest}
+        value={playback.ticks_a_second}
+        on.input={playback.set_tempo(value)}
+      />
+      <span class="tempo">"{playback.ticks_a_second} ticks a second"</span>
+    </div>
+  </section>
+}

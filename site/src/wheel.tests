@@ -1,0 +1,59 @@
+import test_tabs { BrowserTab, css, open_tab, wait }
+
+with test_tabs
+
+fn needle_angle(tab: BrowserTab) -> F64 {
+  transform = tab.attribute(css(".needle"), "transform") else panic("the needle isn't turned")
+  transform.replace("rotate(", "").replace(")", "").to_float() else panic("that isn't an angle")
+}
+
+test "the wheel draws each action at its tick, and as long as its stay" {
+  tab = open_tab("/")
+  expect tab.texts(css(".period")) == ["16"]
+
+  // The splash lands on tick 11 of 16 and stays for 3, less a degree to set it apart.
+  expect tab.attribute(css(".bead.kind-splash .stretch"), "stroke-dashoffset") == "-247.5"
+  expect tab.attribute(css(".bead.kind-splash .stretch"), "stroke-dasharray") == "66.5 293.5"
+  expect tab.count(css(".bead")) == 5 and tab.count(css(".mark")) == 16
+  expect tab.texts(css(".chain-link text")).sorted() == ["3", "4", "4", "5"]
+}
+
+test "the pace counts both mallets, and follows the tempo" {
+  tab = open_tab("/")
+  expect tab.texts(css(".pace")) == ["90 blows a minute"]
+  tab.type("Ticks a second", "20")
+  expect tab.texts(css(".pace")) == ["150 blows a minute"]
+  tab.click("Add Counter")
+  expect tab.texts(css(".period")) == ["16"] and tab.texts(css(".pace")) == ["225 blows a minute"]
+}
+
+test "the needle goes round once a cycle, until the team stops" {
+  tab = open_tab("/")
+  tab.click("Start pounding")
+
+  // After a lead-in of 5 ticks, 2 seconds is tick 19, which is 3 ticks into the second cycle.
+  wait(2s)
+  expect 60.0 < needle_angle(tab) < 70.0
+  tab.click("Stop")
+  expect tab.count(css(".needle")) == 0
+}
+
+test "a change is drawn at once, and played from the next cycle" {
+  tab = open_tab("/")
+  tab.click("Start pounding")
+  wait(600ms)
+  tab.click("Try 4 for Splash 1 → Strike 1")
+  expect tab.texts(css(".period")) == ["15"]
+  expect tab.texts(css(".pace")) == ["Starts with the next cycle"]
+  wait(1300ms)
+  expect tab.texts(css(".pace")) == ["96 blows a minute"]
+}
+
+test "during a contradiction the wheel keeps the last valid rhythm" {
+  tab = open_tab("/")
+  tab.click("Wait Call 1 → Strike 2: 2–3")
+  tab.type("The minimum in ticks", "7")
+  tab.press("enter")
+  expect tab.texts(css(".period")) == ["16"] and tab.count(css(".chain-link")) == 0
+  expect tab.texts(css(".pace")) == ["Last valid: 90 blows a minute"]
+}
