@@ -14,6 +14,10 @@
   --alarm: #ff7d7d;
   --font-heading: "Iowan Old Style", "Palatino Linotype", Palatino, Georgia, serif;
   --radius: 10px;
+  background: var(--night);
+}
+
+body, .dark {
   --background: var(--night);
   --foreground: var(--rice);
   --card: var(--panel);

@@ -29,6 +29,15 @@ pub data Action { kind: Kind, number: Number }
 
 pub fn Action.name(self) -> Text { "{@kind.label} {@number}" }
 
+pub table Shout | word: Str {
+  yoisho        | "Yoisho!"
+  hai           | "Hai!"
+  sore          | "Sore!"
+}
+
+// Calls take the three shouts in turn, by their numbers.
+pub fn Action.shout(self) -> Shout { Shout.all[(@number - 1) % Shout.all.size] }
+
 // The fewest ticks from an action of one kind to any later action of another. The mortar takes one
 // thing at a time, and each player does one thing at a time.
 pub fn spacing(earlier: Kind, later: Kind) -> Int {

@@ -41,9 +41,8 @@
   height: 28px;
   min-height: 0;
   margin: 0;
-  padding: 0;
-  background: none;
-  color: var(--night);
+  padding: 5px 6px;
+  background: radial-gradient(var(--night) 1.3px, transparent 1.8px) 0 0 / 6px 6px content-box;
   opacity: 0.6;
 }
 
@@ -64,6 +63,10 @@
 .action[aria-pressed="true"] { box-shadow: 0 0 0 2px var(--panel), 0 0 0 4px var(--rice); }
 .action :global(svg) { width: 22px; height: 22px; margin-bottom: 2px; }
 .action small { color: inherit; font-size: 0.75rem; font-variant-numeric: tabular-nums; }
+
+@media (prefers-reduced-motion: no-preference) {
+  .action.sounding { filter: brightness(1.15) drop-shadow(0 0 10px var(--kind)); }
+}
 
 .knob {
   position: absolute;

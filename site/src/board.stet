@@ -6,6 +6,7 @@ import extra/sortable/dragging
 import ./actions { Action, Kind }
 import ./arcs { Arc }
 import ./editor
+import ./playback
 
 // The card that a new wait would end on, if the player picked it now.
 var aim: Action? = none
@@ -76,6 +77,7 @@ pub view Board() {
 view Card(action: Action) {
   <button
     class="plain action kind-{action.kind.name}"
+    class.sounding={playback.sounding.has(action)}
     aria-label={action.name()}
     aria-pressed={editor.selection == :action(action) or editor.selection == :link_from(action)}
     on.click={if @is_linking { editor.link_to(action) } else { editor.select(:action(action)) }}

@@ -20,7 +20,11 @@ pub var performance = Performance()
 // The tick that's being played, with the fraction of it that has gone by.
 pub var position = F64(-lead_in)
 
+pub live cues = @performance.cues()
 pub live tick = @position.floor().to_int() else panic("the clock has run out")
+
+// The actions that landed on this tick or the one before.
+pub live sounding = @cues.filter(cue => 0 <= @tick - cue.tick < 2).map(cue => cue.action)
 
 pub fn toggle() {
   @is_playing = not @is_playing

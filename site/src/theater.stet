@@ -1,9 +1,11 @@
 // The stage, and the controls that start it and set its tempo.
 import icons { Icon }
 import ./playback
+import ./stage { Stage }
 
 pub view Theater() {
   <section class="theater" aria-label="Performance">
+    <Stage/>
     <div class="transport">
       <button class="primary" on.click={playback.toggle()}>
         <Icon name={if playback.is_playing { icons.square } else { icons.play }}/>

@@ -1,0 +1,30 @@
+import test_tabs { BrowserTab, css, open_tab, wait }
+
+with test_tabs
+
+fn touches_dough(tab: BrowserTab, selector: Str) -> Bool {
+  tab.bounding_box(css(selector)).overlaps(tab.bounding_box(css(".dough")))
+}
+
+test "the mallet, the hand and the call are each seen on their own ticks" {
+  tab = open_tab("/")
+  tab.type("Ticks a second", "5")
+  tab.click("Start pounding")
+
+  // A tick is 200 ms, and the lead-in is a second.
+  wait(1100ms)
+  expect touches_dough(tab, ".kind-strike .mallet") and not touches_dough(tab, ".hand")
+  expect tab.texts(css(".sounding strong")) == ["Strike 1"]
+  wait(800ms)
+  expect touches_dough(tab, ".hand") and not touches_dough(tab, ".kind-strike .mallet")
+  expect tab.texts(css(".sounding strong")) == ["Pat 1"] and tab.count(css(".bubble")) == 0
+  wait(200ms)
+  expect tab.texts(css(".bubble")) == ["Yoisho!"]
+}
+
+test "a rabbit with nothing to do dozes" {
+  tab = open_tab("/")
+  expect tab.count(css(".lid")) == 1 and tab.count(css(".kind-counter .lid")) == 1
+  tab.click("Add Counter")
+  expect tab.count(css(".lid")) == 0
+}
