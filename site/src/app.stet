@@ -1,10 +1,13 @@
 // Pound, Turn and Pound: a page that works out the fastest safe rhythm for making mochi.
 import widgets/toasts
 import ./editor
+import ./speaker { BrowserSpeaker, Speaker }
 import ./theater { Theater }
 import ./wheel { Wheel }
 import ./verdict_panel { VerdictPanel }
 import ./workbench { Workbench }
+
+with Speaker = BrowserSpeaker {}
 
 view Page() {
   <main

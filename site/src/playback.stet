@@ -1,6 +1,8 @@
 // Runs the clock, and books the editor's rhythm a cycle at a time.
 import ./editor
 import ./performance { Performance }
+import ./sounds
+import ./speaker { Speaker }
 
 // A swing begins before its blow lands, so each cycle is booked this many ticks early.
 const lead_in = 5
@@ -8,12 +10,16 @@ const lead_in = 5
 // A slow frame, or a tab that was hidden, moves the clock on by no more than this.
 const longest_frame_ms = 100.0
 
+// Sounds are sent this far ahead, which is longer than any frame, so that each starts on time.
+const lookahead_ms = 120.0
+
 pub const slowest = 4
 pub const fastest = 24
 
 pub type Tempo = Int where slowest <= it <= fastest
 
 pub var is_playing = false
+pub var is_muted = false
 pub var ticks_a_second: Tempo = 12
 pub var performance = Performance()
 
@@ -30,19 +36,23 @@ pub fn toggle() {
   @is_playing = not @is_playing
   @performance = Performance()
   @position = F64(-lead_in)
+  if @is_playing { Speaker.wake() }
 }
+
+pub fn toggle_mute() { @is_muted = not @is_muted }
 
 pub fn set_tempo(tempo: Tempo) { @ticks_a_second = tempo }
 
 task perform {
   run while @is_playing
 
-  var last_frame = await Window.next_frame()
+  var last_frame = await Window.next_frame(), next_to_sound = 0
   loop {
     now = await Window.next_frame()
     @position += min(now - last_frame, longest_frame_ms) * F64(@ticks_a_second) / 1000.0
     last_frame = now
     book_ahead()
+    sound_ahead(now, edit next_to_sound)
   }
 }
 
@@ -50,5 +60,20 @@ fn book_ahead() {
   while @performance.end() <= @tick + lead_in {
     @performance.forget(before: @tick - lead_in)
     @performance.book(editor.desk.rhythm)
+  }
+}
+
+// Sends the speaker each tick that's nearly due, from `next` on.
+fn sound_ahead(now: F64, edit next: Int) {
+  loop {
+    delay = (F64(next) - @position) * 1000.0 / F64(@ticks_a_second)
+    if delay > lookahead_ms { return }
+    for cue in @cues {
+      if cue.tick == next and not @is_muted {
+        Speaker.play(sounds.sound_of(cue.action), now + delay)
+      }
+    }
+
+    next += 1
   }
 }

@@ -20,6 +20,14 @@ pub view Theater() {
         on.input={playback.set_tempo(value)}
       />
       <span class="tempo">"{playback.ticks_a_second} ticks a second"</span>
+      <button
+        class="ghost icon"
+        aria-label="Mute"
+        aria-pressed={playback.is_muted}
+        on.click={playback.toggle_mute()}
+      >
+        <Icon name={if playback.is_muted { icons.volume_x } else { icons.volume_2 }}/>
+      </button>
     </div>
   </section>
 }
