@@ -20,6 +20,12 @@ pub table Kind | label: Str | player: Player  | tool: Tool | stay: Int | effort:
   call         | "Call"     | :caller         | :nothing   | 0         | 4
 }
 
+pub fn Kind.description(self) -> Text {
+  place = if @stay == 0 { "Stays out of the mortar" } else { "In the mortar for {@stay} ticks" }
+
+  "{place}. The {@player.label} is ready again after {@effort} ticks."
+}
+
 pub const max_actions = 16
 
 pub type Number = Int where 1 <= it <= max_actions

@@ -1,10 +1,13 @@
 // Pound, Turn and Pound: a page that works out the fastest safe rhythm for making mochi.
+import icons { Icon }
 import widgets/toasts
+import ./commands
 import ./editor
+import ./help { Help }
 import ./speaker { BrowserSpeaker, Speaker }
 import ./theater { Theater }
-import ./wheel { Wheel }
 import ./verdict_panel { VerdictPanel }
+import ./wheel { Wheel }
 import ./workbench { Workbench }
 
 with Speaker = BrowserSpeaker {}
@@ -13,16 +16,27 @@ view Page() {
   <main
     class="dark"
     class.is-contradicted={not editor.desk.is_solved()}
-    on.keydown.escape={editor.select(:nothing)}
+    on.keydown={commands.press(event)}
   >
-    <header class="masthead">
-      <h1>"Pound, Turn and Pound"</h1>
-      <p>"Say what waits for what, and the team finds its fastest safe rhythm."</p>
-    </header>
+    <Masthead/>
     <Theater/>
     <Wheel/>
     <Workbench/>
     <VerdictPanel/>
+    if commands.shows_help { <Help on.close={commands.show_help(false)}/> }
     <toasts.ToastList/>
   </main>
+}
+
+view Masthead() {
+  <header class="masthead">
+    <h1>"Pound, Turn and Pound"</h1>
+    <p>"Say what waits for what, and the team finds its fastest safe rhythm."</p>
+    <div class="row">
+      <button class="ghost" on.click={commands.show_help(true)}>
+        <Icon name={icons.circle_question_mark}/>
+        "How it works"
+      </button>
+    </div>
+  </header>
 }

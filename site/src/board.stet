@@ -99,7 +99,7 @@ view Card(action: Action) {
       @link_drag.begin(action, event.handle, on_handle: true)
     }
   >
-    <Icon name={icons.redo}/>
+    <Icon name={icons.arrow_up_right}/>
   </button>
 }
 

@@ -1,4 +1,5 @@
 // The score that's on the page, and everything that changes it.
+import extra/undo { History }
 import widgets/toasts
 import ./actions { Action, Kind, max_actions }
 import ./desk { Desk }
@@ -11,10 +12,33 @@ pub type Selection = nothing | action(Action) | wait(position: Size) | link_from
 pub var desk = Desk(Recipe.classic.score())
 pub var selection = Selection.nothing
 
+var history = History<Score>.new()
+
+pub live can_undo = @history.can_undo()
+pub live can_redo = @history.can_redo()
 pub live score = @desk.draft
 pub live has_room_for_action = @score.actions.size < max_actions
 
-fn revise(revised: Score) { @desk.revise(revised) }
+fn revise(revised: Score) {
+  if revised == @score { return }
+  @history.record(@score)
+  @desk.revise(revised)
+}
+
+pub fn undo() {
+  var restored = copy @score
+  if @history.undo(edit restored) { restore(restored) }
+}
+
+pub fn redo() {
+  var restored = copy @score
+  if @history.redo(edit restored) { restore(restored) }
+}
+
+fn restore(restored: Score) {
+  @desk.revise(restored)
+  @selection = :nothing
+}
 
 pub fn select(chosen: Selection) { @selection = chosen }
 

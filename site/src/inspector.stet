@@ -1,6 +1,6 @@
 // The strip under the board, which describes and edits whatever is selected.
 import icons { Icon }
-import ./actions { Action, Kind }
+import ./actions { Action }
 import ./editor
 import ./score { Ticks, Wait, longest_wait }
 
@@ -22,18 +22,8 @@ pub view Inspector() {
 
 view ActionDetails(action: Action) {
   <h3>{action.name()}</h3>
-  <p class="hint">{describe(action.kind)}</p>
+  <p class="hint">{action.kind.description()}</p>
   <RemoveButton/>
-}
-
-fn describe(kind: Kind) -> Text {
-  place = if kind.stay == 0 {
-    "Stays out of the mortar"
-  } else {
-    "In the mortar for {kind.stay} ticks"
-  }
-
-  "{place}. The {kind.player.label} is ready again after {kind.effort} ticks."
 }
 
 view WaitDetails(at: Size) {

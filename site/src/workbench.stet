@@ -1,4 +1,5 @@
 // The part of the page where the score is edited.
+import icons { Icon }
 import ./actions { Kind, max_actions }
 import ./board { Board, KindIcon }
 import ./editor
@@ -21,6 +22,22 @@ pub view Workbench() {
           {kind.label}
         </button>
       }
+      <button
+        class="ghost icon end"
+        aria-label="Undo"
+        disabled={not editor.can_undo}
+        on.click={editor.undo()}
+      >
+        <Icon name={icons.undo_2}/>
+      </button>
+      <button
+        class="ghost icon"
+        aria-label="Redo"
+        disabled={not editor.can_redo}
+        on.click={editor.redo()}
+      >
+        <Icon name={icons.redo_2}/>
+      </button>
     </div>
     if editor.score.actions.is_empty() {
       <p class="bare">"The mortar is waiting. Add a strike, and then a pat to turn the dough."</p>
