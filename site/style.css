@@ -66,7 +66,8 @@ h1, h2, h3, p { margin: 0; }
 .theater { grid-area: theater; }
 .wheel { grid-area: wheel; }
 .workbench { grid-area: workbench; }
-.verdict { grid-area: verdict; }
+aside { grid-area: verdict; display: flex; flex-direction: column; gap: 12px; }
+aside > :last-child { flex: 1; }
 .masthead { grid-area: masthead; }
 
 main { grid-template: "masthead" "theater" "workbench" "verdict" "wheel" / minmax(0, 1fr); }
@@ -90,5 +91,5 @@ main { grid-template: "masthead" "theater" "workbench" "verdict" "wheel" / minma
   }
 
   /* A long chain scrolls inside its panel, and doesn't stretch the stage. */
-  .verdict { contain: size; }
+  aside { contain: size; }
 }

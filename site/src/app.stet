@@ -4,6 +4,7 @@ import widgets/toasts
 import ./commands
 import ./editor
 import ./help { Help }
+import ./library { RecipeMenu, RecipeNote }
 import ./speaker { BrowserSpeaker, Speaker }
 import ./theater { Theater }
 import ./verdict_panel { VerdictPanel }
@@ -22,7 +23,7 @@ view Page() {
     <Theater/>
     <Wheel/>
     <Workbench/>
-    <VerdictPanel/>
+    <aside><RecipeNote/><VerdictPanel/></aside>
     if commands.shows_help { <Help on.close={commands.show_help(false)}/> }
     <toasts.ToastList/>
   </main>
@@ -33,6 +34,8 @@ view Masthead() {
     <h1>"Pound, Turn and Pound"</h1>
     <p>"Say what waits for what, and the team finds its fastest safe rhythm."</p>
     <div class="row">
+      <RecipeMenu title="Rhythms" shows_puzzles={false}/>
+      <RecipeMenu title="Puzzles" shows_puzzles={true}/>
       <button class="ghost" on.click={commands.show_help(true)}>
         <Icon name={icons.circle_question_mark}/>
         "How it works"

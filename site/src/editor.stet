@@ -9,34 +9,52 @@ import ./score { Score, Wait, max_waits }
 // `link_from` is a wait that has its first action, while the player picks its second.
 pub type Selection = nothing | action(Action) | wait(position: Size) | link_from(Action)
 
+// What Undo goes back to: a score, and the recipe that it began as.
+data Version { score: Score, recipe: Recipe? }
+
 pub var desk = Desk(Recipe.classic.score())
+pub var recipe: Recipe? = :classic
 pub var selection = Selection.nothing
 
-var history = History<Score>.new()
+var history = History<Version>.new()
 
 pub live can_undo = @history.can_undo()
 pub live can_redo = @history.can_redo()
 pub live score = @desk.draft
+live version = Version { score: @score, recipe: @recipe }
 pub live has_room_for_action = @score.actions.size < max_actions
 
-fn revise(revised: Score) {
-  if revised == @score { return }
-  @history.record(@score)
-  @desk.revise(revised)
+fn revise(revised: Score) { record(Version { score: revised, recipe: @recipe }) }
+
+// Replaces the whole score, as one step that can be undone.
+pub fn open(opened: Score, source: Recipe?) {
+  record(Version { score: opened, recipe: source })
+  @selection = :nothing
+}
+
+fn record(next: Version) {
+  if next == @version { return }
+  @history.record(@version)
+  show(next)
+}
+
+fn show(next: Version) {
+  @desk.revise(next.score)
+  @recipe = next.recipe
 }
 
 pub fn undo() {
-  var restored = copy @score
+  var restored = copy @version
   if @history.undo(edit restored) { restore(restored) }
 }
 
 pub fn redo() {
-  var restored = copy @score
+  var restored = copy @version
   if @history.redo(edit restored) { restore(restored) }
 }
 
-fn restore(restored: Score) {
-  @desk.revise(restored)
+fn restore(restored: Version) {
+  show(restored)
   @selection = :nothing
 }
 

@@ -3,6 +3,7 @@ import ./editor
 import ./performance { Performance }
 import ./sounds
 import ./speaker { Speaker }
+import ./tempo { Tempo }
 
 // A swing begins before its blow lands, so each cycle is booked this many ticks early.
 const lead_in = 5
@@ -12,11 +13,6 @@ const longest_frame_ms = 100.0
 
 // Sounds are sent this far ahead, which is longer than any frame, so that each starts on time.
 const lookahead_ms = 120.0
-
-pub const slowest = 4
-pub const fastest = 24
-
-pub type Tempo = Int where slowest <= it <= fastest
 
 pub var is_playing = false
 pub var is_muted = false

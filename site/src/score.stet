@@ -136,3 +136,15 @@ pub fn Score.remove_wait(edit self, position: Size) {
 
   @waits.remove(position)
 }
+
+// Whether moving the other score's cards could have made this one.
+pub fn Score.is_reordering_of(self, other: Score) -> Bool {
+  @actions.size == other.actions.size
+    and @actions.all(action => other.actions.has(action))
+    and @waits.map(wait => @meaning_of(wait)) == other.waits.map(wait => other.meaning_of(wait))
+}
+
+// What a wait asks for, wherever its cards are.
+fn Score.meaning_of(self, wait: Wait) -> (Action, Action, Ticks, Ticks?, Bool) {
+  (@actions[wait.from], @actions[wait.to], wait.least, wait.most, wait.is_for_next_turn())
+}

@@ -2,6 +2,7 @@
 import icons { Icon }
 import ./playback
 import ./stage { Stage }
+import ./tempo
 
 pub view Theater() {
   <section class="theater" aria-label="Performance">
@@ -14,8 +15,8 @@ pub view Theater() {
       <input
         type="range"
         aria-label="Ticks a second"
-        min={playback.slowest}
-        max={playback.fastest}
+        min={tempo.slowest}
+        max={tempo.fastest}
         value={playback.ticks_a_second}
         on.input={playback.set_tempo(value)}
       />

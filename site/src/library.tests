@@ -1,0 +1,44 @@
+import test_tabs { BrowserTab, css, open_tab, role }
+import ./helpers { cards }
+
+with test_tabs
+
+fn move_left(tab: BrowserTab, card: Str, places: Int) {
+  tab.press_in("Move {card}", "space")
+  for _ in 0..places { tab.press("left") }
+  tab.press("space")
+}
+
+test "a recipe brings its tempo, and undo brings back the work that it replaced" {
+  tab = open_tab("/")
+  tab.click("Add Counter")
+  before = cards(tab)
+  tab.click("Rhythms")
+  tab.click(role(:menuitem, "Nara express"))
+  expect tab.texts(css(".pace")) == ["270 blows a minute"]
+  expect tab.texts(css(".note h2")) == ["Nara express"]
+  tab.click("Undo")
+  expect cards(tab) == before and tab.texts(css(".note h2")) == ["Pound, turn and pound"]
+}
+
+test "a puzzle is solved by moving cards, and leads to the next" {
+  tab = open_tab("/")
+  tab.click("Puzzles")
+  tab.click(role(:menuitem, "Take turns"))
+  move_left(tab, "Counter 1", 1)
+  expect tab.is_visible("Reach 12 ticks, only by moving the cards.")
+  move_left(tab, "Pat 1", 2)
+  expect tab.is_visible("Solved! No order beats 12 ticks.")
+  tab.click("Next puzzle")
+  expect tab.texts(css(".note h2")) == ["Let it soak"]
+}
+
+test "a puzzle can't be won by loosening its waits" {
+  tab = open_tab("/")
+  tab.click("Puzzles")
+  tab.click(role(:menuitem, "Let it soak"))
+  tab.click("Try 8 for Splash 1 → Strike 2")
+  expect tab.is_visible("It only counts with its own cards and waits.")
+  tab.click("Start over")
+  expect tab.is_visible("Reach 13 ticks, only by moving the cards.")
+}
