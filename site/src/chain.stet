@@ -17,6 +17,8 @@ pub fn Bound.wait(self) -> Size? {
   }
 }
 
+pub fn Bound.is_maximum(self) -> Bool { @cause is :maximum(_) }
+
 // In cycle number n, action i lands on tick `n * period + starts[i]`.
 pub data Timing { period: Int, starts: List<Int> }
 

@@ -33,18 +33,16 @@ fn passage(score: Score, chain: [Bound]) -> Passage {
 fn in_reading_order(chain: [Bound]) -> List<Bound> {
   best = List.filled_by(chain.size, i => i).min_by(i => {
     before = chain[(i + chain.size - 1) % chain.size]
-    (is_maximum(chain[i]), not is_maximum(before), chain[i].from)
+    (chain[i].is_maximum(), not before.is_maximum(), chain[i].from)
   })
 
   first = best else return []
   chain[first..] + chain[..first]
 }
 
-fn is_maximum(bound: Bound) -> Bool { bound.cause is :maximum(_) }
-
 // A maximum is told in the direction of its wait, though the chain runs through it backward.
 fn step(score: Score, bound: Bound) -> Step {
-  (from, to) = if is_maximum(bound) { (bound.to, bound.from) } else { (bound.from, bound.to) }
+  (from, to) = if bound.is_maximum() { (bound.to, bound.from) } else { (bound.from, bound.to) }
   Step {
     route: score.route(from, to),
     reason: match bound.cause {
@@ -52,7 +50,7 @@ fn step(score: Score, bound: Bound) -> Step {
       :maximum(_) => "Your maximum"
       :spacing => why_spaced(score.actions[from].kind, score.actions[to].kind)
     },
-    amount: if is_maximum(bound) { "≤ {-bound.ticks}" } else { "≥ {bound.ticks}" },
+    amount: if bound.is_maximum() { "≤ {-bound.ticks}" } else { "≥ {bound.ticks}" },
     reaches_next_cycle: bound.laps != 0,
     cause: bound.cause,
   }
@@ -73,8 +71,8 @@ table why_busy(kind: Kind) -> Str {
 
 fn conclusion(score: Score, chain: [Bound]) -> Text {
   (ticks, laps) = (ticks_of(chain), laps_of(chain))
-  needed = chain.filter(bound => not is_maximum(bound)).map(bound => bound.ticks)
-  allowed = chain.filter(is_maximum).map(bound => -bound.ticks)
+  needed = chain.filter(bound => not bound.is_maximum()).map(bound => bound.ticks)
+  allowed = chain.filter(bound => bound.is_maximum()).map(bound => -bound.ticks)
   if laps > 0 {
     "{sum(needed, allowed)}{spread(laps)}, so a cycle takes at least {ticks.ceil_div(laps)}."
   } else if laps < 0 and ticks <= laps {

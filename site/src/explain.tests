@@ -40,6 +40,16 @@ test "a contradiction is told forward, and ends on the maximum that it breaks" {
   ]
 }
 
+test "of several contradictions, one with a single maximum and a single chain is told" {
+  expect told("s1.c1.p1.k1.w1.s2.p2_0-2-7.1-5-2-3.4-3-6-7n.2-5-5.3-6-2-3.5-4-4n") == [
+    "Counter 1 → Splash 1 ≥ 2: The mallet has to get out",
+    "Splash 1 → Strike 2 ≥ 3: The hand has to get out",
+    "Strike 2 → Pat 2 ≥ 2: The mallet has to get out",
+    "Counter 1 → Pat 2 ≤ 3: Your maximum",
+    "This needs at least 2 + 3 + 2 = 7 ticks, but allows at most 3 ticks.",
+  ]
+}
+
 test "a wait against the order of the cards goes round in a circle" {
   expect told("s1.c1_1-0-1") == [
     "Strike 1 → Call 1 ≥ 0: The cards are in this order",

@@ -20,6 +20,8 @@ pub fn fastest(count: Size, bounds: [Bound]) -> Outcome {
     }
   }
 
+  if simplest_clash(count, bounds) is some(clash) { return :stuck([], clash) }
+
   var period = 1, floor = List<Bound>()
   loop {
     invariant period >= 1 and every shorter in 1..period { rules_out(floor, bounds, shorter) }
@@ -52,12 +54,35 @@ spec fn is_sound(attempt: Attempt, count: Size, bounds: [Bound], period: Int) ->
   }
 }
 
+// Looks for a single maximum that's broken within one cycle, since that's the easiest contradiction
+// to understand. Of those, it gives the shortest chain that it finds.
+fn simplest_clash(count: Size, bounds: [Bound]) -> List<Bound>? {
+  require every bound in bounds { bound.from < count and bound.to < count }
+  claim if result is some(clash) {
+    rules_out(clash, bounds, 1) and clash.sum(step => step.laps) == 0
+  }
+
+  forward = bounds.filter(bound => bound.laps == 0 and not bound.is_maximum())
+  var simplest: List<Bound>? = none
+  for bound in bounds {
+    invariant if simplest is some(clash) {
+      rules_out(clash, bounds, 1) and clash.sum(step => step.laps) == 0
+    }
+
+    if bound.laps != 0 or not bound.is_maximum() { continue }
+    :overrun(found) = settle(count, (copy forward) + [bound], 1) else continue
+    if simplest is not some(clash) or found.size < clash.size { simplest = found }
+  }
+
+  simplest
+}
+
 // A chain that only runs forward is the easiest to follow, so maximum waits are left out at first.
 fn try_period(count: Size, bounds: [Bound], period: Int) -> Attempt {
   require every bound in bounds { bound.from < count and bound.to < count }
   claim is_sound(result, count, bounds, period)
 
-  forward = bounds.filter(bound => bound.cause is not :maximum(_))
+  forward = bounds.filter(bound => not bound.is_maximum())
   if settle(count, forward, period) is :overrun(found) { return :overrun(found) }
   settle(count, bounds, period)
 }
