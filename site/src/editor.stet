@@ -1,9 +1,10 @@
 // The score that's on the page, and everything that changes it.
+import storage
 import extra/undo { History }
 import widgets/toasts
 import ./actions { Action, Kind, max_actions }
-import ./desk { Desk }
 import ./recipes { Recipe }
+import ./saved { Saved }
 import ./score { Score, Wait, max_waits }
 
 // `link_from` is a wait that has its first action, while the player picks its second.
@@ -12,8 +13,15 @@ pub type Selection = nothing | action(Action) | wait(position: Size) | link_from
 // What Undo goes back to: a score, and the recipe that it began as.
 data Version { score: Score, recipe: Recipe? }
 
-pub var desk = Desk(Recipe.classic.score())
-pub var recipe: Recipe? = :classic
+live store = storage.slot(
+  "score",
+  Saved.first_visit(),
+  from_text: saved.read,
+  on.outside_change: follow_other_tab(),
+)
+
+pub var desk = @store.value.desk()
+pub var recipe = @store.value.source()
 pub var selection = Selection.nothing
 
 var history = History<Version>.new()
@@ -41,6 +49,15 @@ fn record(next: Version) {
 fn show(next: Version) {
   @desk.revise(next.score)
   @recipe = next.recipe
+  @store.set(Saved.of(@desk, @recipe))
+}
+
+// The history is cleared, so that Undo can't erase what the other tab did.
+fn follow_other_tab() {
+  @desk = @store.value.desk()
+  @recipe = @store.value.source()
+  @selection = :nothing
+  @history.clear()
 }
 
 pub fn undo() {

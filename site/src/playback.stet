@@ -1,4 +1,5 @@
 // Runs the clock, and books the editor's rhythm a cycle at a time.
+import storage
 import ./editor
 import ./performance { Performance }
 import ./sounds
@@ -16,12 +17,14 @@ const lookahead_ms = 120.0
 
 pub var is_playing = false
 pub var is_muted = false
-pub var ticks_a_second: Tempo = 12
 pub var performance = Performance()
 
 // The tick that's being played, with the fraction of it that has gone by.
 pub var position = F64(-lead_in)
 
+live saved_tempo = storage.slot("tempo", Tempo(12))
+
+pub live ticks_a_second = @saved_tempo.value
 pub live cues = @performance.cues()
 pub live tick = @position.floor().to_int() else panic("the clock has run out")
 
@@ -37,7 +40,7 @@ pub fn toggle() {
 
 pub fn toggle_mute() { @is_muted = not @is_muted }
 
-pub fn set_tempo(tempo: Tempo) { @ticks_a_second = tempo }
+pub fn set_tempo(tempo: Tempo) { @saved_tempo.set(tempo) }
 
 task perform {
   run while @is_playing

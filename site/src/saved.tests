@@ -1,0 +1,43 @@
+import test_tabs { css, open_blank_tab, open_tab }
+import ./helpers { cards }
+
+with test_tabs
+
+test "a reload keeps the tempo, a contradiction, and the last valid rhythm behind it" {
+  tab = open_tab("/")
+  tab.type("Ticks a second", "20")
+  tab.click("Try 4 for Splash 1 → Strike 1")
+  tab.click("Wait Call 1 → Strike 2: 2–3")
+  tab.type("The minimum in ticks", "7")
+  tab.press("enter")
+  tab.reload()
+  expect tab.is_visible("Wait Call 1 → Strike 2: 7–3")
+  expect tab.texts(css(".period")) == ["15"]
+  expect tab.texts(css(".pace")) == ["Last valid: 160 blows a minute"]
+  expect tab.texts(css(".note h2")) == ["Pound, turn and pound"]
+}
+
+test "two tabs edit one score, and neither can undo the other's work" {
+  (first, second) = (open_tab("/"), open_tab("/"))
+  first.click("Add Counter")
+  first.click("Wait Splash 1 → Strike 1, next cycle: 5+")
+  second.click("Strike 1")
+  second.click("Remove")
+  expect cards(first) == cards(second) and cards(first).size == 5
+  expect first.is_disabled("Undo") and first.count(css(".inspector h3")) == 0
+}
+
+test "a damaged save gives way to the first score" {
+  tab = open_blank_tab()
+  tab.store(:local, "score", each("nonsense", `{"draft":"s1_0-9-1","last_valid":"_"}`))
+  tab.visit("/")
+  expect tab.texts(css(".period")) == ["16"]
+}
+
+test "the page goes on working when nothing can be saved" {
+  tab = open_tab("/")
+  tab.set_storage_full(true)
+  tab.click("Try 4 for Splash 1 → Strike 1")
+  tab.type("Ticks a second", "20")
+  expect tab.texts(css(".pace")) == ["160 blows a minute"]
+}
