@@ -1,15 +1,19 @@
 // Pound, Turn and Pound: a page that works out the fastest safe rhythm for making mochi.
 import icons { Icon }
+import site
 import widgets/toasts
 import ./commands
 import ./editor
 import ./help { Help }
 import ./library { RecipeMenu, RecipeNote }
+import ./sharing { ShareButton }
 import ./speaker { BrowserSpeaker, Speaker }
 import ./theater { Theater }
 import ./verdict_panel { VerdictPanel }
 import ./wheel { Wheel }
 import ./workbench { Workbench }
+
+const config = site.Config { base: "./" }
 
 with Speaker = BrowserSpeaker {}
 
@@ -36,6 +40,7 @@ view Masthead() {
     <div class="row">
       <RecipeMenu title="Rhythms" shows_puzzles={false}/>
       <RecipeMenu title="Puzzles" shows_puzzles={true}/>
+      <ShareButton/>
       <button class="ghost" on.click={commands.show_help(true)}>
         <Icon name={icons.circle_question_mark}/>
         "How it works"

@@ -1,0 +1,44 @@
+// A link carries a whole score and its tempo, so sharing needs no server.
+import browser
+import icons { Icon }
+import router
+import widgets/toasts
+import ./editor
+import ./notation
+import ./playback
+import ./tempo { Tempo }
+
+pub view ShareButton() {
+  <button class="ghost" on.click={copy_link()}><Icon name={icons.link}/>"Copy link"</button>
+}
+
+action copy_link() {
+  skip if running
+
+  address = window.location.origin + window.location.pathname
+  link = "{address}?score={notation.write(editor.score)}&tempo={playback.ticks_a_second}"
+  if await Clipboard.write(link) {
+    toasts.show("Copied a link to this score.", kind: :success)
+  } else {
+    toasts.show("This browser wouldn't copy the link, so here it is: {link}", duration: 0s)
+  }
+}
+
+task open_link {
+  written = router.query("score") else return
+  if notation.read(written) is some(score) {
+    if score != editor.score {
+      editor.open(score, none)
+      toasts.show("Opened a shared score. Undo brings back your own.")
+    }
+
+    if shared_tempo() is some(shared) { playback.set_tempo(shared) }
+  } else {
+    toasts.show("That link doesn't hold a whole score.", kind: :error)
+  }
+
+  // Otherwise a reload would open the link again, over whatever has been done since.
+  router.replace("/")
+}
+
+fn shared_tempo() -> Tempo? { Tempo.of(try (try router.query("tempo")).to_int()) }

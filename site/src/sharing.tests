@@ -1,0 +1,31 @@
+import test_tabs { css, open_tab }
+import ./helpers { cards }
+
+with test_tabs
+
+test "a friend who opens the link gets the same score and tempo" {
+  tab = open_tab("/")
+  tab.click("Add Counter")
+  tab.type("Ticks a second", "20")
+  tab.click("Copy link")
+  (_, some(query)) = (tab.copied() else "").cut('?') else panic("no link was copied")
+  friend = open_tab("/?{query}", browser: "friend")
+  expect cards(friend) == cards(tab) and friend.texts(css(".pace")) == ["225 blows a minute"]
+}
+
+test "a link can be undone, and a reload doesn't open it again" {
+  tab = open_tab("/")
+  tab.click("Add Counter")
+  own = cards(tab)
+  tab.visit("/?score=s1.p1_0-1-9&tempo=1000")
+  expect cards(tab) == ["Strike 1 tick 0", "Pat 1 tick 9"] and tab.value("Ticks a second") == "12"
+  tab.click("Undo")
+  tab.reload()
+  expect cards(tab) == own
+}
+
+test "a link that was cut short says so, and changes nothing" {
+  tab = open_tab("/?score=s1.p1_0-1")
+  expect tab.is_visible("That link doesn't hold a whole score.")
+  expect tab.texts(css(".period")) == ["16"] and tab.is_disabled("Undo")
+}
