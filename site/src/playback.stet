@@ -17,6 +17,7 @@ const lookahead_ms = 120.0
 
 pub var is_playing = false
 pub var is_muted = false
+pub var blows_landed = 0
 pub var performance = Performance()
 
 // The tick that's being played, with the fraction of it that has gone by.
@@ -48,8 +49,10 @@ task perform {
   var last_frame = await Window.next_frame(), next_to_sound = 0
   loop {
     now = await Window.next_frame()
+    last_tick = @tick
     @position += min(now - last_frame, longest_frame_ms) * F64(@ticks_a_second) / 1000.0
     last_frame = now
+    @blows_landed += @cues.count(cue => cue.action.kind.tool == :mallet and last_tick < cue.tick <= @tick)
     book_ahead()
     sound_ahead(now, edit next_to_sound)
   }

@@ -20,3 +20,16 @@
 
 .bubble path { fill: #fffaf0; }
 .bubble text { fill: #c23b45; font: 700 20px var(--font-heading); text-anchor: middle; }
+
+.cake { fill: #fffdf7; stroke: #262a58; stroke-width: 0.8; }
+.cake.pink { fill: #f9c4dc; }
+.cake.green { fill: #b5dd9a; }
+.tally { fill: #fffaf0; font-size: 13px; font-weight: 700; text-anchor: middle; }
+
+@media (prefers-reduced-motion: no-preference) {
+  .cake { animation: toss 500ms ease-in; }
+}
+
+@keyframes toss {
+  from { translate: 0 -70px; opacity: 0; }
+}

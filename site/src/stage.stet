@@ -5,6 +5,14 @@ import ./playback
 import ./pose
 import ./rabbits { Caller, Pounder, Turner }
 
+const blows_a_cake = 12
+
+// Where each cake goes on the pile, from the bottom row up.
+const pile = [
+  (-27, 0), (-9, 0), (9, 0), (27, 0), (-18, -12), (0, -12), (18, -12), (-9, -24), (9, -24),
+  (0, -36),
+]
+
 fn reach(player: Player) -> F64 { pose.reach(playback.cues, player, playback.position) }
 
 fn echo(kind: Kind) -> pose.Echo? { pose.echo(playback.cues, kind, playback.position) }
@@ -39,6 +47,7 @@ pub view Stage() {
       <Turner reach={reach(:turner)} is_dozing={is_dozing(:turner)}/>
     </g>
     <Bucket/>
+    <Tray cakes={playback.blows_landed / blows_a_cake}/>
     for kind in [Kind.strike, :counter] {
       if echo(kind) is some(blow) { <Spray progress={blow.progress} class="flour"/> }
     }
@@ -95,6 +104,26 @@ view Bucket() {
     <path class="trunk" d="M-18 0L-15 22Q0 28 15 22L18 0Z"/>
     <ellipse class="rim" rx="18" ry="6"/>
     <ellipse class="water" rx="14" ry="4"/>
+  </g>
+}
+
+view Tray(cakes: Int) {
+  <g transform="translate(582 290)">
+    <ellipse class="shade" cy="31" rx="46" ry="5"/>
+    for i, (x, y) in pile[..min(cakes, pile.size)] key i {
+      <ellipse
+        class="cake"
+        class.pink={i % 3 == 1}
+        class.green={i % 3 == 2}
+        cx={x}
+        cy={y}
+        rx="10"
+        ry="8"
+      />
+    }
+    <path class="trunk" d="M-38 10h76l3 21h-82Z"/>
+    <rect class="rim" x="-45" y="5" width="90" height="7" rx="3"/>
+    <text class="tally" y="26">{cakes.with_noun("cake", "cakes")}</text>
   </g>
 }
 

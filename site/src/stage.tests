@@ -28,3 +28,17 @@ test "a rabbit with nothing to do dozes" {
   tab.click("Add Counter")
   expect tab.count(css(".lid")) == 0
 }
+
+test "every twelfth blow makes a cake, and the cakes outlast a rest" {
+  tab = open_tab("/")
+  tab.set_frame_rate(10)
+  tab.type("Ticks a second", "20")
+  tab.click("Start pounding")
+
+  // The twelfth blow is on tick 88, which is 4.65 seconds after the start.
+  wait(4500ms)
+  expect tab.texts(css(".tally")) == ["0 cakes"]
+  wait(400ms)
+  tab.click("Stop")
+  expect tab.texts(css(".tally")) == ["1 cake"] and tab.count(css(".cake")) == 1
+}
