@@ -6,7 +6,7 @@
 .needle { stroke: white; stroke-width: 3.5; stroke-linecap: round; filter: drop-shadow(0 0 2px black); }
 .needle.pending { opacity: 0.35; }
 
-.stretch { fill: none; rotate: -90deg; }
+.stretch { fill: none; }
 .bead .stretch { stroke: var(--kind); stroke-width: 28; }
 .bead.call .stretch { stroke-width: 22; }
 .badge-icon { color: var(--night); scale: 0.75; }
@@ -24,5 +24,5 @@ text { text-anchor: middle; }
 .pace { font-weight: 600; text-align: center; }
 
 @media (prefers-reduced-motion: no-preference) {
-  .stretch, g { transition: stroke-dasharray 250ms, stroke-dashoffset 250ms, translate 250ms; }
+  .stretch, g { transition: rotate 250ms, translate 250ms; }
 }

@@ -62,15 +62,15 @@ view Marks() {
   }
 }
 
-// A stretch of a ring. It's a dash on a circle, so that it can slide when the rhythm changes.
-view Stretch(radius: F64, from: F64, sweep: F64, ...circle) {
-  <circle
+// A stretch of a ring. It's drawn from the top and then turned, so that it can slide into place.
+view Stretch(radius: F64, from: F64, sweep: F64) {
+  (x, y) = point(sweep, radius)
+  is_large = if sweep > 180.0 { 1 } else { 0 }
+
+  <path
     class="stretch"
-    r={radius}
-    pathLength="360"
-    stroke-dasharray="{sweep.to_fixed(1)} {(360.0 - sweep).to_fixed(1)}"
-    stroke-dashoffset={(-from).to_fixed(1)}
-    ...
+    d="M0 {-radius}A{radius} {radius} 0 {is_large} 1 {x.to_fixed(1)} {y.to_fixed(1)}"
+    style.rotate="{from.round_to(1)}deg"
   />
 }
 
@@ -83,7 +83,7 @@ view Bead(action: Action, start: Int) {
 
   <g class="bead kind-{action.kind.name}" class.call={is_call}>
     <title>"{action.name()}, on tick {start}"</title>
-    <Stretch radius={radius} from={degrees(start)} sweep={max(sweep - 1.0, 0.5)}/>
+    <Stretch radius={radius} from={degrees(start)} sweep={max(sweep - 1.0, sweep / 2.0)}/>
     if sweep >= 14.0 {
       <g class="badge-icon" style.translate="{x - 9.0}px {y - 9.0}px">
         <KindIcon kind={action.kind}/>

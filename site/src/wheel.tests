@@ -12,8 +12,8 @@ test "the wheel draws each action at its tick, and as long as its stay" {
   expect tab.texts(css(".period")) == ["16"]
 
   // The splash lands on tick 11 of 16 and stays for 3, less a degree to set it apart.
-  expect tab.attribute(css(".bead.kind-splash .stretch"), "stroke-dashoffset") == "-247.5"
-  expect tab.attribute(css(".bead.kind-splash .stretch"), "stroke-dasharray") == "66.5 293.5"
+  expect tab.attribute(css(".bead.kind-splash .stretch"), "style") == "rotate: 247.5deg;"
+  expect tab.attribute(css(".bead.kind-splash .stretch"), "d") == "M0 -102A102 102 0 0 1 93.5 -40.7"
   expect tab.count(css(".bead")) == 5 and tab.count(css(".mark")) == 16
   expect tab.texts(css(".chain-link text")).sorted() == ["3", "4", "4", "5"]
 }
