@@ -59,7 +59,8 @@ h1, h2, h3, p { margin: 0; }
 
 .masthead { display: flex; flex-wrap: wrap; align-items: center; gap: 4px 16px; }
 .masthead h1 { font-size: 1.6rem; }
-.masthead > p { flex: 1; color: var(--faint); }
+.masthead > p { flex: 1 1 27rem; color: var(--faint); }
+.masthead .row { --gap: 4px; }
 
 .panel { min-width: 0; padding: 14px 16px; border-radius: 16px; background: var(--panel); }
 
@@ -90,6 +91,14 @@ main { grid-template: "masthead" "theater" "workbench" "verdict" "wheel" / minma
     min-height: min(100dvh, 960px);
   }
 
+  .masthead > p { flex-basis: 14rem; }
+
   /* A long chain scrolls inside its panel, and doesn't stretch the stage. */
   aside { contain: size; }
+}
+
+@media (width < 560px) {
+  main { gap: 8px; padding: 8px; }
+  .panel { padding: 12px; }
+  .wordy { display: none; }
 }

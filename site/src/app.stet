@@ -41,9 +41,9 @@ view Masthead() {
       <RecipeMenu title="Rhythms" shows_puzzles={false}/>
       <RecipeMenu title="Puzzles" shows_puzzles={true}/>
       <ShareButton/>
-      <button class="ghost" on.click={commands.show_help(true)}>
+      <button class="ghost" aria-label="How it works" on.click={commands.show_help(true)}>
         <Icon name={icons.circle_question_mark}/>
-        "How it works"
+        <span class="wordy">"How it works"</span>
       </button>
     </div>
   </header>

@@ -14,3 +14,26 @@ test "the waits that hold the team back are lit, and the call's wait isn't" {
   expect tab.texts(css(".below .in-chain")) == ["5+"]
   expect tab.texts(css(".arc:not(.in-chain)")) == ["2–3"]
 }
+
+test "the page fits a phone, and so does the first score" {
+  tab = open_tab("/")
+  tab.resize(375, 700)
+  tab.click("Wait Call 1 → Strike 2: 2–3")
+  expect not tab.overflows_horizontally(css("html"))
+  expect not tab.overflows_horizontally(css(".board-scroll"))
+}
+
+test "a card that's added past the edge is scrolled into view" {
+  tab = open_tab("/")
+  tab.resize(375, 700)
+  for _ in 0..3 { tab.click("Add Counter") }
+  added = tab.bounding_box("Counter 3")
+  expect added.x + added.width <= 375.0
+}
+
+test "clicking about at random breaks nothing" {
+  set_time_limit(120s)
+  tab = open_tab(each("/", "/?score=s1.c1.p1.k1_0-2-7.1-3-2-3.3-0-6-7n.2-2-0-9n"))
+  tab.set_frame_rate(5)
+  tab.run_random_steps(80)
+}

@@ -6,7 +6,7 @@
   --rise: 28px;
   position: relative;
   width: 100%;
-  min-width: calc(var(--count) * 80px);
+  min-width: calc(var(--count) * 66px);
   max-width: calc(var(--count) * 160px);
   margin-inline: auto;
 }
@@ -23,7 +23,8 @@
 .board :global(.sortable-row) {
   position: relative;
   display: block;
-  width: min(100% - 8px, 96px);
+  width: min(100% - 5px, 96px);
+  container-type: inline-size;
   margin-inline: auto;
   padding: 0;
   border: 0;
@@ -88,15 +89,22 @@
 .knob:hover { background: var(--rice); color: var(--night); }
 .knob :global(svg) { width: 14px; height: 14px; }
 
+/* A narrow card has its handle and its knob along the bottom. */
+@container (width < 84px) {
+  .action { padding-bottom: 30px; font-size: 0.72rem; }
+  .knob { top: auto; bottom: 4px; }
+  .board :global(.sortable-handle) { top: auto; bottom: 2px; }
+}
+
 /* While a wait is being drawn, the whole of each card is its target. */
 .is-linking .action { cursor: crosshair; }
-.is-linking .knob, .is-linking :global(.sortable-handle) { opacity: 0; pointer-events: none; }
+.is-linking .knob, .is-linking :global(.sortable-handle) { opacity: 0.2; pointer-events: none; }
 
 .arcs { position: relative; height: calc(max(var(--levels), 1) * var(--rise) + 24px); }
 
 /* A higher arc stands nearer the middle of its cards, so that the arcs nest without crossing. */
 .arc {
-  --inset: max(4px, 24px - var(--level) * 7px);
+  --inset: max(3px, min(24px, var(--column) * 0.2) - var(--level) * 7px);
   --line: var(--thread);
   position: absolute;
   left: calc((var(--left) + 0.5) * var(--column) + var(--inset));

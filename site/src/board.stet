@@ -55,6 +55,15 @@ fn drop_link() {
 }
 
 pub view Board() {
+  // A new card may be past the edge of a board that scrolls.
+  task show_selected_card {
+    restart on editor.selection
+
+    :action(selected) = editor.selection else return
+    await next_draw()
+    Window.scroll_into_view("card-{selected.kind.name}-{selected.number}")
+  }
+
   <div class="board-scroll">
     <div class="board" class.is-linking={@is_linking} style.--count={editor.score.actions.size}>
       <Arcs shown={@all_arcs.filter(arc => not arc.is_below)} class="above"/>
@@ -75,10 +84,14 @@ pub view Board() {
 }
 
 view Card(action: Action) {
+  tick = if editor.desk.start_of(action) is some(start) { "tick {start}" } else { "tick ?" }
+
   <button
+    id="card-{action.kind.name}-{action.number}"
     class="plain action kind-{action.kind.name}"
     class.sounding={playback.sounding.has(action)}
     aria-label={action.name()}
+    aria-description={tick}
     aria-pressed={editor.selection == :action(action) or editor.selection == :link_from(action)}
     on.click={if @is_linking { editor.link_to(action) } else { editor.select(:action(action)) }}
     on.pointerenter={if not @link_drag.is_lifted { @aim = action }}
@@ -86,9 +99,7 @@ view Card(action: Action) {
   >
     <KindIcon kind={action.kind}/>
     <strong>{action.name()}</strong>
-    <small>
-      if editor.desk.start_of(action) is some(start) { "tick {start}" } else { "tick ?" }
-    </small>
+    <small>{tick}</small>
   </button>
   <button
     class="plain knob"

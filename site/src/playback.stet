@@ -52,7 +52,9 @@ task perform {
     last_tick = @tick
     @position += min(now - last_frame, longest_frame_ms) * F64(@ticks_a_second) / 1000.0
     last_frame = now
-    @blows_landed += @cues.count(cue => cue.action.kind.tool == :mallet and last_tick < cue.tick <= @tick)
+    @blows_landed += @cues.count(
+      cue => cue.action.kind.tool == :mallet and last_tick < cue.tick <= @tick
+    )
     book_ahead()
     sound_ahead(now, edit next_to_sound)
   }

@@ -9,7 +9,9 @@ import ./playback
 import ./tempo { Tempo }
 
 pub view ShareButton() {
-  <button class="ghost" on.click={copy_link()}><Icon name={icons.link}/>"Copy link"</button>
+  <button class="ghost" aria-label="Copy link" on.click={copy_link()}>
+    <Icon name={icons.link}/><span class="wordy">"Copy link"</span>
+  </button>
 }
 
 action copy_link() {

@@ -46,7 +46,7 @@ view StepRow(step: Step) {
     <div>
       <span class="route">{step.route}</span>
       <small>
-        {step.reason} if step.reaches_next_cycle { ", next cycle" }
+        {step.reason} if step.reaches_next_cycle { " (next cycle)" }
       </small>
     </div>
     if @suggestion is some(change) {

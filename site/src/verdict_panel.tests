@@ -8,7 +8,7 @@ test "the limiting chain is listed, and adds up to the cycle" {
   expect tab.texts(css(".route"))
     == ["Strike 1 → Pat 1", "Pat 1 → Strike 2", "Strike 2 → Splash 1", "Splash 1 → Strike 1"]
   expect tab.texts(css(".amount")) == ["≥ 4", "≥ 4", "≥ 3", "≥ 5"]
-  expect tab.texts(css(".steps small")).last() == "Your minimum, next cycle"
+  expect tab.texts(css(".steps small")).last() == "Your minimum (next cycle)"
   expect tab.texts(css(".conclusion"))
     == ["4 + 4 + 3 + 5 = 16 ticks, so a cycle takes at least 16."]
 }
@@ -34,7 +34,7 @@ test "loosening the chain speeds the team up, until another chain takes over" {
   tab.click("Try 3 for Strike 1 → Pat 1")
   tab.click("Try 2 for Strike 2 → Splash 1")
   expect tab.texts(css(".verdict h2")) == ["Why 13 ticks, and no fewer?"]
-  expect tab.texts(css(".steps small")).last() == "The mallet has to go up again, next cycle"
+  expect tab.texts(css(".steps small")).last() == "The mallet has to go up again (next cycle)"
 }
 
 test "a contradiction is mended with one click" {
