@@ -100,7 +100,7 @@
 .is-linking .action { cursor: crosshair; }
 .is-linking .knob, .is-linking :global(.sortable-handle) { opacity: 0.2; pointer-events: none; }
 
-.arcs { position: relative; height: calc(max(var(--levels), 1) * var(--rise) + 24px); }
+.arcs { position: relative; height: calc(var(--levels) * var(--rise) + 22px); }
 
 /* A higher arc stands nearer the middle of its cards, so that the arcs nest without crossing. */
 .arc {
@@ -117,7 +117,7 @@
 .arc.loop { left: calc((var(--left) + 0.5) * var(--column) - 28px); width: 56px; }
 .arc.in-chain { --line: var(--chain); border-width: 3px; }
 .arc.spacing { border-style: dotted; }
-.arc.sketch { --line: var(--rice); height: calc(var(--level) * var(--rise) + 18px); border-style: dashed; }
+.arc.sketch { --line: var(--rice); height: calc(var(--level) * var(--rise) + 17px); border-style: dashed; }
 .above .arc { bottom: 4px; border-bottom: 0; border-radius: 14px 14px 0 0; }
 .below .arc { top: 4px; border-top: 0; border-radius: 0 0 14px 14px; }
 

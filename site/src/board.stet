@@ -66,7 +66,7 @@ pub view Board() {
 
   <div class="board-scroll">
     <div class="board" class.is-linking={@is_linking} style.--count={editor.score.actions.size}>
-      <Arcs shown={@all_arcs.filter(arc => not arc.is_below)} class="above"/>
+      <Arcs is_below={false}/>
       <Sortable
         class="cards"
         label="Actions in order"
@@ -78,7 +78,7 @@ pub view Board() {
       >
         view row(action) { <Card action={action}/> }
       </Sortable>
-      <Arcs shown={@all_arcs.filter(arc => arc.is_below)} class="below"/>
+      <Arcs is_below={true}/>
     </div>
   </div>
 }
@@ -123,9 +123,17 @@ pub view KindIcon(kind: Kind) {
   }
 }
 
-view Arcs(shown: List<Arc>, ...div) {
-  <div class="arcs" style.--levels={arcs.height(shown.filter(arc => arc.subject != :sketch))} ...>
-    for arc in shown key (arc.subject, arc.from, arc.to) {
+view Arcs(is_below: Bool) {
+  live shown = @all_arcs.filter(arc => arc.is_below == is_below)
+
+  // A level is kept spare for the chain's own arcs, so that the controls under the board hold still
+  // while a wait is being changed.
+  live own_arcs = arcs.lay_out(editor.score, []).filter(arc => arc.is_below == is_below)
+  live levels =
+    max(arcs.height(@own_arcs) + 1, arcs.height(@shown.filter(arc => arc.subject != :sketch)))
+
+  <div class="arcs" class.above={not is_below} class.below={is_below} style.--levels={@levels}>
+    for arc in @shown key (arc.subject, arc.from, arc.to) {
       <div
         class="arc"
         class.in-chain={arc.is_in_chain}

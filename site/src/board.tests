@@ -69,3 +69,11 @@ test "each arc runs from its first card to its second" {
   expect last.x < arc.x + arc.width < last.x + last.width
   expect tab.count(css(".below .leftward")) == 1 and tab.count(css(".above .leftward")) == 0
 }
+
+test "a score that's full of waits says so" {
+  tab = open_tab("/?score=s1.p1_0-1-2" + ".0-1-2".repeat(31))
+  tab.click("Add a wait after Pat 1")
+  tab.click("Strike 1")
+  expect tab.is_visible("A score has room for 32 waits. Remove one first.")
+    and wait_count(tab) == 32
+}

@@ -19,3 +19,7 @@ label { font-weight: inherit; }
 
 .stepper { display: flex; gap: 2px; }
 .stepper input { width: 2.6rem; padding-inline: 0; font-weight: 700; text-align: center; }
+
+@media (width >= 760px) {
+  .inspector { position: sticky; z-index: 3; bottom: 8px; }
+}

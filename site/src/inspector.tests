@@ -52,3 +52,20 @@ test "a wait can be sent into the next cycle, or removed" {
   tab.click("Remove")
   expect tab.texts(css(".below button")) == ["5+"]
 }
+
+test "a step counts from a number that was typed and not yet entered" {
+  tab = open_tab("/")
+  tab.click("Wait Strike 1 → Pat 1: 4+")
+  tab.type("The minimum in ticks", "20")
+  tab.click("Raise the minimum")
+  expect tab.is_visible("Wait Strike 1 → Pat 1: 21+")
+}
+
+test "the stepper holds still as the chain changes" {
+  tab = open_tab("/")
+  tab.resize(390, 1200)
+  tab.click("Wait Splash 1 → Strike 1, next cycle: 5+")
+  before = tab.bounding_box("Lower the minimum")
+  for _ in 0..3 { tab.click("Lower the minimum") }
+  expect tab.count(css(".below .spacing")) == 1 and tab.bounding_box("Lower the minimum") == before
+}
