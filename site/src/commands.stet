@@ -15,6 +15,9 @@ pub const all: List<Command<Verb>> = [
   Command { id: :help, label: "How it works", keys: "?" },
 ]
 
+// A Mac's Delete key is Backspace.
+const aliases: List<Command<Verb>> = [Command { id: :remove, label: "Remove", keys: "backspace" }]
+
 pub var shows_help = false
 
 var listener = shortcuts.Listener()
@@ -22,7 +25,7 @@ var listener = shortcuts.Listener()
 pub fn show_help(is_shown: Bool) { @shows_help = is_shown }
 
 pub fn press(key: KeyEvent) {
-  match @listener.press(key, all) else return {
+  match @listener.press(key, all + aliases) else return {
     :play => playback.toggle()
     :mute => playback.toggle_mute()
     :undo => editor.undo()

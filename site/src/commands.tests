@@ -8,7 +8,7 @@ test "undo brings back a card with its waits, and redo takes them away again" {
   before = cards(tab)
   expect tab.is_disabled("Undo") and tab.is_disabled("Redo")
   tab.click("Pat 1")
-  tab.press("delete")
+  tab.press(each("delete", "backspace"))
   after = cards(tab)
   tab.press("ctrl+z")
   expect cards(tab) == before and tab.is_disabled("Undo")
