@@ -23,6 +23,9 @@ pub var performance = Performance()
 // The tick that's being played, with the fraction of it that has gone by.
 pub var position = F64(-lead_in)
 
+// The first tick whose sounds haven't been sent to the speaker.
+var next_to_sound = 0
+
 live saved_tempo = storage.slot("tempo", Tempo(12))
 
 pub live ticks_a_second = @saved_tempo.value
@@ -36,6 +39,7 @@ pub fn toggle() {
   @is_playing = not @is_playing
   @performance = Performance()
   @position = F64(-lead_in)
+  @next_to_sound = 0
   if @is_playing { Speaker.wake() }
 }
 
@@ -46,7 +50,7 @@ pub fn set_tempo(tempo: Tempo) { @saved_tempo.set(tempo) }
 task perform {
   run while @is_playing
 
-  var last_frame = await Window.next_frame(), next_to_sound = 0
+  var last_frame = await Window.next_frame()
   loop {
     now = await Window.next_frame()
     last_tick = @tick
@@ -56,7 +60,7 @@ task perform {
       cue => cue.action.kind.tool == :mallet and last_tick < cue.tick <= @tick
     )
     book_ahead()
-    sound_ahead(now, edit next_to_sound)
+    sound_ahead(now)
   }
 }
 
@@ -67,17 +71,17 @@ fn book_ahead() {
   }
 }
 
-// Sends the speaker each tick that's nearly due, from `next` on.
-fn sound_ahead(now: F64, edit next: Int) {
+// Sends the speaker each tick that's nearly due.
+fn sound_ahead(now: F64) {
   loop {
-    delay = (F64(next) - @position) * 1000.0 / F64(@ticks_a_second)
+    delay = (F64(@next_to_sound) - @position) * 1000.0 / F64(@ticks_a_second)
     if delay > lookahead_ms { return }
     for cue in @cues {
-      if cue.tick == next and not @is_muted {
+      if cue.tick == @next_to_sound and not @is_muted {
         Speaker.play(sounds.sound_of(cue.action), now + delay)
       }
     }
 
-    next += 1
+    @next_to_sound += 1
   }
 }
