@@ -20,6 +20,9 @@ pub table Kind | label: Str | player: Player  | tool: Tool | stay: Int | effort:
   call         | "Call"     | :caller         | :nothing   | 0         | 4
 }
 
+// Whatever goes into the mortar takes up time there, or the rules that keep hands safe would be empty.
+claim every kind: Kind { (kind.tool == :nothing) == (kind.stay <= 0) }
+
 pub fn Kind.description(self) -> Text {
   place = if @stay == 0 { "Stays out of the mortar" } else { "In the mortar for {@stay} ticks" }
 
