@@ -20,7 +20,8 @@ pub table Kind | label: Str | player: Player  | tool: Tool | stay: Int | effort:
   call         | "Call"     | :caller         | :nothing   | 0         | 4
 }
 
-// Whatever goes into the mortar takes up time there, or the rules that keep hands safe would be empty.
+// Whatever goes into the mortar takes up time there, or the rules that keep hands safe would be
+// empty.
 claim every kind: Kind { (kind.tool == :nothing) == (kind.stay <= 0) }
 
 pub fn Kind.description(self) -> Text {

@@ -68,10 +68,7 @@ pub fn solve(score: Score) -> Verdict {
   }
 
   match solver.fastest(score.actions.size, bounds_of(score)) {
-    :timed(timing, floor) => {
-      proof bounds_are_the_rules(score, timing)
-      :solved(Rhythm { score, timing }, floor)
-    }
+    :timed(timing, floor) => :solved(Rhythm { score, timing }, floor)
     :stuck(floor, ceiling) => :contradiction(floor, ceiling)
   }
 }
@@ -169,6 +166,7 @@ pub proof fn no_hand_is_struck(
   claim not (is_in_mortar(rhythm.score.actions[hand], rhythm.timing.starts[hand], tick)
     and is_in_mortar(rhythm.score.actions[mallet], blow, tick))
 
+  // Each leaves room for the other's next turn, and turns in other cycles are further off still.
   prove keeps_spacing(rhythm.score, rhythm.timing, hand, mallet)
-  prove keeps_spacing(rhythm.score, rhythm.timing, mallet, hand)
+    and keeps_spacing(rhythm.score, rhythm.timing, mallet, hand)
 }

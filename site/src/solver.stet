@@ -98,13 +98,10 @@ fn settle(count: Size, bounds: [Bound], period: Int) -> Attempt {
 
   var places = List.filled(count, Place {})
   loop {
-    invariant places.size == count
     invariant every at in 0..count { is_explained(places[at], at, places, bounds, period) }
 
     var has_moved = false
     for done, bound in bounds {
-      invariant places.size == count
-      invariant every at in 0..count { is_explained(places[at], at, places, bounds, period) }
       invariant has_moved or every kept in bounds[..done] {
         places[kept.from].start + kept.ticks - kept.laps * period <= places[kept.to].start
       }
@@ -156,7 +153,5 @@ proof fn extends(bound: Bound, pushed: Place, places: [Place], bounds: [Bound], 
   prove every i in 0..=trail.size {
     excess(pushed.trail[i..], period)
       == excess(trail[i..], period) + bound.ticks - bound.laps * period
-  } by {
-    prove pushed.trail[i..] == trail[i..] + [bound]
   }
 }
