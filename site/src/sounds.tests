@@ -22,7 +22,8 @@ test "the sounds can be told apart by their pitch" {
   expect brightness(:strike) < brightness(:counter) < brightness(:pat) < brightness(:splash)
 }
 
-test "calls take the shouts in turn" {
+test "a counter has its own sound, and calls take the shouts in turn" {
+  expect sound_of(Action { kind: :counter, number: 2 }) == :counter
   expect sound_of(Action { kind: :call, number: 2 }) == :shout(:hai)
   expect sound_of(Action { kind: :call, number: 4 }) == :shout(:yoisho)
 }

@@ -42,3 +42,11 @@ test "every twelfth blow makes a cake, and the cakes outlast a rest" {
   tab.click("Stop")
   expect tab.texts(css(".tally")) == ["1 cake"] and tab.count(css(".cake")) == 1
 }
+
+test "a counter is struck by the second pounder alone" {
+  tab = open_tab("/?score=k1.s1_0-1-4&tempo=5")
+  tab.click("Start pounding")
+  wait(1100ms)
+  expect touches_dough(tab, ".kind-counter .mallet")
+  expect not touches_dough(tab, ".kind-strike .mallet")
+}

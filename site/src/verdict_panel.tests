@@ -46,3 +46,11 @@ test "a contradiction is mended with one click" {
   tab.click("Make it 7 for Call 1 → Strike 2")
   expect tab.texts(css(".verdict h2")) == ["Why 19 ticks, and no fewer?"]
 }
+
+test "a cycle that has to be both long and short is listed as two chains" {
+  tab = open_tab("/?score=s1_0-0-0-5n")
+  expect tab.texts(css(".steps small"))
+    == ["The mallet has to go up again (next cycle)", "Your maximum (next cycle)"]
+  expect tab.texts(css(".conclusion"))
+    == ["6 ticks, so a cycle takes at least 6.", "5 ticks, so a cycle takes at most 5."]
+}

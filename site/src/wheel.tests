@@ -57,3 +57,11 @@ test "during a contradiction the wheel keeps the last valid rhythm" {
   expect tab.texts(css(".period")) == ["16"] and tab.count(css(".chain-link")) == 0
   expect tab.texts(css(".pace")) == ["Last valid: 90 blows a minute"]
 }
+
+test "each link of the chain begins at its own action" {
+  tab = open_tab("/?score=s1.p1_0-1-3.1-0-9n")
+
+  // The pat lands a quarter of the way round, and a link begins a little after its action.
+  expect tab.texts(css(`.chain-link:has([style*="rotate: 1.5deg"])`)) == ["3"]
+  expect tab.texts(css(`.chain-link:has([style*="rotate: 91.5deg"])`)) == ["9"]
+}
