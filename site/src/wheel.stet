@@ -117,6 +117,9 @@ view ChainLink(bound: Bound) {
 
 view Needle() {
   cycle = @playing_cycle else return
+
+  if cycle.rhythm.score.actions.is_empty() { return }
+
   turned = min((playback.position - F64(cycle.origin)) / F64(cycle.rhythm.timing.period), 1.0)
 
   <line

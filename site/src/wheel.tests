@@ -65,3 +65,13 @@ test "each link of the chain begins at its own action" {
   expect tab.texts(css(`.chain-link:has([style*="rotate: 1.5deg"])`)) == ["3"]
   expect tab.texts(css(`.chain-link:has([style*="rotate: 91.5deg"])`)) == ["9"]
 }
+
+test "an empty score has no needle to spin" {
+  tab = open_tab("/?score=_")
+  tab.click("Start pounding")
+  wait(1s)
+  expect tab.count(css(".needle")) == 0
+  tab.click("Add Strike")
+  wait(1s)
+  expect tab.count(css(".needle")) == 1
+}

@@ -43,7 +43,7 @@ pub view Workbench() {
       <p class="bare">"The mortar is waiting. Add a strike, and then a pat to turn the dough."</p>
     } else {
       <Board/>
+      <Inspector/>
     }
-    <Inspector/>
   </section>
 }
