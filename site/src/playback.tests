@@ -85,3 +85,31 @@ test "a hidden tab pauses, and doesn't catch up in a burst" {
   wait(150ms)
   expect heard().map(((sound, _)) => sound) == [:strike, :pat]
 }
+
+// A cycle of 22, with the strike on 0, and the pat and call on 20. The next pat waits 20 ticks
+// after the call.
+const slow_pat = "s1.p1.c1_0-1-20.1-0-2n.2-1-20n"
+
+// Starts a score at ten ticks a second, and plays it up to its first tick.
+fn start_score(written: Str) -> BrowserTab {
+  tab = open_tab("/?score={written}&tempo=10")
+  tab.click("Start pounding")
+  wait(550ms)
+  tab
+}
+
+fn wait_ticks(count: Int) { wait(100ms * count) }
+
+fn set_minimum(tab: BrowserTab, arc: Str, ticks: Int) {
+  tab.click("Wait {arc}")
+  tab.type("The minimum in ticks", "{ticks}")
+  tab.press("enter")
+}
+
+test "a wait into the next cycle holds when another wait is lowered" {
+  tab = start_score(slow_pat)
+  set_minimum(tab, "Strike 1 → Pat 1: 20+", 2)
+  wait_ticks(58)
+  expect times_of(:pat) == [20.0, 40.0] and times_of(:shout(:yoisho)) == [20.0, 40.0]
+  expect times_of(:strike) == [0.0, 38.0, 58.0]
+}
