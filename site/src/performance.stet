@@ -2,6 +2,7 @@
 // the next, and a change must be as safe as the rhythms on either side of it.
 import ./actions { Action, spacing }
 import ./rhythm { Rhythm, is_in_mortar }
+import ./score { Wait }
 
 pub data Cycle { rhythm: Rhythm, origin: Int }
 
@@ -25,9 +26,25 @@ spec fn leaves_room(earlier: Cycle, rhythm: Rhythm, origin: Int) -> Bool {
   }
 }
 
+// Each wait that reaches out of a cycle ends on the card of the same name in the next, if there is
+// one, and no sooner than the minimum that it began with.
+spec fn keeps_minimums(earlier: Cycle, rhythm: Rhythm, origin: Int) -> Bool {
+  every wait in earlier.rhythm.score.waits {
+    every j, action in rhythm.score.actions {
+      if wait.reaches_next_cycle and action == earlier.rhythm.score.actions[wait.to] {
+        earlier.origin + earlier.rhythm.timing.starts[wait.from] + wait.least
+          <= origin + rhythm.timing.starts[j]
+      }
+    }
+  }
+}
+
 pub type Performance { pub readonly cycles: List<Cycle> = [] }
   claim every j, later in @cycles {
     every earlier in @cycles[..j] { leaves_room(earlier, later.rhythm, later.origin) }
+  }
+  claim every j in 1..@cycles.size {
+    keeps_minimums(@cycles[j - 1], @cycles[j].rhythm, @cycles[j].origin)
   }
 
 pub fn Performance.new() -> Performance { Performance {} }
@@ -97,4 +114,25 @@ pub proof fn no_hand_is_struck(performance: Performance, hand: Cue, mallet: Cue,
   require performance.cues().has(mallet) and mallet.action.kind.tool == :mallet
   claim not (is_in_mortar(hand.action, hand.tick, tick)
     and is_in_mortar(mallet.action, mallet.tick, tick))
+}
+
+// Whichever cycle a wait begins in, and whatever is played next, the card that it's for lands no
+// sooner than its minimum.
+pub proof fn no_wait_is_cut_short(
+  performance: Performance,
+  cycle: Size,
+  wait: Wait,
+  first: Cue,
+  second: Cue,
+) {
+  require cycle + wait.laps() < performance.cycles.size
+
+  spec began = performance.cycles[cycle]
+
+  require began.rhythm.score.waits.has(wait)
+  require began.cues().has(first) and first.action == began.rhythm.score.actions[wait.from]
+  require performance.cycles[cycle + wait.laps()].cues().has(second)
+    and second.action == began.rhythm.score.actions[wait.to]
+
+  claim second.tick - first.tick >= wait.least
 }
