@@ -52,27 +52,62 @@ pub fn Performance.new() -> Performance { Performance {} }
 // The tick up to which it's known what will be played.
 pub fn Performance.end(self) -> Int { @cycles.last()?.end() else 0 }
 
-// Adds a cycle. A new rhythm is held back if it would crowd the end of the old one, but the same
+// The rhythm may be played next from this tick.
+spec fn may_start(cycles: [Cycle], rhythm: Rhythm, origin: Int) -> Bool {
+  (every cycle in cycles { leaves_room(cycle, rhythm, origin) }) and match cycles.last() {
+    some(last) => origin >= last.end() and keeps_minimums(last, rhythm, origin)
+    none => origin >= 0
+  }
+}
+
+// Adds a cycle on the first tick that it may start. A new rhythm may be held back, but the same
 // rhythm never is, so its waits into the next cycle hold exactly.
 pub fn Performance.book(edit self, rhythm: Rhythm) {
   claim @cycles.size == old @cycles.size + 1 and @cycles[..@cycles.size - 1] == old @cycles
   claim @cycles[@cycles.size - 1].rhythm == rhythm
   claim @cycles[@cycles.size - 1].origin >= old @end()
+  claim every tick: Int {
+    may_start(old @cycles, rhythm, tick) == (tick >= @cycles[@cycles.size - 1].origin)
+  }
+
   claim if (old @cycles).last() is some(last) and last.rhythm == rhythm {
     @cycles[@cycles.size - 1].origin == last.origin + rhythm.timing.period
   }
 
   var origin = @end()
-  if @cycles.last()?.rhythm != rhythm {
+  if @cycles.last() is some(last) and last.rhythm != rhythm {
+    origin = finish_waits(last, rhythm, origin)
     for cycle in @cycles { origin = make_room(cycle, rhythm, origin) }
   }
 
   @cycles.push(Cycle { rhythm, origin })
 }
 
+// The first tick from `earliest` on which a rhythm cuts short no wait that a cycle has begun.
+fn finish_waits(earlier: Cycle, rhythm: Rhythm, earliest: Int) -> Int {
+  claim result >= earliest and keeps_minimums(earlier, rhythm, result)
+  claim result == earliest or not keeps_minimums(earlier, rhythm, result - 1)
+
+  var origin = earliest
+  for wait in earlier.rhythm.score.waits {
+    at = earlier.card_ending(wait, rhythm) else continue
+    origin = max(origin, earlier.cue(wait.from).tick + wait.least - rhythm.timing.starts[at])
+  }
+
+  origin
+}
+
+// The position in the next cycle's score of the card that one of this cycle's waits ends on. It's
+// none if the wait stays within this cycle, or if its card is gone.
+fn Cycle.card_ending(self, wait: Wait, next: Rhythm) -> Size? {
+  if not wait.reaches_next_cycle { return none }
+  next.score.actions.find(@rhythm.score.actions[wait.to])
+}
+
 // The first tick from `earliest` on which a rhythm can follow a cycle.
 fn make_room(earlier: Cycle, rhythm: Rhythm, earliest: Int) -> Int {
   claim result >= earliest and leaves_room(earlier, rhythm, result)
+  claim result == earliest or not leaves_room(earlier, rhythm, result - 1)
 
   var origin = earliest
   for i in 0..earlier.size() {
@@ -89,6 +124,9 @@ fn make_room(earlier: Cycle, rhythm: Rhythm, earliest: Int) -> Int {
 // Drops the cycles in which everything was over by this tick, and by the time the latest one began.
 // Those can't be in the way of anything that's booked later.
 pub fn Performance.forget(edit self, before: Int) {
+  // The next cycle has to finish the waits that the latest one began.
+  claim @cycles.last() == (old @cycles).last()
+
   while @cycles.size > 1 and @cycles[0].is_over_by(min(before, @cycles[@cycles.size - 1].origin)) {
     @cycles.remove(0)
   }

@@ -30,6 +30,19 @@ test "a short cycle in between doesn't hide that hand" {
   expect heard(performance).last() == "Strike 1 9"
 }
 
+test "a wait ends on the card of its name, wherever that is, even if its first card is gone" {
+  var performance = Performance()
+  performance.book(rhythm_of("s1.p1.c1_0-1-20.2-1-20n"))
+  performance.book(rhythm_of("p2.s1.p1_"))
+  expect heard(performance)[2..] == ["Call 1 20", "Pat 2 36", "Strike 1 38", "Pat 1 40"]
+}
+
+test "a wait that only the new score has holds nothing back" {
+  var performance = Performance()
+  for written in ["s1_", "s1_0-0-20n", "s1_0-0-20n"] { performance.book(rhythm_of(written)) }
+  expect heard(performance) == ["Strike 1 0", "Strike 1 6", "Strike 1 26"]
+}
+
 test "forgetting changes nothing that's booked later" (sketches: List<Sketch>) {
   var whole = Performance(), recent = Performance()
   for sketch in sketches[..min(sketches.size, 8)] {

@@ -1,4 +1,6 @@
 import test_tabs { BrowserTab, css, open_tab, wait }
+import ./notation
+import ./recipes { Recipe }
 import ./sounds { Sound }
 
 type FakeSpeaker {}
@@ -112,4 +114,45 @@ test "a wait into the next cycle holds when another wait is lowered" {
   wait_ticks(58)
   expect times_of(:pat) == [20.0, 40.0] and times_of(:shout(:yoisho)) == [20.0, 40.0]
   expect times_of(:strike) == [0.0, 38.0, 58.0]
+}
+
+test "a change that cuts no wait short holds nothing back" {
+  tab = start_score(slow_pat)
+  set_minimum(tab, "Strike 1 → Pat 1: 20+", 19)
+  wait_ticks(43)
+  expect times_of(:pat) == [20.0, 41.0] and times_of(:shout(:yoisho)) == [20.0, 41.0]
+  expect times_of(:strike) == [0.0, 22.0, 43.0]
+}
+
+test "a wait that has begun holds even if it's removed" {
+  tab = start_score(slow_pat)
+  set_minimum(tab, "Strike 1 → Pat 1: 20+", 2)
+  tab.click("Wait Call 1 → Pat 1, next cycle: 20+")
+  tab.click("Remove")
+  wait_ticks(44)
+  expect times_of(:pat) == [20.0, 40.0] and times_of(:shout(:yoisho)) == [20.0, 40.0]
+  expect times_of(:strike) == [0.0, 38.0, 44.0]
+}
+
+test "a wait lapses when the card that it ends on is gone" {
+  tab = start_score(slow_pat)
+  tab.click("Pat 1")
+  tab.click("Remove")
+  wait_ticks(30)
+  expect times_of(:strike) == [0.0, 24.0, 30.0]
+  expect times_of(:shout(:yoisho)) == [20.0, 24.0, 30.0]
+}
+
+test "a wait into the next cycle holds when another tab changes the score" {
+  _ = start_score(slow_pat)
+  set_minimum(open_tab("/"), "Strike 1 → Pat 1: 20+", 2)
+  wait_ticks(40)
+  expect times_of(:strike) == [0.0, 38.0] and times_of(:pat) == [20.0, 40.0]
+}
+
+test "the first rhythm speeds up without a gap" {
+  tab = start_score(notation.write(Recipe.classic.score()))
+  set_minimum(tab, "Strike 1 → Pat 1: 4+", 3)
+  wait_ticks(31)
+  expect times_of(:strike) == [0.0, 8.0, 16.0, 23.0, 31.0]
 }
