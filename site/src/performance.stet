@@ -11,7 +11,7 @@ pub fn Cycle.end(self) -> Int { @origin + @rhythm.timing.period }
 // An action, and the tick that it lands on.
 pub data Cue { action: Action, tick: Int }
 
-fn Cycle.cue(self, at: Size) -> Cue {
+pub fn Cycle.cue(self, at: Size) -> Cue {
   Cue { action: @rhythm.score.actions[at], tick: @origin + @rhythm.timing.starts[at] }
 }
 
@@ -99,7 +99,7 @@ fn finish_waits(earlier: Cycle, rhythm: Rhythm, earliest: Int) -> Int {
 
 // The position in the next cycle's score of the card that one of this cycle's waits ends on. It's
 // none if the wait stays within this cycle, or if its card is gone.
-fn Cycle.card_ending(self, wait: Wait, next: Rhythm) -> Size? {
+pub fn Cycle.card_ending(self, wait: Wait, next: Rhythm) -> Size? {
   if not wait.reaches_next_cycle { return none }
   next.score.actions.find(@rhythm.score.actions[wait.to])
 }

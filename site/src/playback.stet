@@ -1,6 +1,8 @@
 // Runs the clock, and books the editor's rhythm a cycle at a time.
 import storage
+import widgets/toasts
 import ./editor
+import ./overruns { Overrun }
 import ./performance { Performance }
 import ./sounds
 import ./speaker { Speaker }
@@ -26,6 +28,9 @@ pub var position = F64(-lead_in)
 // The first tick whose sounds haven't been sent to the speaker.
 var next_to_sound = 0
 
+// The waits that are booked to run over their maximums, and haven't ended yet.
+var coming_overruns = List<Overrun>()
+
 live saved_tempo = storage.slot("tempo", Tempo(12))
 
 pub live ticks_a_second = @saved_tempo.value
@@ -40,6 +45,7 @@ pub fn toggle() {
   @performance = Performance()
   @position = F64(-lead_in)
   @next_to_sound = 0
+  @coming_overruns = []
   if @is_playing { Speaker.wake() }
 }
 
@@ -61,6 +67,7 @@ task perform {
     )
     book_ahead()
     sound_ahead(now)
+    report_overruns()
   }
 }
 
@@ -68,7 +75,19 @@ fn book_ahead() {
   while @performance.end() <= @tick + lead_in {
     @performance.forget(before: @tick - lead_in)
     @performance.book(editor.desk.rhythm)
+    if @performance.cycles is [.., earlier, later] {
+      @coming_overruns += overruns.between(earlier, later)
+    }
   }
+}
+
+// They're shown as warnings, since those don't replace each other when several come at once.
+fn report_overruns() {
+  for overrun in @coming_overruns {
+    if overrun.second.tick <= @tick { toasts.show(overrun.notice(), kind: :warning) }
+  }
+
+  @coming_overruns.retain(overrun => overrun.second.tick > @tick)
 }
 
 // Sends the speaker each tick that's nearly due.

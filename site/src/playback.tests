@@ -156,3 +156,64 @@ test "the first rhythm speeds up without a gap" {
   wait_ticks(31)
   expect times_of(:strike) == [0.0, 8.0, 16.0, 23.0, 31.0]
 }
+
+// A cycle of 12, with the pat on 5. The next pat has to be exactly 12 ticks later.
+const steady_pat = "s1.p1_0-1-5.1-1-12-12n"
+
+// The warnings that are showing, without their buttons.
+fn warnings(tab: BrowserTab) -> List<Text> {
+  tab.texts(css("[data-kind=warning]")).map(text => text.replace(" ×", ""))
+}
+
+test "an exact wait survives a change that leaves it room" {
+  tab = start_score(steady_pat)
+  set_minimum(tab, "Strike 1 → Pat 1: 5+", 2)
+  wait_ticks(29)
+  expect times_of(:strike) == [0.0, 15.0, 27.0] and times_of(:pat) == [5.0, 17.0, 29.0]
+  expect warnings(tab) == []
+}
+
+test "a wait that runs over its maximum is named once, as it ends, and briefly" {
+  tab = start_score(steady_pat)
+  set_minimum(tab, "Strike 1 → Pat 1: 5+", 8)
+  wait_ticks(19)
+  expect warnings(tab) == []
+  wait_ticks(1)
+  notice = "Pat 1 → Pat 1 ran 3 ticks over its maximum as the rhythm changed."
+  expect warnings(tab) == [notice]
+  wait_ticks(13)
+  expect times_of(:strike) == [0.0, 12.0, 24.0] and times_of(:pat) == [5.0, 20.0, 32.0]
+  expect warnings(tab) == [notice]
+  wait(5s)
+  expect warnings(tab) == []
+}
+
+test "no wait reaches across a stop" {
+  tab = start_score(steady_pat)
+  wait_ticks(6)
+  tab.click("Stop")
+  set_minimum(tab, "Strike 1 → Pat 1: 5+", 8)
+  tab.click("Start pounding")
+  wait_ticks(26)
+  restart = times_of(:strike)[1]
+  expect times_of(:pat)[1..].map(time => (time - restart).round_to(1)) == [8.0, 20.0]
+  expect warnings(tab) == []
+}
+
+test "a wait that a stop cuts off isn't said to have run over" {
+  tab = start_score(steady_pat)
+  set_minimum(tab, "Strike 1 → Pat 1: 5+", 8)
+  wait_ticks(15)
+  tab.click("Stop")
+  tab.click("Start pounding")
+  wait_ticks(30)
+  expect warnings(tab) == []
+}
+
+test "every wait that runs over is named, however many there are" {
+  tab = start_score("{steady_pat}.1-1-0-13n.1-1-0-14n.1-1-0-15n")
+  set_minimum(tab, "Strike 1 → Pat 1: 5+", 9)
+  wait_ticks(21)
+  expect warnings(tab).size == 4
+  expect tab.is_visible("Pat 1 → Pat 1 ran 1 tick over its maximum as the rhythm changed.")
+}

@@ -1,0 +1,43 @@
+// A maximum can't always survive a change of rhythm, so the player is told when one doesn't.
+import ./actions { Action }
+import ./performance { Cue, Cycle }
+import ./score { Score, Wait }
+
+// A wait from one cue to another that was `ticks` longer than its maximum.
+pub data Overrun { first: Cue, second: Cue, ticks: Int }
+
+pub fn Overrun.notice(self) -> Text {
+  route = "{@first.action.name()} → {@second.action.name()}"
+  "{route} ran {@ticks.with_noun("tick", "ticks")} over its maximum as the rhythm changed."
+}
+
+// The waits from one cycle into the next that run over a maximum which both scores have. Waits
+// that are alike are listed once.
+pub fn between(earlier: Cycle, later: Cycle) -> List<Overrun> {
+  var found = List<Overrun>()
+  for wait in earlier.rhythm.score.waits {
+    overrun = overrun_of(wait, earlier, later) else continue
+    if not found.has(overrun) { found.push(overrun) }
+  }
+
+  found
+}
+
+fn overrun_of(wait: Wait, earlier: Cycle, later: Cycle) -> Overrun? {
+  most = try wait.most
+  first = earlier.cue(wait.from)
+  second = later.cue(try earlier.card_ending(wait, later.rhythm))
+  ticks = second.tick - first.tick - most
+  if ticks <= 0 or not has_maximum(later.rhythm.score, first.action, second.action, most) {
+    return none
+  }
+
+  Overrun { first, second, ticks }
+}
+
+// Moving a card can bring a wait inside the cycle, and it's still the same wait.
+fn has_maximum(score: Score, from: Action, to: Action, most: Int) -> Bool {
+  score.waits.any(
+    wait => score.actions[wait.from] == from and score.actions[wait.to] == to and wait.most == most
+  )
+}
