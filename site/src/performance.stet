@@ -49,7 +49,7 @@ pub type Performance { pub readonly cycles: List<Cycle> = [] }
 
 pub fn Performance.new() -> Performance { Performance {} }
 
-// The tick up to which it's known what will be played.
+// The tick on which the latest cycle ends.
 pub fn Performance.end(self) -> Int { @cycles.last()?.end() else 0 }
 
 // The rhythm may be played next from this tick.
@@ -60,18 +60,12 @@ spec fn may_start(cycles: [Cycle], rhythm: Rhythm, origin: Int) -> Bool {
   }
 }
 
-// Adds a cycle on the first tick that it may start. A new rhythm may be held back, but the same
+// The first tick on which a rhythm may be played next. A new rhythm may be held back, but the same
 // rhythm never is, so its waits into the next cycle hold exactly.
-pub fn Performance.book(edit self, rhythm: Rhythm) {
-  claim @cycles.size == old @cycles.size + 1 and @cycles[..@cycles.size - 1] == old @cycles
-  claim @cycles[@cycles.size - 1].rhythm == rhythm
-  claim @cycles[@cycles.size - 1].origin >= old @end()
-  claim every tick: Int {
-    may_start(old @cycles, rhythm, tick) == (tick >= @cycles[@cycles.size - 1].origin)
-  }
-
-  claim if (old @cycles).last() is some(last) and last.rhythm == rhythm {
-    @cycles[@cycles.size - 1].origin == last.origin + rhythm.timing.period
+pub fn Performance.next_origin(self, rhythm: Rhythm) -> Int {
+  claim every tick: Int { may_start(@cycles, rhythm, tick) == (tick >= result) }
+  claim if @cycles.last() is some(last) and last.rhythm == rhythm {
+    result == last.origin + rhythm.timing.period
   }
 
   var origin = @end()
@@ -80,7 +74,17 @@ pub fn Performance.book(edit self, rhythm: Rhythm) {
     for cycle in @cycles { origin = make_room(cycle, rhythm, origin) }
   }
 
-  @cycles.push(Cycle { rhythm, origin })
+  origin
+}
+
+// Adds a cycle on the first tick that it may start, and that isn't already too late for the team.
+pub fn Performance.book(edit self, rhythm: Rhythm, not_before: Int = 0) {
+  claim @cycles.size == old @cycles.size + 1 and @cycles[..@cycles.size - 1] == old @cycles
+  claim @cycles[@cycles.size - 1].rhythm == rhythm
+  claim @cycles[@cycles.size - 1].origin >= old @end()
+  claim @cycles[@cycles.size - 1].origin == max(old @next_origin(rhythm), not_before)
+
+  @cycles.push(Cycle { rhythm, origin: max(@next_origin(rhythm), not_before) })
 }
 
 // The first tick from `earliest` on which a rhythm cuts short no wait that a cycle has begun.

@@ -65,16 +65,19 @@ task perform {
     @blows_landed += @cues.count(
       cue => cue.action.kind.tool == :mallet and last_tick < cue.tick <= @tick
     )
-    book_ahead()
+    book_ahead(last_tick)
     sound_ahead(now)
     report_overruns()
   }
 }
 
-fn book_ahead() {
-  while @performance.end() <= @tick + lead_in {
+// A cycle that's held back isn't booked until its own lead-in, so that it takes in the edits made
+// meanwhile. One of those may let it start on a tick that has gone by, and then it starts a lead-in
+// after the edit.
+fn book_ahead(last_tick: Int) {
+  while @performance.next_origin(editor.desk.rhythm) <= @tick + lead_in {
     @performance.forget(before: @tick - lead_in)
-    @performance.book(editor.desk.rhythm)
+    @performance.book(editor.desk.rhythm, not_before: last_tick + lead_in)
     if @performance.cycles is [.., earlier, later] {
       @coming_overruns += overruns.between(earlier, later)
     }

@@ -217,3 +217,45 @@ test "every wait that runs over is named, however many there are" {
   expect warnings(tab).size == 4
   expect tab.is_visible("Pat 1 → Pat 1 ran 1 tick over its maximum as the rhythm changed.")
 }
+
+test "an edit while the team is held back is heard in the cycle that it's waiting for" {
+  tab = start_score(slow_pat)
+  set_minimum(tab, "Strike 1 → Pat 1: 20+", 2)
+  edited = each(19, 32)
+  wait_ticks(edited)
+  tab.click("Wait Call 1 → Pat 1, next cycle: 20+")
+  tab.click("Remove")
+  wait_ticks(44 - edited)
+  expect times_of(:strike) == [0.0, 38.0, 44.0] and times_of(:pat) == [20.0, 40.0]
+}
+
+test "an edit that ends the need to hold back starts the team after its lead-in" {
+  tab = start_score(slow_pat)
+  set_minimum(tab, "Strike 1 → Pat 1: 20+", 2)
+  wait_ticks(25)
+  tab.click("Undo")
+  wait_ticks(27)
+  expect times_of(:strike) == [0.0, 30.0, 52.0] and times_of(:pat) == [20.0, 50.0]
+}
+
+test "a wait that runs over because a change was undone too late is named too" {
+  tab = start_score("s1.p1_0-1-20.1-1-22-22n")
+  set_minimum(tab, "Strike 1 → Pat 1: 20+", 2)
+  wait_ticks(25)
+  tab.click("Undo")
+  wait_ticks(25)
+  expect times_of(:pat) == [20.0, 50.0]
+  expect warnings(tab) == ["Pat 1 → Pat 1 ran 8 ticks over its maximum as the rhythm changed."]
+}
+
+test "frames that skip ticks don't lengthen a cycle or a hold" {
+  tab = open_tab("/?score={slow_pat}&tempo=20")
+  tab.set_frame_rate(each(11, 13, 17))
+  tab.click("Start pounding")
+  wait(500ms)
+  set_minimum(tab, "Strike 1 → Pat 1: 20+", 2)
+  wait(5s)
+
+  // At this tempo a tick is half as long as `heard` takes it to be.
+  expect times_of(:strike).map(time => time * 2.0) == [0.0, 38.0, 58.0, 78.0, 98.0]
+}
