@@ -8,11 +8,19 @@ pub type Desk {
   pub readonly verdict: Verdict,
   pub readonly rhythm: Rhythm,
 }
+  claim @verdict == solve(@draft)
+  claim if @verdict is :solved(found, _) { @rhythm == found and @rhythm.score == @draft }
+  // So the rhythm is always that of the last valid draft.
+  claim every method { @is_solved() or @rhythm == old @rhythm }
 
+// A desk that opens on a contradiction is silent.
 pub fn Desk.new(score: Score) -> Desk {
-  var desk = Desk { draft: Score(), verdict: :solved(Rhythm.silent(), []), rhythm: Rhythm.silent() }
-  desk.revise(score)
-  desk
+  claim result.draft == score
+  claim result.is_solved() or result.rhythm == Rhythm.silent()
+
+  verdict = solve(score)
+  rhythm = if verdict is :solved(found, _) { copy found } else { Rhythm.silent() }
+  Desk { draft: score, verdict, rhythm }
 }
 
 // A contradiction is kept as the draft, so that it can be mended, and leaves the rhythm as it was.

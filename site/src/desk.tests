@@ -1,4 +1,4 @@
-import ./helpers { score_of }
+import ./helpers { Sketch, score_of }
 import ./score { Wait }
 
 fn pat_after(least: Int, most: Int) -> Score {
@@ -17,4 +17,14 @@ test "the last valid rhythm outlasts any number of contradictions" {
 
 test "a desk that opens on a contradiction is silent" {
   expect Desk(pat_after(5, 4)).rhythm == Rhythm.silent()
+}
+
+test "after any edits, the rhythm is that of the last valid score" (sketches: List<Sketch>) {
+  var desk = Desk(Score()), last_valid = Score()
+  for sketch in sketches[..min(sketches.size, 8)] {
+    score = sketch.score(max_actions: 4)
+    desk.revise(score)
+    if solve(score) is :solved(_, _) { last_valid = score }
+    expect desk.draft == score and desk.rhythm == Desk(last_valid).rhythm
+  }
 }
