@@ -56,6 +56,20 @@ pub spec fn rules_out(chain: [Bound], bounds: [Bound], period: Int) -> Bool {
   is_loop(chain, bounds) and excess(chain, period) > 0
 }
 
+// The chain is a loop that just fits in cycles of this length. A cycle of one tick needs no chain.
+pub spec fn sets_period(chain: [Bound], bounds: [Bound], period: Int) -> Bool {
+  if chain.is_empty() { return period == 1 }
+  rules_out(chain, bounds, period - 1) and excess(chain, period) <= 0
+}
+
+// The `ceiling` is a loop that no longer cycle would help. If there's a `floor`, that's a loop that
+// needs a long cycle.
+pub spec fn is_clash(floor: [Bound], ceiling: [Bound], bounds: [Bound]) -> Bool {
+  is_loop(ceiling, bounds)
+    and ceiling.sum(bound => bound.laps) <= 0
+    and (floor.is_empty() or (is_loop(floor, bounds) and floor.sum(bound => bound.laps) > 0))
+}
+
 // A chain is real evidence: wherever the actions are put, it breaks one of the chain's own bounds.
 pub proof fn breaks_a_bound(chain: [Bound], bounds: [Bound], timing: Timing) {
   require rules_out(chain, bounds, timing.period)

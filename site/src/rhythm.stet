@@ -1,6 +1,6 @@
 // Turns a score into its fastest safe rhythm, or into the chain of waits that makes it impossible.
 import ./actions { Action, spacing }
-import ./chain { Bound, Timing, breaks_a_bound, holds, rules_out }
+import ./chain { Bound, Timing, breaks_a_bound, holds, is_clash, rules_out, sets_period }
 import ./score { Score, Wait }
 import ./solver
 
@@ -65,6 +65,11 @@ pub fn solve(score: Score) -> Verdict {
         or rules_out(floor, bounds_of(score), period)
         or rules_out(ceiling, bounds_of(score), period)
     }
+  }
+
+  claim match result {
+    :solved(rhythm, limit) => sets_period(limit, bounds_of(score), rhythm.timing.period)
+    :contradiction(floor, ceiling) => is_clash(floor, ceiling, bounds_of(score))
   }
 
   match solver.fastest(score.actions.size, bounds_of(score)) {

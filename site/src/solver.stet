@@ -1,6 +1,8 @@
 // Finds the shortest period in which a set of bounds can all hold, or the chains that rule out
 // every period.
-import ./chain { Bound, Timing, excess, holds, is_path, laps_of, rules_out, ticks_of }
+import ./chain {
+  Bound, Timing, excess, holds, is_clash, is_path, laps_of, rules_out, sets_period, ticks_of,
+}
 
 // The `floor` is the chain that rules out every period shorter than some length. It's empty if
 // that length is one tick. The `ceiling` rules out that length and all longer ones.
@@ -20,11 +22,17 @@ pub fn fastest(count: Size, bounds: [Bound]) -> Outcome {
     }
   }
 
+  claim match result {
+    :timed(timing, floor) => sets_period(floor, bounds, timing.period)
+    :stuck(floor, ceiling) => is_clash(floor, ceiling, bounds)
+  }
+
   if simplest_clash(count, bounds) is some(clash) { return :stuck([], clash) }
 
   var period = 1, floor = List<Bound>()
   loop {
     invariant period >= 1 and every shorter in 1..period { rules_out(floor, bounds, shorter) }
+    invariant sets_period(floor, bounds, period)
 
     match try_period(count, bounds, period) {
       :settled(starts) => return :timed(Timing { period, starts }, floor)
