@@ -1,13 +1,18 @@
 // Every rule of a score comes down to bounds of one form: this lands at least so long after that.
 // A chain of bounds that comes back to where it began says something about the period, which is
 // the length of a cycle. That's how the page explains both a speed limit and a contradiction.
+import ./score { longest_wait }
 
 // Where a bound came from. A wait is given by its position in the score.
 pub type Cause = minimum(wait: Size) | maximum(wait: Size) | spacing
 
+// No bound is longer than a wait can be, or crosses the end of the cycle twice.
+pub type Length = Int where -longest_wait <= it <= longest_wait
+pub type Laps = Int where -1 <= it <= 1
+
 // Action `to`, taken `laps` cycles later, lands at least `ticks` after action `from`. A maximum
 // wait is a bound that runs backward, so its ticks and laps are negative.
-pub data Bound { from: Size, to: Size, ticks: Int, laps: Int, cause: Cause }
+pub data Bound { from: Size, to: Size, ticks: Length, laps: Laps, cause: Cause }
 
 // The position of the player's wait that the bound came from, if it came from one.
 pub fn Bound.wait(self) -> Size? {

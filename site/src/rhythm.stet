@@ -72,6 +72,9 @@ pub fn solve(score: Score) -> Verdict {
     :contradiction(floor, ceiling) => is_clash(floor, ceiling, bounds_of(score))
   }
 
+  claim terminates
+  claim never panics
+
   match solver.fastest(score.actions.size, bounds_of(score)) {
     :timed(timing, floor) => :solved(Rhythm { score, timing }, floor)
     :stuck(floor, ceiling) => :contradiction(floor, ceiling)
@@ -112,6 +115,8 @@ fn maximum(wait: Wait, at: Size, most: Int) -> Bound {
 }
 
 fn room(score: Score, from: Size, to: Size) -> Bound {
+  require from < score.actions.size and to < score.actions.size
+
   ticks = spacing(score.actions[from].kind, score.actions[to].kind)
   Bound { from, to, ticks, laps: if to <= from { 1 } else { 0 }, cause: :spacing }
 }

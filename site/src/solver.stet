@@ -1,8 +1,16 @@
 // Finds the shortest period in which a set of bounds can all hold, or the chains that rule out
 // every period.
+import ./actions { max_actions }
 import ./chain {
   Bound, Timing, excess, holds, is_clash, is_path, laps_of, rules_out, sets_period, ticks_of,
 }
+import ./score { longest_wait }
+
+// A loop has at most one bound for each action, so none needs a longer cycle than this.
+const longest_period = max_actions * longest_wait
+
+// The furthest that one bound can push an action.
+const longest_push = longest_wait + longest_period
 
 // The `floor` is the chain that rules out every period shorter than some length. It's empty if
 // that length is one tick. The `ceiling` rules out that length and all longer ones.
@@ -12,6 +20,7 @@ pub type Outcome =
 
 // Tries one tick, and whenever a chain doesn't fit, goes straight to the first period that it fits.
 pub fn fastest(count: Size, bounds: [Bound]) -> Outcome {
+  require count <= max_actions
   require every bound in bounds { bound.from < count and bound.to < count }
   claim match result {
     :timed(timing, floor) => timing.period >= 1
@@ -27,12 +36,16 @@ pub fn fastest(count: Size, bounds: [Bound]) -> Outcome {
     :stuck(floor, ceiling) => is_clash(floor, ceiling, bounds)
   }
 
+  claim terminates
+  claim never panics
+
   if simplest_clash(count, bounds) is some(clash) { return :stuck([], clash) }
 
   var period = 1, floor = List<Bound>()
   loop {
     invariant period >= 1 and every shorter in 1..period { rules_out(floor, bounds, shorter) }
-    invariant sets_period(floor, bounds, period)
+    invariant sets_period(floor, bounds, period) and period <= longest_period
+    decreases longest_period - period
 
     match try_period(count, bounds, period) {
       :settled(starts) => return :timed(Timing { period, starts }, floor)
@@ -58,13 +71,14 @@ type Attempt = settled(starts: List<Int>) | overrun(List<Bound>)
 spec fn is_sound(attempt: Attempt, count: Size, bounds: [Bound], period: Int) -> Bool {
   match attempt {
     :settled(starts) => is_layout(Timing { period, starts }, count, bounds)
-    :overrun(found) => rules_out(found, bounds, period)
+    :overrun(found) => rules_out(found, bounds, period) and found.size <= count
   }
 }
 
 // Looks for a single maximum that's broken within one cycle, since that's the easiest contradiction
 // to understand. Of those, it gives the shortest chain that it finds.
 fn simplest_clash(count: Size, bounds: [Bound]) -> List<Bound>? {
+  require count <= max_actions
   require every bound in bounds { bound.from < count and bound.to < count }
   claim if result is some(clash) {
     rules_out(clash, bounds, 1) and clash.sum(step => step.laps) == 0
@@ -87,6 +101,7 @@ fn simplest_clash(count: Size, bounds: [Bound]) -> List<Bound>? {
 
 // A chain that only runs forward is the easiest to follow, so maximum waits are left out at first.
 fn try_period(count: Size, bounds: [Bound], period: Int) -> Attempt {
+  require count <= max_actions and 1 <= period <= longest_period
   require every bound in bounds { bound.from < count and bound.to < count }
   claim is_sound(result, count, bounds, period)
 
@@ -101,15 +116,23 @@ data Place { start: Int = 0, trail: List<Bound> = [] }
 // This is the Bellman-Ford algorithm. Every action begins on tick 0, and each broken bound pushes
 // its second action later, until none is broken or an action turns out to be pushing itself.
 fn settle(count: Size, bounds: [Bound], period: Int) -> Attempt {
+  require count <= max_actions and 1 <= period <= longest_period
   require every bound in bounds { bound.from < count and bound.to < count }
   claim is_sound(result, count, bounds, period)
+  claim terminates
+  claim never panics
 
   var places = List.filled(count, Place {})
   loop {
     invariant every at in 0..count { is_explained(places[at], at, places, bounds, period) }
+    invariant every place in places { is_in_reach(place, count) }
+    decreases headroom(places)
 
+    spec before = headroom(places)
     var has_moved = false
     for done, bound in bounds {
+      invariant every place in places { is_in_reach(place, count) }
+      invariant if has_moved { headroom(places) < before } else { headroom(places) == before }
       invariant has_moved or every kept in bounds[..done] {
         places[kept.from].start + kept.ticks - kept.laps * period <= places[kept.to].start
       }
@@ -119,6 +142,7 @@ fn settle(count: Size, bounds: [Bound], period: Int) -> Attempt {
 
       pushed = Place { start, trail: places[bound.from].trail + [bound] }
       proof extends(bound, pushed, places, bounds, period)
+      proof pigeonhole_in_range(pushed.trail, step => step.from, 0, count)
       if pushed.trail.find_where(step => step.from == bound.to) is some(first) {
         return :overrun(pushed.trail[first..])
       }
@@ -148,6 +172,20 @@ spec fn is_explained(
       trail[i].from < places.size
         and place.start - excess(trail[i..], period) <= places[trail[i].from].start
     }
+}
+
+// A trail leaves no action twice, so it's short, and can only have pushed so far.
+spec fn is_in_reach(place: Place, count: Size) -> Bool {
+  trail = place.trail
+  trail.all_distinct(step => step.from)
+    and (every step in trail { step.from != trail[trail.size - 1].to })
+    and trail.size <= count
+    and place.start <= trail.size * longest_push
+}
+
+// How much further the actions could be pushed, in all. Every push uses some up.
+spec fn headroom(places: [Place]) -> Int {
+  places.sum(place => max_actions * longest_push - place.start)
 }
 
 proof fn extends(bound: Bound, pushed: Place, places: [Place], bounds: [Bound], period: Int) {
