@@ -137,12 +137,51 @@ proof fn bounds_are_the_rules(score: Score, timing: Timing) {
   claim fits(score, timing) == every bound in bounds_of(score) { holds(bound, timing) }
 }
 
-// If any timing fits a score, then the page finds a rhythm for it, and one that's no slower.
+// The team could play this timing over and over. It's said from the team's side, about any two
+// landings however far apart, and without `spacing`, so that a slip there can't hide.
+pub spec fn is_playable(score: Score, timing: Timing) -> Bool {
+  timing.period >= 1
+    and timing.starts.size == score.actions.size
+    and (every wait in score.waits { keeps_wait(wait, timing) })
+    and every from in 0..score.actions.size {
+      every to in 0..score.actions.size {
+        every cycles: Size { may_follow(score, timing, from, to, cycles) }
+      }
+    }
+}
+
+// Take action `from`, and action `to` some cycles later. They land in the order of their cards, the
+// mortar takes one thing at a time, and each player does one thing at a time.
+spec fn may_follow(score: Score, timing: Timing, from: Int, to: Int, cycles: Int) -> Bool {
+  if cycles == 0 and to <= from { return true }
+  (earlier, later) = (score.actions[from].kind, score.actions[to].kind)
+  gap = cycles * timing.period + timing.starts[to] - timing.starts[from]
+  gap >= 0
+    and (earlier.tool == :nothing or later.tool == :nothing or gap >= earlier.stay)
+    and (earlier.player != later.player or gap >= earlier.effort)
+}
+
+// The solver is asked for all that the team needs, and for nothing more.
+pub proof fn fits_if_playable(score: Score, timing: Timing) {
+  claim fits(score, timing) == is_playable(score, timing)
+
+  if is_playable(score, timing) {
+    prove every from in 0..score.actions.size {
+      every to in 0..score.actions.size {
+        may_follow(score, timing, from, to, if to <= from { 1 } else { 0 })
+          and keeps_spacing(score, timing, from, to)
+      }
+    }
+  }
+}
+
+// If a score can be played at all, then the page finds a rhythm for it, and one that's no slower.
 pub proof fn nothing_is_faster(score: Score, other: Timing) {
-  require fits(score, other)
+  require is_playable(score, other)
   claim solve(score) is :solved(rhythm, _) and rhythm.timing.period <= other.period
 
   bounds = bounds_of(score)
+  fits_if_playable(score, other)
   bounds_are_the_rules(score, other)
   match solve(score) {
     :solved(rhythm, limit) => if other.period < rhythm.timing.period {

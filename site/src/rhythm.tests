@@ -62,50 +62,73 @@ test "the largest score is solved" {
   expect timing_of(score_of(List.filled(16, Kind.strike), waits))?.period == 16 * 99
 }
 
-// The slow model plays three cycles out, one after another, and looks at what happened.
+// The slow model plays three cycles out, one after another, and looks at what happened. The cards
+// that have no start yet are left out.
 fn plays_well(score: Score, starts: [Int], period: Int) -> Bool {
   for wait in score.waits {
+    if max(wait.from, wait.to) >= starts.size { continue }
     gap = starts[wait.to] - starts[wait.from] + if wait.reaches_next_cycle { period } else { 0 }
     if gap < wait.least or gap > (wait.most else gap) { return false }
   }
 
-  var latest = 0, mortar_free = 0, player_free = Map<Text, Int>()
+  var latest = 0, mortar_free = 0, player_free = [0; 4]
   for cycle in 0..3 {
-    for i, action in score.actions {
-      (kind, tick) = (action.kind, cycle * period + starts[i])
-      if tick < latest or tick < player_free.get_or_insert(kind.player.name, 0) { return false }
+    for i, start in starts {
+      (kind, tick) = (score.actions[i].kind, cycle * period + start)
+      if tick < latest or tick < player_free[Int(kind.player)] { return false }
       if kind != :call {
         if tick < mortar_free { return false }
         mortar_free = tick + kind.stay
       }
 
       latest = tick
-      player_free[kind.player.name] = tick + kind.effort
+      player_free[Int(kind.player)] = tick + kind.effort
     }
   }
 
   true
 }
 
-// Tries every way of placing the remaining actions in order.
-fn can_play(score: Score, placed: [Int], period: Int) -> Bool {
-  if placed.size == score.actions.size { return plays_well(score, placed, period) }
+// Tries every way of placing the remaining actions in order, unless those so far already clash.
+fn can_play(score: Score, edit placed: List<Int>, period: Int) -> Bool {
+  if not plays_well(score, placed, period) { return false }
+  if placed.size == score.actions.size { return true }
   for start in placed[placed.size - 1]..=period {
-    if can_play(score, placed + [start], period) { return true }
+    placed.push(start)
+    if can_play(score, edit placed, period) { return true }
+    _ = placed.pop()
   }
 
   false
 }
 
+// A contradiction is tried in every cycle that's shorter than `too_long`.
+fn agrees_with_every_timing(score: Score, too_long: Int) -> Bool {
+  timing = timing_of(score)
+  if timing is some(found) and not plays_well(score, found.starts, found.period) { return false }
+  for period in 1..(timing?.period else too_long) {
+    var placed: List<Int> = [0]
+    if can_play(score, edit placed, period) { return false }
+  }
+
+  true
+}
+
 test "the solver agrees with trying every timing" (sketch: Sketch) {
   set_time_limit(120s)
-  score = sketch.score(max_actions: 3)
-  if timing_of(score) is some(timing) {
-    expect plays_well(score, timing.starts, timing.period)
-    for period in 1..timing.period { expect not can_play(score, [0], period) }
-  } else {
-    for period in 1..30 { expect not can_play(score, [0], period) }
-  }
+  expect agrees_with_every_timing(sketch.score(max_actions: 3), 60)
+}
+
+test "and so it does for four to seven cards" (kinds: [Kind; 7], sketch: Sketch) {
+  set_time_limit(120s)
+  score = Sketch { ..sketch, first: kinds[0], rest: kinds[1..] }.score(max_actions: each(4..=7))
+  expect agrees_with_every_timing(score, 30)
+}
+
+test "the rhythm of a full score plays well" (kinds: [Kind; 16], sketch: Sketch) {
+  score = Sketch { ..sketch, first: kinds[0], rest: kinds[1..] }.score()
+  timing = timing_of(score) else return
+  expect plays_well(score, timing.starts, timing.period)
 }
 
 test "a cycle opens on its first action, and ends no sooner than its last" (sketch: Sketch) {
