@@ -39,12 +39,30 @@ spec fn keeps_minimums(earlier: Cycle, rhythm: Rhythm, origin: Int) -> Bool {
   }
 }
 
-pub type Performance { pub readonly cycles: List<Cycle> = [] }
-  claim every j, later in @cycles {
-    every earlier in @cycles[..j] { leaves_room(earlier, later.rhythm, later.origin) }
+// By this tick the cycle has ended, and all its players are ready again.
+spec fn is_over(cycle: Cycle, tick: Int) -> Bool {
+  cycle.origin + cycle.rhythm.timing.period <= tick
+    and every i, action in cycle.rhythm.score.actions {
+      cycle.origin + cycle.rhythm.timing.starts[i] + action.kind.effort <= tick
+    }
+}
+
+// The rules are about `history`, which has every cycle that was ever booked. Only proofs see that,
+// and the page keeps just the latest few, in `cycles`.
+pub type Performance {
+  pub readonly cycles: List<Cycle> = [],
+  history: ProofOnly<List<Cycle>> = proof_only([]),
+}
+  claim every j, later in @history {
+    every earlier in @history[..j] { leaves_room(earlier, later.rhythm, later.origin) }
   }
-  claim every j in 1..@cycles.size {
-    keeps_minimums(@cycles[j - 1], @cycles[j].rhythm, @cycles[j].origin)
+  claim every j in 1..@history.size {
+    keeps_minimums(@history[j - 1], @history[j].rhythm, @history[j].origin)
+  }
+  claim @cycles.size <= @history.size and @cycles == @history[@history.size - @cycles.size..]
+  // What's been forgotten was over before the latest cycle began.
+  claim every forgotten in @history[..@history.size - @cycles.size] {
+    @cycles.last() is some(last) and is_over(forgotten, last.origin)
   }
 
 pub fn Performance.new() -> Performance { Performance {} }
@@ -63,7 +81,7 @@ spec fn may_start(cycles: [Cycle], rhythm: Rhythm, origin: Int) -> Bool {
 // The first tick on which a rhythm may be played next. A new rhythm may be held back, but the same
 // rhythm never is, so its waits into the next cycle hold exactly.
 pub fn Performance.next_origin(self, rhythm: Rhythm) -> Int {
-  claim every tick: Int { may_start(@cycles, rhythm, tick) == (tick >= result) }
+  claim every tick: Int { may_start(@history, rhythm, tick) == (tick >= result) }
   claim if @cycles.last() is some(last) and last.rhythm == rhythm {
     result == last.origin + rhythm.timing.period
   }
@@ -80,11 +98,14 @@ pub fn Performance.next_origin(self, rhythm: Rhythm) -> Int {
 // Adds a cycle on the first tick that it may start, and that isn't already too late for the team.
 pub fn Performance.book(edit self, rhythm: Rhythm, not_before: Int = 0) {
   claim @cycles.size == old @cycles.size + 1 and @cycles[..@cycles.size - 1] == old @cycles
+  claim @history == old @history + [@cycles[@cycles.size - 1]]
   claim @cycles[@cycles.size - 1].rhythm == rhythm
   claim @cycles[@cycles.size - 1].origin >= old @end()
   claim @cycles[@cycles.size - 1].origin == max(old @next_origin(rhythm), not_before)
 
-  @cycles.push(Cycle { rhythm, origin: max(@next_origin(rhythm), not_before) })
+  cycle = Cycle { rhythm, origin: max(@next_origin(rhythm), not_before) }
+  @history = proof_only(@history + [cycle])
+  @cycles.push(cycle)
 }
 
 // The first tick from `earliest` on which a rhythm cuts short no wait that a cycle has begun.
@@ -125,35 +146,74 @@ fn make_room(earlier: Cycle, rhythm: Rhythm, earliest: Int) -> Int {
   origin
 }
 
-// Drops the cycles in which everything was over by this tick, and by the time the latest one began.
-// Those can't be in the way of anything that's booked later.
+// Drops the cycles that can't matter from this tick on: nothing in them is still going on, a later
+// one has taken over, and they can't be in the way of anything that's booked later.
 pub fn Performance.forget(edit self, before: Int) {
   // The next cycle has to finish the waits that the latest one began.
   claim @cycles.last() == (old @cycles).last()
+  claim @history == old @history and drops_only_the_past(old @cycles, @cycles, before)
+  claim every tick: Int { tick < before or @cycle_at(tick) == old @cycle_at(tick) }
 
-  while @cycles.size > 1 and @cycles[0].is_over_by(min(before, @cycles[@cycles.size - 1].origin)) {
+  while @cycles.size > 1
+      and @cycles[1].origin <= before
+      and @cycles[0].is_over_by(min(before, @cycles[@cycles.size - 1].origin)) {
     @cycles.remove(0)
   }
 }
 
+// Some cycles have gone from the front. They're over by this tick, and the next has begun.
+spec fn drops_only_the_past(all: [Cycle], kept: [Cycle], tick: Int) -> Bool {
+  dropped = all.size - kept.size
+  dropped >= 0
+    and kept == all[dropped..]
+    and (every cycle in all[..dropped] { is_over(cycle, tick) })
+    and (dropped == 0 or (kept.first() is some(first) and first.origin <= tick))
+}
+
 fn Cycle.is_over_by(self, tick: Int) -> Bool {
+  claim result == is_over(self, tick)
+
   @end() <= tick and @cues().all(cue => cue.tick + cue.action.kind.effort <= tick)
 }
 
-fn Cycle.cues(self) -> List<Cue> { List.filled_by(@size(), at => @cue(at)) }
+fn Cycle.cues(self) -> List<Cue> {
+  claim every cue: Cue { result.has(cue) == has_cue(self, cue) }
 
-// Everything that's booked, in order.
-pub fn Performance.cues(self) -> List<Cue> { @cycles.flat_map(cycle => cycle.cues()) }
+  List.filled_by(@size(), at => @cue(at))
+}
+
+// The cue is one of a cycle that's been booked, whether or not that has been forgotten since.
+pub spec fn Performance.has_booked(self, cue: Cue) -> Bool {
+  any cycle in @history { has_cue(cycle, cue) }
+}
+
+spec fn has_cue(cycle: Cycle, cue: Cue) -> Bool {
+  any i, action in cycle.rhythm.score.actions {
+    cue.action == action and cue.tick == cycle.origin + cycle.rhythm.timing.starts[i]
+  }
+}
+
+// Everything in the cycles that are kept, in order.
+pub fn Performance.cues(self) -> List<Cue> {
+  claim every cue in result { @has_booked(cue) }
+  claim every cycle in @cycles {
+    every cue: Cue {
+      if has_cue(cycle, cue) { result.has(cue) }
+    }
+  }
+
+  @cycles.flat_map(cycle => cycle.cues())
+}
 
 pub fn Performance.cycle_at(self, tick: Int) -> read Cycle? {
   @cycles.last_where(cycle => cycle.origin <= tick)
 }
 
 // On no tick of a performance are a hand and a mallet both in the mortar, however its rhythm
-// changes.
+// changes, and whichever cycles have been forgotten.
 pub proof fn no_hand_is_struck(performance: Performance, hand: Cue, mallet: Cue, tick: Int) {
-  require performance.cues().has(hand) and hand.action.kind.tool == :hand
-  require performance.cues().has(mallet) and mallet.action.kind.tool == :mallet
+  require performance.has_booked(hand) and hand.action.kind.tool == :hand
+  require performance.has_booked(mallet) and mallet.action.kind.tool == :mallet
   claim not (is_in_mortar(hand.action, hand.tick, tick)
     and is_in_mortar(mallet.action, mallet.tick, tick))
 }
@@ -167,13 +227,13 @@ pub proof fn no_wait_is_cut_short(
   first: Cue,
   second: Cue,
 ) {
-  require cycle + wait.laps() < performance.cycles.size
+  require cycle + wait.laps() < performance.history.size
 
-  spec began = performance.cycles[cycle]
+  spec began = performance.history[cycle]
 
   require began.rhythm.score.waits.has(wait)
-  require began.cues().has(first) and first.action == began.rhythm.score.actions[wait.from]
-  require performance.cycles[cycle + wait.laps()].cues().has(second)
+  require has_cue(began, first) and first.action == began.rhythm.score.actions[wait.from]
+  require has_cue(performance.history[cycle + wait.laps()], second)
     and second.action == began.rhythm.score.actions[wait.to]
 
   claim second.tick - first.tick >= wait.least
