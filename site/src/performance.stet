@@ -1,8 +1,12 @@
 // A performance is a run of cycles on one clock of ticks. The rhythm may change from one cycle to
 // the next, and a change must be as safe as the rhythms on either side of it.
 import ./actions { Action, spacing }
+import ./desk { Desk }
 import ./rhythm { Rhythm, is_in_mortar }
 import ./score { Wait }
+
+// A swing begins before its blow lands, so each cycle is booked this many ticks early.
+pub const lead_in = 5
 
 pub data Cycle { rhythm: Rhythm, origin: Int }
 
@@ -52,6 +56,9 @@ spec fn is_over(cycle: Cycle, tick: Int) -> Bool {
 pub type Performance {
   pub readonly cycles: List<Cycle> = [],
   history: ProofOnly<List<Cycle>> = proof_only([]),
+  // The tick that the clock was last moved to, and the rhythm that was then to be played next.
+  tick: Int = -lead_in,
+  awaited: Rhythm = Rhythm.silent(),
 }
   claim every j, later in @history {
     every earlier in @history[..j] { leaves_room(earlier, later.rhythm, later.origin) }
@@ -64,6 +71,9 @@ pub type Performance {
   claim every forgotten in @history[..@history.size - @cycles.size] {
     @cycles.last() is some(last) and is_over(forgotten, last.origin)
   }
+  // Booking never falls behind the clock.
+  claim not may_start(@history, @awaited, @tick + lead_in - 1)
+  claim every method { keeps_time(old self, @history) }
 
 pub fn Performance.new() -> Performance { Performance {} }
 
@@ -72,10 +82,14 @@ pub fn Performance.end(self) -> Int { @cycles.last()?.end() else 0 }
 
 // The rhythm may be played next from this tick.
 spec fn may_start(cycles: [Cycle], rhythm: Rhythm, origin: Int) -> Bool {
-  (every cycle in cycles { leaves_room(cycle, rhythm, origin) }) and match cycles.last() {
-    some(last) => origin >= last.end() and keeps_minimums(last, rhythm, origin)
-    none => origin >= 0
-  }
+  origin >= end_of(cycles)
+    and (every cycle in cycles { leaves_room(cycle, rhythm, origin) })
+    and (cycles.last() is not some(last) or keeps_minimums(last, rhythm, origin))
+}
+
+spec fn end_of(cycles: [Cycle]) -> Int {
+  last = cycles.last() else return 0
+  last.origin + last.rhythm.timing.period
 }
 
 // The first tick on which a rhythm may be played next. A new rhythm may be held back, but the same
@@ -95,17 +109,102 @@ pub fn Performance.next_origin(self, rhythm: Rhythm) -> Int {
   origin
 }
 
-// Adds a cycle on the first tick that it may start, and that isn't already too late for the team.
-pub fn Performance.book(edit self, rhythm: Rhythm, not_before: Int = 0) {
+// Moves the clock to this tick, and books the desk's rhythm for every cycle whose lead-in has
+// begun. A cycle that's held back isn't booked until its own lead-in, so it takes in the edits made
+// meanwhile. Returns how many cycles were booked.
+pub fn Performance.advance(edit self, desk: Desk, tick: Int) -> Size {
+  require tick >= @tick
+  claim @tick == tick and @awaited == desk.rhythm
+  claim @history.size == old @history.size + result and result <= @cycles.size
+  claim every cycle in @history[old @history.size..] {
+    cycle.rhythm == desk.rhythm and old @tick + lead_in <= cycle.origin <= tick + lead_in
+  }
+
+  // Nothing that's due is left for later, and nothing that's still to be seen or heard is dropped.
+  claim not may_start(@history, desk.rhythm, tick + lead_in)
+  claim drops_only_the_past(old @cycles, @cycles[..@cycles.size - result], tick - lead_in)
+  claim terminates
+
+  if @next_origin(desk.rhythm) <= tick + lead_in { @forget(before: tick - lead_in) }
+
+  kept = @cycles.size
+  while @next_origin(desk.rhythm) <= tick + lead_in {
+    invariant @tick == old @tick and @awaited == old @awaited
+    invariant keeps_time(old self, @history)
+    invariant every cycle in @history[old @history.size..] {
+      cycle.rhythm == desk.rhythm and @tick + lead_in <= cycle.origin <= tick + lead_in
+    }
+
+    decreases tick + lead_in - end_of(@history)
+
+    @book(desk.rhythm)
+  }
+
+  @tick = tick
+  if @awaited != desk.rhythm { @awaited = desk.rhythm }
+  @cycles.size - kept
+}
+
+// Adds a cycle on the first tick that it may start. Only an edit that ends a hold can find that
+// tick too close or gone by, and then the cycle starts a lead-in after the edit.
+pub fn Performance.book(edit self, rhythm: Rhythm) {
   claim @cycles.size == old @cycles.size + 1 and @cycles[..@cycles.size - 1] == old @cycles
   claim @history == old @history + [@cycles[@cycles.size - 1]]
+  claim @tick == old @tick and @awaited == old @awaited
   claim @cycles[@cycles.size - 1].rhythm == rhythm
-  claim @cycles[@cycles.size - 1].origin >= old @end()
-  claim @cycles[@cycles.size - 1].origin == max(old @next_origin(rhythm), not_before)
+  claim @cycles[@cycles.size - 1].origin >= end_of(old @history)
+  claim @cycles[@cycles.size - 1].origin == max(old @next_origin(rhythm), @tick + lead_in)
+  claim if (old @cycles).last() is some(last) and last.rhythm == rhythm {
+    @cycles[@cycles.size - 1].origin == last.origin + rhythm.timing.period
+      or (old self).would_end_a_hold(rhythm)
+  }
 
-  cycle = Cycle { rhythm, origin: max(@next_origin(rhythm), not_before) }
+  cycle = Cycle { rhythm, origin: max(@next_origin(rhythm), @tick + lead_in) }
   @history = proof_only(@history + [cycle])
   @cycles.push(cycle)
+}
+
+// The team has been held back past the last cycle's end for the sake of another rhythm, so this one
+// can only have come from an edit made during that hold.
+spec fn Performance.would_end_a_hold(self, rhythm: Rhythm) -> Bool {
+  rhythm != @awaited
+    and @history.last() is some(last)
+    and @awaited != last.rhythm
+    and end_of(@history) < @tick + lead_in
+    and not may_start(@history, @awaited, @tick + lead_in - 1)
+}
+
+// The cycle at this position of the history starts on the first tick that it may. If its rhythm is
+// unchanged, that's exactly one period after the last began, so the maximums between them hold.
+spec fn is_on_time(history: [Cycle], at: Int) -> Bool {
+  cycle = history[at]
+  may_start(history[..at], cycle.rhythm, cycle.origin)
+    and not may_start(history[..at], cycle.rhythm, cycle.origin - 1)
+    and if at > 0 and history[at - 1].rhythm == cycle.rhythm {
+      cycle.origin == history[at - 1].origin + cycle.rhythm.timing.period
+        and keeps_maximums(history[at - 1], cycle)
+    }
+}
+
+spec fn keeps_maximums(earlier: Cycle, repeat: Cycle) -> Bool {
+  starts = earlier.rhythm.timing.starts
+  every wait in earlier.rhythm.score.waits {
+    if wait.reaches_next_cycle and wait.most is some(most) {
+      repeat.origin + starts[wait.to] - (earlier.origin + starts[wait.from]) <= most
+    }
+  }
+}
+
+// What was booked stays booked, and each new cycle is on time. The one exception is the first cycle
+// after an edit that ends a hold, which may start a lead-in after that edit.
+spec fn keeps_time(before: Performance, history: [Cycle]) -> Bool {
+  first = before.history.size
+  first <= history.size and history[..first] == before.history and every at in first..history.size {
+    is_on_time(history, at)
+      or (at == first
+        and before.would_end_a_hold(history[at].rhythm)
+        and history[at].origin == before.tick + lead_in)
+  }
 }
 
 // The first tick from `earliest` on which a rhythm cuts short no wait that a cycle has begun.
@@ -148,9 +247,10 @@ fn make_room(earlier: Cycle, rhythm: Rhythm, earliest: Int) -> Int {
 
 // Drops the cycles that can't matter from this tick on: nothing in them is still going on, a later
 // one has taken over, and they can't be in the way of anything that's booked later.
-pub fn Performance.forget(edit self, before: Int) {
+fn Performance.forget(edit self, before: Int) {
   // The next cycle has to finish the waits that the latest one began.
   claim @cycles.last() == (old @cycles).last()
+  claim @tick == old @tick and @awaited == old @awaited
   claim @history == old @history and drops_only_the_past(old @cycles, @cycles, before)
   claim every tick: Int { tick < before or @cycle_at(tick) == old @cycle_at(tick) }
 

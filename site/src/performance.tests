@@ -53,3 +53,34 @@ test "forgetting changes nothing that's booked later" (sketches: List<Sketch>) {
     expect recent.cycles.last() == whole.cycles.last() and recent.cycles.size <= 3
   }
 }
+
+test "an unchanged rhythm keeps its beat, however far the clock jumps" {
+  desk = Desk(rhythm_of("s1.p1_0-1-5.1-1-12-12n").score)
+  var performance = Performance()
+  expect performance.advance(desk, -5) == 1 and performance.advance(desk, 6) == 0
+  expect performance.advance(desk, 40) == 3
+  expect performance.cycles.map(cycle => cycle.origin) == [0, 12, 24, 36]
+}
+
+// The slow rhythm ends on tick 22, and holds the quick one back until 38.
+const slow = "s1.p1.c1_0-1-20.1-0-2n.2-1-20n"
+const quick = "s1.p1.c1_0-1-2.1-0-2n.2-1-20n"
+
+// The tick that the slow rhythm comes round on, if the change to the quick one is undone on this
+// one.
+fn origin_after_undo(tick: Int) -> Int {
+  var desk = Desk(rhythm_of(slow).score), performance = Performance()
+  _ = performance.advance(desk, 0)
+  desk.revise(rhythm_of(quick).score)
+  _ = performance.advance(desk, tick)
+  desk.revise(rhythm_of(slow).score)
+  _ = performance.advance(desk, 40)
+  performance.cycles[1].origin
+}
+
+test origin_after_undo {
+  1  => 22
+  17 => 22
+  18 => 23
+  32 => 37
+}

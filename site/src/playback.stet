@@ -3,13 +3,10 @@ import storage
 import widgets/toasts
 import ./editor
 import ./overruns { Overrun }
-import ./performance { Performance }
+import ./performance { Performance, lead_in }
 import ./sounds
 import ./speaker { Speaker }
 import ./tempo { Tempo }
-
-// A swing begins before its blow lands, so each cycle is booked this many ticks early.
-const lead_in = 5
 
 // A slow frame, or a tab that was hidden, moves the clock on by no more than this.
 const longest_frame_ms = 100.0
@@ -65,22 +62,17 @@ task perform {
     @blows_landed += @cues.count(
       cue => cue.action.kind.tool == :mallet and last_tick < cue.tick <= @tick
     )
-    book_ahead(last_tick)
+    book_ahead()
     sound_ahead(now)
     report_overruns()
   }
 }
 
-// A cycle that's held back isn't booked until its own lead-in, so that it takes in the edits made
-// meanwhile. One of those may let it start on a tick that has gone by, and then it starts a lead-in
-// after the edit.
-fn book_ahead(last_tick: Int) {
-  while @performance.next_origin(editor.desk.rhythm) <= @tick + lead_in {
-    @performance.forget(before: @tick - lead_in)
-    @performance.book(editor.desk.rhythm, not_before: last_tick + lead_in)
-    if @performance.cycles is [.., earlier, later] {
-      @coming_overruns += overruns.between(earlier, later)
-    }
+fn book_ahead() {
+  booked = @performance.advance(editor.desk, @tick)
+  cycles = @performance.cycles
+  for at in max(cycles.size - booked, 1)..cycles.size {
+    @coming_overruns += overruns.between(cycles[at - 1], cycles[at])
   }
 }
 
