@@ -3,9 +3,13 @@ import icons { Icon }
 import site
 import widgets/toasts
 import ./commands
+import ./desk { Desk }
 import ./editor
 import ./help { Help }
 import ./library { RecipeMenu, RecipeNote }
+import ./performance { Performance }
+import ./playback
+import ./saved { Saved }
 import ./sharing { ShareButton }
 import ./speaker { BrowserSpeaker, Speaker }
 import ./theater { Theater }
@@ -14,6 +18,14 @@ import ./wheel { Wheel }
 import ./workbench { Workbench }
 
 const config = site.Config { base: "./" }
+
+// Whatever the page books is the rhythm of the editor's desk, which is its last valid one.
+claim never uses Performance.book except [Performance.advance]
+claim never uses Performance.advance except [playback.book_ahead]
+claim before playback.book_ahead(desk) { desk == editor.desk }
+
+// An edit can't start a new desk, which would lose that rhythm. Only loading a save does.
+claim never uses Desk.new except [Saved.desk, Saved.first_visit]
 
 with Speaker = BrowserSpeaker {}
 

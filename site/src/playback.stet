@@ -1,6 +1,7 @@
 // Runs the clock, and books the editor's rhythm a cycle at a time.
 import storage
 import widgets/toasts
+import ./desk { Desk }
 import ./editor
 import ./overruns { Overrun }
 import ./performance { Performance, lead_in }
@@ -62,14 +63,16 @@ task perform {
     @blows_landed += @cues.count(
       cue => cue.action.kind.tool == :mallet and last_tick < cue.tick <= @tick
     )
-    book_ahead()
+    book_ahead(editor.desk)
     sound_ahead(now)
     report_overruns()
   }
 }
 
-fn book_ahead() {
-  booked = @performance.advance(editor.desk, @tick)
+fn book_ahead(desk: Desk) {
+  claim before Performance.advance(_, given, _) { given == desk }
+
+  booked = @performance.advance(desk, @tick)
   cycles = @performance.cycles
   for at in max(cycles.size - booked, 1)..cycles.size {
     @coming_overruns += overruns.between(cycles[at - 1], cycles[at])
