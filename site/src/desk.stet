@@ -8,7 +8,7 @@ pub type Desk {
   pub readonly verdict: Verdict,
   pub readonly rhythm: Rhythm,
 }
-  claim @verdict == solve(@draft)
+  claim @verdict == solve(@draft) and @verdict.is_about(@draft)
   claim if @verdict is :solved(found, _) { @rhythm == found and @rhythm.score == @draft }
   // So the rhythm is always that of the last valid draft.
   claim every method { @is_solved() or @rhythm == old @rhythm }

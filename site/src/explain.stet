@@ -1,16 +1,27 @@
 // Puts a verdict's chains into words.
 import ./actions { Kind }
 import ./chain { Bound, Cause, laps_of, ticks_of }
-import ./rhythm { Verdict }
-import ./score { Score }
+import ./desk { Desk }
+import ./rhythm { is_asked_for }
+import ./score { Score, Wait }
 
 pub data Step { route: Text, reason: Text, amount: Text, reaches_next_cycle: Bool, cause: Cause }
 
 // One chain, and the sum that it comes to.
 pub data Passage { steps: List<Step>, conclusion: Text }
 
-pub fn passages(score: Score, verdict: Verdict) -> List<Passage> {
-  match verdict {
+// There's a passage for each chain that the solver found for the draft, and no other.
+pub fn passages(desk: Desk) -> List<Passage> {
+  spec chains = match desk.verdict {
+    :solved(_, limit) => if limit.is_empty() { [] } else { [limit] }
+    :contradiction(floor, ceiling) => if floor.is_empty() { [ceiling] } else { [floor, ceiling] }
+  }
+
+  claim result.size == chains.size
+  claim every i, chain in chains { lists(result[i].steps, chain, desk.draft) }
+
+  score = desk.draft
+  match desk.verdict {
     :solved(_, limit) => if limit.is_empty() { [] } else { [passage(score, limit)] }
     :contradiction(floor, ceiling) => if floor.is_empty() {
       [passage(score, ceiling)]
@@ -20,7 +31,40 @@ pub fn passages(score: Score, verdict: Verdict) -> List<Passage> {
   }
 }
 
+// The steps go once round the chain, in order, from one of its bounds.
+spec fn lists(steps: [Step], chain: [Bound], score: Score) -> Bool {
+  steps.size == chain.size and any first in 0..=chain.size {
+    every i, bound in chain[first..] + chain[..first] { tells(steps[i], bound, score) }
+  }
+}
+
+// A step for one of the player's waits has that wait's own cards and number.
+spec fn tells(step: Step, bound: Bound, score: Score) -> Bool {
+  step.cause == bound.cause and match bound.cause {
+    :minimum(at) => score.waits.get(at) is some(wait)
+      and names(step, wait, score)
+      and step.reason == "Your minimum"
+      and step.amount == "≥ {wait.least}"
+    :maximum(at) => score.waits.get(at) is some(wait)
+      and wait.most is some(most)
+      and names(step, wait, score)
+      and step.reason == "Your maximum"
+      and step.amount == "≤ {most}"
+    :spacing => step.route == score.route(bound.from, bound.to)
+      and step.reaches_next_cycle == (bound.to <= bound.from)
+      and step.amount == "≥ {bound.ticks}"
+  }
+}
+
+spec fn names(step: Step, wait: Wait, score: Score) -> Bool {
+  step.route == score.route(wait.from, wait.to)
+    and step.reaches_next_cycle == wait.reaches_next_cycle
+}
+
 fn passage(score: Score, chain: [Bound]) -> Passage {
+  proved require every bound in chain { is_asked_for(score, bound) }
+  claim lists(result.steps, chain, score)
+
   ordered = in_reading_order(chain)
   Passage {
     steps: ordered.map(bound => step(score, bound)),
@@ -31,6 +75,8 @@ fn passage(score: Score, chain: [Bound]) -> Passage {
 // A loop can be read from any of its bounds. It's clearest to go forward from the leftmost action,
 // and to leave the maximums for the end.
 fn in_reading_order(chain: [Bound]) -> List<Bound> {
+  claim any first in 0..=chain.size { result == chain[first..] + chain[..first] }
+
   best = List.filled_by(chain.size, i => i).min_by(i => {
     before = chain[(i + chain.size - 1) % chain.size]
     (chain[i].is_maximum(), not before.is_maximum(), chain[i].from)
@@ -42,6 +88,9 @@ fn in_reading_order(chain: [Bound]) -> List<Bound> {
 
 // A maximum is told in the direction of its wait, though the chain runs through it backward.
 fn step(score: Score, bound: Bound) -> Step {
+  proved require is_asked_for(score, bound)
+  claim tells(result, bound, score)
+
   (from, to) = if bound.is_maximum() { (bound.to, bound.from) } else { (bound.from, bound.to) }
   Step {
     route: score.route(from, to),

@@ -4,7 +4,7 @@ import ./rhythm { solve }
 
 fn told(written: Str) -> List<Text> {
   score = notation.read(written) else panic("that isn't a score")
-  passages(score, solve(score)).flat_map(
+  passages(Desk(score)).flat_map(
     passage => passage.steps.map(step => "{step.route} {step.amount}: {step.reason}")
       + [passage.conclusion]
   )

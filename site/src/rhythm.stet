@@ -56,6 +56,14 @@ pub fn Verdict.chain(self) -> List<Bound> {
   }
 }
 
+// Each bound in the verdict's chains is one of this score's waits, or one of the team's limits.
+pub spec fn Verdict.is_about(self, score: Score) -> Bool {
+  match self {
+    :solved(_, limit) => every bound in limit { is_asked_for(score, bound) }
+    :contradiction(floor, ceiling) => every bound in floor + ceiling { is_asked_for(score, bound) }
+  }
+}
+
 pub fn solve(score: Score) -> Verdict {
   claim match result {
     :solved(rhythm, limit) => rhythm.score == score
@@ -72,6 +80,7 @@ pub fn solve(score: Score) -> Verdict {
     :contradiction(floor, ceiling) => is_clash(floor, ceiling, bounds_of(score))
   }
 
+  claim result.is_about(score)
   claim terminates
   claim never panics
 
@@ -122,7 +131,7 @@ fn room(score: Score, from: Size, to: Size) -> Bound {
 }
 
 // The bound says just what its cause does.
-spec fn is_asked_for(score: Score, bound: Bound) -> Bool {
+pub spec fn is_asked_for(score: Score, bound: Bound) -> Bool {
   bound.from < score.actions.size and bound.to < score.actions.size and match bound.cause {
     :minimum(at) => at < score.waits.size and bound == minimum(score.waits[at], at)
     :maximum(at) => at < score.waits.size

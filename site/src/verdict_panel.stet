@@ -4,7 +4,7 @@ import ./explain { Step }
 import ./remedy
 
 pub view VerdictPanel() {
-  live passages = explain.passages(editor.score, editor.desk.verdict)
+  live passages = explain.passages(editor.desk)
 
   <section class="panel verdict" aria-label="Chain of waits" tabindex="-1">
     <div role="status"><Headline/></div>
