@@ -1,6 +1,8 @@
 // Lays out the arcs that link the cards on the board. Those within a cycle go above the cards, and
 // those that reach into the next cycle go below.
 import ./chain { Bound }
+import ./desk { Desk }
+import ./rhythm { is_asked_for }
 import ./score { Score, Wait }
 
 // An arc is one of the player's waits, the spacing that a chain relies on, or a wait that's still
@@ -22,8 +24,61 @@ pub fn Arc.left(self) -> Size { min(@from, @to) }
 
 pub fn Arc.right(self) -> Size { max(@from, @to) }
 
+// The arcs of the draft. Those that are lit are just the bounds of the solver's chains.
+pub fn of_desk(desk: Desk) -> List<Arc> {
+  claim every arc in result {
+    arc.is_in_chain == any bound: Bound { desk.verdict.rests_on(bound) and draws(arc, bound) }
+  }
+
+  claim every bound: Bound {
+    if desk.verdict.rests_on(bound) {
+      any arc in result { arc.is_in_chain and draws(arc, bound) }
+    }
+  }
+
+  claim shows_waits(result, desk.draft)
+
+  lay_out(desk.draft, desk.verdict.chain())
+}
+
+// The arc stands for the bound, and links the same two cards. A maximum's bound runs backward.
+spec fn draws(arc: Arc, bound: Bound) -> Bool {
+  arc.is_below == (bound.laps != 0) and match bound.cause {
+    :minimum(at) => arc.subject == :wait(at) and arc.from == bound.from and arc.to == bound.to
+    :maximum(at) => arc.subject == :wait(at) and arc.from == bound.to and arc.to == bound.from
+    :spacing => arc.subject == :spacing
+      and arc.from == bound.from
+      and arc.to == bound.to
+      and arc.label == "{bound.ticks}+"
+  }
+}
+
+// Every wait has an arc between its own two cards, lit or not.
+spec fn shows_waits(arcs: [Arc], score: Score) -> Bool {
+  every at, wait in score.waits {
+    any arc in arcs {
+      arc.subject == :wait(at)
+        and arc.from == wait.from
+        and arc.to == wait.to
+        and arc.is_below == wait.reaches_next_cycle
+    }
+  }
+}
+
+spec fn lights(arcs: [Arc], chain: [Bound]) -> Bool {
+  (every arc in arcs {
+    arc.is_in_chain == any bound in chain { draws(arc, bound) }
+  })
+    and every bound in chain {
+      any arc in arcs { draws(arc, bound) }
+    }
+}
+
 // The arcs come shortest first, and each takes the lowest level where it meets no other.
 pub fn lay_out(score: Score, chain: [Bound]) -> List<Arc> {
+  proved require every bound in chain { is_asked_for(score, bound) }
+  claim lights(result, chain) and shows_waits(result, score)
+
   var placed = List<Arc>()
   for arc in take arcs_of(score, chain).sorted_by(arc => arc.right() - arc.left()) {
     var level = 0
@@ -60,6 +115,9 @@ fn Arc.is_in_the_way_of(self, other: Arc) -> Bool {
 }
 
 fn arcs_of(score: Score, chain: [Bound]) -> List<Arc> {
+  proved require every bound in chain { is_asked_for(score, bound) }
+  claim lights(result, chain) and shows_waits(result, score)
+
   var arcs = List<Arc>()
   for at, wait in score.waits {
     arcs.push(Arc {

@@ -19,7 +19,7 @@ live link_drag = dragging.drag<Action>(
 )
 
 live is_linking = editor.selection is :link_from(_)
-live settled_arcs = arcs.lay_out(editor.score, editor.desk.verdict.chain())
+live settled_arcs = arcs.of_desk(editor.desk)
 
 live all_arcs = if sketched_arc() is some(sketch) {
   @settled_arcs + [sketch]

@@ -50,9 +50,18 @@ pub type Verdict =
 
 // Every bound that the verdict rests on.
 pub fn Verdict.chain(self) -> List<Bound> {
+  claim every bound: Bound { result.has(bound) == @rests_on(bound) }
+
   match self {
     :solved(_, limit) => limit
     :contradiction(floor, ceiling) => floor + ceiling
+  }
+}
+
+pub spec fn Verdict.rests_on(self, bound: Bound) -> Bool {
+  match self {
+    :solved(_, limit) => limit.has(bound)
+    :contradiction(floor, ceiling) => floor.has(bound) or ceiling.has(bound)
   }
 }
 

@@ -54,3 +54,13 @@ test "a cycle that has to be both long and short is listed as two chains" {
   expect tab.texts(css(".conclusion"))
     == ["6 ticks, so a cycle takes at least 6.", "5 ticks, so a cycle takes at most 5."]
 }
+
+test "both chains of a contradiction are lit and listed, and the wait outside them isn't" {
+  tab = open_tab("/?score=s1.p1.c1_0-1-7.1-2-1.2-2-0-8n")
+  expect tab.texts(css(".route")) == ["Strike 1 → Pat 1", "Pat 1 → Strike 1", "Call 1 → Call 1"]
+  expect tab.texts(css(".amount")) == ["≥ 7", "≥ 2", "≤ 8"]
+  expect tab.texts(css(".above .in-chain")) == ["7+"]
+  expect tab.texts(css(".below .in-chain")) == ["0–8", "2+"]
+  expect tab.texts(css(".arc.spacing")) == ["2+"]
+  expect tab.texts(css(".arc:not(.in-chain)")) == ["1+"]
+}
