@@ -39,6 +39,11 @@ pub fn Score.new() -> Score { Score {} }
 
 // Returns none unless the parts make a score.
 pub fn Score.checked(actions: [Action], waits: [Wait]) -> Score? {
+  claim if result is some(score) { score.actions == actions and score.waits == waits }
+  claim every score: Score {
+    if score.actions == actions and score.waits == waits { result == score }
+  }
+
   if actions.size > max_actions or waits.size > max_waits { return none }
   if waits.any(wait => wait.from >= actions.size or wait.to >= actions.size) { return none }
   for at, action in actions {

@@ -29,3 +29,12 @@ test "a link that was cut short says so, and changes nothing" {
   expect tab.is_visible("That link doesn't hold a whole score.")
   expect tab.texts(css(".period")) == ["16"] and tab.is_disabled("Undo")
 }
+
+test "the largest score goes through a link, with its longest and its contradictory waits" {
+  actions = List.filled_by(16, i => "{"skpwc"[i % 5..i % 5 + 1]}{16 - i}").join(".")
+  waits = List.filled_by(16, i => "{i}-{15 - i}-99-0.15-{i}-0-99n").join(".")
+  tab = open_tab("/?score={actions}_{waits}")
+  expect tab.count(css(".action")) == 16 and tab.count(css("button.arc-label")) == 32
+  tab.click("Copy link")
+  expect (tab.copied() else "").ends_with("?score={actions}_{waits}&tempo=12")
+}
