@@ -10,6 +10,8 @@ pub type Desk {
 }
   claim @verdict == solve(@draft) and @verdict.is_about(@draft)
   claim if @verdict is :solved(found, _) { @rhythm == found and @rhythm.score == @draft }
+  claim @rhythm == Rhythm.silent()
+    or (solve(@rhythm.score) is :solved(found, _) and found == @rhythm)
   // So the rhythm is always that of the last valid draft.
   claim every method { @is_solved() or @rhythm == old @rhythm }
 
