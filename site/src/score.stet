@@ -77,6 +77,14 @@ pub fn Score.add_action(edit self, kind: Kind) -> ignorable Action? {
 // The action's waits go with it.
 pub fn Score.remove_action(edit self, position: Size) {
   require position < @actions.size
+  claim @actions == (old @actions).without(position)
+
+  spec kept = (old @waits).filter(wait => wait.from != position and wait.to != position)
+  claim @waits.size == kept.size and every at, wait in @waits {
+    @actions[wait.from] == (old @actions)[kept[at].from]
+      and @actions[wait.to] == (old @actions)[kept[at].to]
+      and wait == Wait { ..kept[at], from: wait.from, to: wait.to }
+  }
 
   @actions.remove(position)
   @waits = @waits.filter(wait => wait.from != position and wait.to != position).map(wait => Wait {
@@ -94,6 +102,15 @@ fn after_removal(position: Size, removed: Size) -> Size {
 // moving the last action to the front only changes where the loop is cut.
 pub fn Score.move_action(edit self, from: Size, to: Size) {
   require from < @actions.size and to < @actions.size
+  claim @actions[to] == old @actions[from] and @actions.without(to) == (old @actions).without(from)
+  claim @waits.size == old @waits.size and every at, wait in @waits {
+    before = (old @waits)[at]
+    @actions[wait.from] == (old @actions)[before.from]
+      and @actions[wait.to] == (old @actions)[before.to]
+      and wait.least == before.least
+      and wait.most == before.most
+      and (not before.is_for_next_turn() or wait.is_for_next_turn())
+  }
 
   moved = @actions.remove(from)
   @actions.insert(to, moved)
