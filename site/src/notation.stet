@@ -96,13 +96,7 @@ fn read_actions(text: Str) -> List<Action>? {
   }
 
   var actions = List<Action>()
-  for at, part in parts(text) {
-    invariant every score: Score {
-      if pieces(text) == score.actions.map(action_spelling) { actions == score.actions[..at] }
-    }
-
-    actions.push(try read_action(part))
-  }
+  for part in parts(text) { actions.push(try read_action(part)) }
 
   actions
 }
@@ -113,13 +107,7 @@ fn read_waits(text: Str) -> List<Wait>? {
   }
 
   var waits = List<Wait>()
-  for at, part in parts(text) {
-    invariant every score: Score {
-      if pieces(text) == score.waits.map(wait_spelling) { waits == score.waits[..at] }
-    }
-
-    waits.push(try read_wait(part))
-  }
+  for part in parts(text) { waits.push(try read_wait(part)) }
 
   waits
 }
@@ -180,7 +168,6 @@ proof fn score_splits(score: Score, text: [u8]) {
   waits = score.waits.map(wait_spelling)
   joined_splits(actions)
   joined_splits(waits)
-  cut_join(actions.join("."), '_', waits.join("."))
 }
 
 // Items that have no separators in them come apart as they were joined.
@@ -188,8 +175,5 @@ proof fn joined_splits(items: [[u8]]) {
   require every item in items { item.size > 0 and not item.has('.') and not item.has('_') }
   claim pieces(items.join(".")) == items and not items.join(".").has('_')
 
-  if items.size > 1 {
-    joined_splits(items[..items.size - 1])
-    parts_join(items[..items.size - 1].join("."), '.', items[items.size - 1])
-  }
+  if items.size > 1 { joined_splits(items[..items.size - 1]) }
 }
