@@ -38,3 +38,11 @@ test "the largest score goes through a link, with its longest and its contradict
   tab.click("Copy link")
   expect (tab.copied() else "").ends_with("?score={actions}_{waits}&tempo=12")
 }
+
+// A test can't serve the page from a folder, so a file's name stands in for one.
+test "a link leaves the page at its own address, which the next link begins with" {
+  tab = open_tab("/mochi.html?score=" + each("s1.p1_0-1-9", "s1.p1_0-1"))
+  expect tab.address() == "/mochi.html"
+  tab.click("Copy link")
+  expect (tab.copied() else "").contains("/mochi.html?score=")
+}
