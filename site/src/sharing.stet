@@ -40,7 +40,7 @@ task open_link {
   }
 
   // Otherwise a reload would open the link again, over whatever has been done since.
-  router.replace("/")
+  if Href.on_this_site(window.location.pathname) is some(own) { router.replace(own) }
 }
 
 fn shared_tempo() -> Tempo? { Tempo.of(try (try router.query("tempo")).to_int()) }
