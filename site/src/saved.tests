@@ -1,4 +1,4 @@
-import test_tabs { css, open_blank_tab, open_tab }
+import test_tabs { BrowserTab, css, open_blank_tab, open_tab, role }
 import ./helpers { cards }
 
 with test_tabs
@@ -40,4 +40,36 @@ test "the page goes on working when nothing can be saved" {
   tab.click("Try 4 for Splash 1 → Strike 1")
   tab.type("Ticks a second", "20")
   expect tab.texts(css(".pace")) == ["160 blows a minute"]
+}
+
+// The cards of every score that the player can get back to, by Undo or from the Rhythms menu.
+fn within_reach(tab: BrowserTab) -> List<List<Text>> {
+  var found: List<List<Text>> = [cards(tab)]
+  while tab.is_enabled("Undo") {
+    tab.click("Undo")
+    found.push(cards(tab))
+  }
+
+  tab.click("Rhythms")
+  choices = tab.texts(role(:menuitem))
+  tab.press("escape")
+  for choice in choices {
+    choose(tab, "Rhythms", choice)
+    found.push(cards(tab))
+  }
+
+  found
+}
+
+fn choose(tab: BrowserTab, menu: Str, choice: Str) {
+  tab.click(menu)
+  tab.click(role(:menuitem, choice))
+}
+
+test "a look at a friend's link in another tab doesn't cost the player their score" {
+  tab = open_tab("/")
+  tab.click("Add Counter")
+  own = cards(tab)
+  open_tab("/?score=s1.p1_0-1-9").close()
+  expect within_reach(tab).has(own)
 }
