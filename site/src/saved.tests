@@ -1,4 +1,5 @@
 import test_tabs { BrowserTab, css, open_blank_tab, open_tab, role }
+import ./actions { Kind }
 import ./helpers { cards }
 
 with test_tabs
@@ -72,4 +73,38 @@ test "a look at a friend's link in another tab doesn't cost the player their sco
   own = cards(tab)
   open_tab("/?score=s1.p1_0-1-9").close()
   expect within_reach(tab).has(own)
+}
+
+type Replacement = link | link_in_new_tab | rhythm | puzzle
+type Deed = add(Kind) | add_in_new_tab | undo | redo | reload | replace(Replacement)
+
+test "every score that was replaced can be got back, whatever came after" (deeds: [Deed; 8]) {
+  set_time_limit(120s)
+  tab = open_tab("/")
+  var replaced = List<List<Text>>()
+  for at, deed in deeds {
+    match deed {
+      :add(kind) => tab.click("Add {kind.label}")
+      :add_in_new_tab => {
+        other = open_tab("/")
+        other.click("Add Call")
+        other.close()
+      }
+      :undo => tab.press("ctrl+z")
+      :redo => tab.press("ctrl+shift+z")
+      :reload => tab.reload()
+      :replace(replacement) => {
+        replaced.push(cards(tab))
+        match replacement {
+          :link => tab.visit("/?score=k{at + 1}_")
+          :link_in_new_tab => open_tab("/?score=k{at + 1}_0-0-1").close()
+          :rhythm => choose(tab, "Rhythms", "Two mallets")
+          :puzzle => choose(tab, "Puzzles", "The quarrel")
+        }
+      }
+    }
+  }
+
+  found = within_reach(tab)
+  expect replaced.filter(score => not found.has(score)) == []
 }
