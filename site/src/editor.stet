@@ -29,13 +29,16 @@ var history = History<Version>.new()
 pub live can_undo = @history.can_undo()
 pub live can_redo = @history.can_redo()
 pub live score = @desk.draft
+pub live earlier_scores = @store.value.earlier
 live version = Version { score: @score, recipe: @recipe }
 pub live has_room_for_action = @score.actions.size < max_actions
 
 fn revise(revised: Score) { record(Version { score: revised, recipe: @recipe }) }
 
-// Replaces the whole score, as one step that can be undone.
+// Replaces the whole score, as one step that can be undone. Undo doesn't outlast its tab, so the
+// old score is also set aside in the save.
 pub fn open(opened: Score, source: Recipe?) {
+  @store.change(it => it.set_aside())
   record(Version { score: opened, recipe: source })
   @selection = :nothing
 }
@@ -49,7 +52,8 @@ fn record(next: Version) {
 fn show(next: Version) {
   @desk.revise(next.score)
   @recipe = next.recipe
-  @store.set(Saved.of(@desk, @recipe))
+  revised = copy @desk
+  @store.change(it => it.update(revised, next.recipe))
 }
 
 // The history is cleared, so that Undo can't erase what the other tab did.

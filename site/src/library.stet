@@ -1,7 +1,8 @@
-// The menus of recipes, and the note about the one that's open.
+// The menus of recipes and earlier scores, and the note about the one that's open.
 import icons { Icon }
 import widgets/menus
 import ./editor
+import ./notation
 import ./playback
 import ./recipes { Recipe }
 
@@ -20,7 +21,21 @@ pub view RecipeMenu(title: Str, shows_puzzles: Bool) {
       if (recipe.goal is not none) != shows_puzzles { continue }
       <menus.MenuItem on.click={open(recipe)}>{recipe.title}</menus.MenuItem>
     }
+    if not shows_puzzles { <EarlierScores/> }
   </menus.Menu>
+}
+
+view EarlierScores() {
+  if not editor.earlier_scores.is_empty() { <hr/> }
+  for at, earlier in reverse editor.earlier_scores key at {
+    // One that was damaged in storage mustn't cost the player the others.
+    score = notation.read(earlier.draft) else continue
+    cards = score.actions.size.with_noun("card", "cards")
+    waits = score.waits.size.with_noun("wait", "waits")
+    <menus.MenuItem on.click={editor.open(score, earlier.source())}>
+      "Earlier score {at + 1}: {cards}, {waits}"
+    </menus.MenuItem>
+  }
 }
 
 pub view RecipeNote() {

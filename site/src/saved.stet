@@ -5,8 +5,12 @@ import ./desk { Desk }
 import ./notation
 import ./recipes { Recipe }
 
-pub data Saved { draft: Text, last_valid: Text, recipe: Text? = none }
+pub data Saved { draft: Text, last_valid: Text, recipe: Text? = none, earlier: List<Earlier> = [] }
 pub Saved is Json
+
+// A draft that was set aside when a link or a recipe took its place.
+pub data Earlier { draft: Text, recipe: Text? = none }
+pub Earlier is Json
 
 pub fn Saved.of(desk: Desk, recipe: Recipe?) -> Saved {
   claim result.spells(desk)
@@ -24,7 +28,27 @@ spec fn Saved.spells(self, desk: Desk) -> Bool {
 
 pub fn Saved.first_visit() -> Saved { Saved.of(Desk(Recipe.classic.score()), :classic) }
 
-// Returns none unless the text is a save whose scores can both be read.
+pub fn Saved.update(edit self, desk: Desk, recipe: Recipe?) {
+  claim @spells(desk) and @earlier == old @earlier
+
+  self = Saved { ..Saved.of(desk, recipe), earlier: @earlier }
+}
+
+// Keeps the draft, unless a menu has it already. Nothing that's been set aside is ever dropped.
+pub fn Saved.set_aside(edit self) {
+  claim is_a_recipe(old @draft) or any kept in @earlier { kept.draft == old @draft }
+  claim every kept in old @earlier { @earlier.has(kept) }
+  claim identical(self, Saved { ..old self, earlier: @earlier })
+
+  if is_a_recipe(@draft) or @earlier.any(kept => kept.draft == @draft) { return }
+  @earlier.push(Earlier { draft: @draft, recipe: @recipe })
+}
+
+fn is_a_recipe(written: Str) -> Bool {
+  Recipe.all.any(recipe => notation.write(recipe.score()) == written)
+}
+
+// Returns none unless the text is a save whose draft and last valid score can both be read.
 pub fn read(text: Str) -> Saved? {
   saved = try json.try_decode<Saved>(text)
   if notation.read(saved.draft) is none or notation.read(saved.last_valid) is none { return none }
@@ -57,3 +81,5 @@ pub proof fn desk_reads_back(desk: Desk, recipe: Recipe?) {
 }
 
 pub fn Saved.source(self) -> Recipe? { Recipe.from_name(try @recipe) }
+
+pub fn Earlier.source(self) -> Recipe? { Recipe.from_name(try @recipe) }

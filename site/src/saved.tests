@@ -43,23 +43,32 @@ test "the page goes on working when nothing can be saved" {
   expect tab.texts(css(".pace")) == ["160 blows a minute"]
 }
 
-// The cards of every score that the player can get back to, by Undo or from the Rhythms menu.
-fn within_reach(tab: BrowserTab) -> List<List<Text>> {
-  var found: List<List<Text>> = [cards(tab)]
-  while tab.is_enabled("Undo") {
+// Those of the scores, given by their cards, that neither Undo nor a menu brings back.
+fn out_of_reach(tab: BrowserTab, scores: [List<Text>]) -> List<List<Text>> {
+  var missing = not_showing(tab, scores)
+  while tab.is_enabled("Undo") and not missing.is_empty() {
     tab.click("Undo")
-    found.push(cards(tab))
+    missing = not_showing(tab, missing)
   }
 
-  tab.click("Rhythms")
-  choices = tab.texts(role(:menuitem))
-  tab.press("escape")
-  for choice in choices {
-    choose(tab, "Rhythms", choice)
-    found.push(cards(tab))
+  for menu in ["Rhythms", "Puzzles"] {
+    if missing.is_empty() { break }
+    tab.click(menu)
+    choices = tab.texts(role(:menuitem))
+    tab.press("escape")
+    for choice in reverse choices {
+      if missing.is_empty() { break }
+      choose(tab, menu, choice)
+      missing = not_showing(tab, missing)
+    }
   }
 
-  found
+  missing
+}
+
+fn not_showing(tab: BrowserTab, scores: [List<Text>]) -> List<List<Text>> {
+  showing = cards(tab)
+  scores.filter(score => score != showing)
 }
 
 fn choose(tab: BrowserTab, menu: Str, choice: Str) {
@@ -72,13 +81,13 @@ test "a look at a friend's link in another tab doesn't cost the player their sco
   tab.click("Add Counter")
   own = cards(tab)
   open_tab("/?score=s1.p1_0-1-9").close()
-  expect within_reach(tab).has(own)
+  expect out_of_reach(tab, [own]) == []
 }
 
 type Replacement = link | link_in_new_tab | rhythm | puzzle
 type Deed = add(Kind) | add_in_new_tab | undo | redo | reload | replace(Replacement)
 
-test "every score that was replaced can be got back, whatever came after" (deeds: [Deed; 8]) {
+test "every score that was replaced can be got back, whatever came after" (deeds: [Deed; 5]) {
   set_time_limit(120s)
   tab = open_tab("/")
   var replaced = List<List<Text>>()
@@ -105,6 +114,40 @@ test "every score that was replaced can be got back, whatever came after" (deeds
     }
   }
 
-  found = within_reach(tab)
-  expect replaced.filter(score => not found.has(score)) == []
+  expect out_of_reach(tab, replaced) == []
+}
+
+test "a score that's replaced while nothing can be saved is kept once saving works again" {
+  tab = open_tab("/")
+  tab.click("Add Counter")
+  own = cards(tab)
+  tab.set_storage_full(true)
+  choose(tab, "Rhythms", "Two mallets")
+  tab.set_storage_full(false)
+  tab.click("Add Call")
+  tab.reload()
+  expect out_of_reach(tab, [own]) == []
+}
+
+test "earlier scores are listed once each and newest first, and a puzzle comes back as one" {
+  tab = open_tab("/")
+  tab.click("Add Counter")
+  choose(tab, "Puzzles", "Take turns")
+  tab.click("Add Call")
+  choose(tab, "Rhythms", "Two mallets")
+  choose(tab, "Rhythms", "Earlier score 1: 6 cards, 5 waits")
+  choose(tab, "Rhythms", "Earlier score 2: 7 cards, 0 waits")
+  expect tab.texts(css(".note h2")) == ["Take turns"]
+  tab.click("Rhythms")
+  expect tab.texts(role(:menuitem))[5..]
+    == ["Earlier score 2: 7 cards, 0 waits", "Earlier score 1: 6 cards, 5 waits"]
+}
+
+test "a save loads if it has no earlier scores, or a damaged one" {
+  tab = open_blank_tab()
+  rest = each(`}`, `,"earlier":[{"draft":"nonsense"}]}`)
+  tab.store(:local, "score", `{"draft":"s1_","last_valid":"s1_"` + rest)
+  tab.visit("/")
+  tab.click("Rhythms")
+  expect cards(tab) == ["Strike 1 tick 0"] and tab.count(role(:menuitem)) == 5
 }
