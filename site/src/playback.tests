@@ -259,3 +259,15 @@ test "frames that skip ticks don't lengthen a cycle or a hold" {
   // At this tempo a tick is half as long as `heard` takes it to be.
   expect times_of(:strike).map(time => time * 2.0) == [0.0, 38.0, 58.0, 78.0, 98.0]
 }
+
+test "a jump in tempo doesn't bring the mallet down before the hand" {
+  tab = open_tab("/?score=p1.s1_&tempo=4")
+  tab.click("Start pounding")
+  while Speaker.play.calls.is_empty() { wait(5ms) }
+  tab.type("Ticks a second", "24")
+  wait(600ms)
+
+  // The strike is two ticks after the pat, which is 83 ms at the fastest tempo.
+  calls = Speaker.play.calls
+  expect calls[1].args.time - calls[0].args.time >= 83.0
+}
