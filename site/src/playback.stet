@@ -3,37 +3,30 @@ import storage
 import widgets/toasts
 import ./desk { Desk }
 import ./editor
+import ./metronome { Beat, Metronome }
 import ./overruns { Overrun }
 import ./performance { Performance, lead_in }
 import ./sounds
 import ./speaker { Speaker }
 import ./tempo { Tempo }
 
-// A slow frame, or a tab that was hidden, moves the clock on by no more than this.
-const longest_frame_ms = 100.0
+live saved_tempo = storage.slot("tempo", Tempo(12))
 
-// Sounds are sent this far ahead, which is longer than any frame, so that each starts on time.
-const lookahead_ms = 120.0
+pub live ticks_a_second = @saved_tempo.value
 
 pub var is_playing = false
 pub var is_muted = false
 pub var blows_landed = 0
 pub var performance = Performance()
 
-// The tick that's being played, with the fraction of it that has gone by.
-pub var position = F64(-lead_in)
-
-// The first tick whose sounds haven't been sent to the speaker.
-var next_to_sound = 0
+var metronome = Metronome(-lead_in, @ticks_a_second)
 
 // The waits that are booked to run over their maximums, and haven't ended yet.
 var coming_overruns = List<Overrun>()
 
-live saved_tempo = storage.slot("tempo", Tempo(12))
-
-pub live ticks_a_second = @saved_tempo.value
 pub live cues = @performance.cues()
-pub live tick = @position.floor().to_int() else panic("the clock has run out")
+pub live tick = @metronome.tick()
+pub live position = @metronome.position()
 
 // The actions that landed on this tick or the one before.
 pub live sounding = @cues.filter(cue => 0 <= @tick - cue.tick < 2).map(cue => cue.action)
@@ -41,8 +34,7 @@ pub live sounding = @cues.filter(cue => 0 <= @tick - cue.tick < 2).map(cue => cu
 pub fn toggle() {
   @is_playing = not @is_playing
   @performance = Performance()
-  @position = F64(-lead_in)
-  @next_to_sound = 0
+  @metronome = Metronome(-lead_in, @ticks_a_second)
   @coming_overruns = []
   if @is_playing { Speaker.wake() }
 }
@@ -58,13 +50,13 @@ task perform {
   loop {
     now = await Window.next_frame()
     last_tick = @tick
-    @position += min(now - last_frame, longest_frame_ms) * F64(@ticks_a_second) / 1000.0
+    nearly_due = @metronome.advance(now - last_frame, @ticks_a_second)
     last_frame = now
     @blows_landed += @cues.count(
       cue => cue.action.kind.tool == :mallet and last_tick < cue.tick <= @tick
     )
     book_ahead(editor.desk)
-    sound_ahead(now)
+    for beat in nearly_due { sound(beat, now) }
     report_overruns()
   }
 }
@@ -88,17 +80,9 @@ fn report_overruns() {
   @coming_overruns.retain(overrun => overrun.second.tick > @tick)
 }
 
-// Sends the speaker each tick that's nearly due.
-fn sound_ahead(now: F64) {
-  loop {
-    delay = (F64(@next_to_sound) - @position) * 1000.0 / F64(@ticks_a_second)
-    if delay > lookahead_ms { return }
-    for cue in @cues {
-      if cue.tick == @next_to_sound and not @is_muted {
-        Speaker.play(sounds.sound_of(cue.action), now + delay)
-      }
-    }
-
-    @next_to_sound += 1
+fn sound(beat: Beat, now: F64) {
+  if @is_muted { return }
+  for cue in @cues {
+    if cue.tick == beat.tick { Speaker.play(sounds.sound_of(cue.action), now + beat.delay) }
   }
 }
