@@ -77,3 +77,15 @@ test "a score that's full of waits says so" {
   expect tab.is_visible("A score has room for 32 waits. Remove one first.")
     and wait_count(tab) == 32
 }
+
+// These cards don't all fit, so the board scrolls.
+const wide_score = "s1.p1.k1.w1.s2.p2.k2.w2.s3.p3.k3.w3.s4.p4.k4.w4_"
+
+test "a drag that's dropped on the panel beside a wide board draws nothing" {
+  tab = open_tab("/?score={wide_score}")
+  tab.hover("Add a wait after Pat 1")
+  tab.pointer_down()
+  for x in [60.0, 100.0] { tab.point_at(css(".verdict"), x, 500.0) }
+  tab.pointer_up()
+  expect wait_count(tab) == 0
+}
