@@ -89,3 +89,22 @@ test "a drag that's dropped on the panel beside a wide board draws nothing" {
   tab.pointer_up()
   expect wait_count(tab) == 0
 }
+
+test "a drop counts just inside each edge of the visible board, and not just outside it" {
+  tab = open_tab("/?score={wide_score}")
+  scroller = css(".board-scroll")
+  tab.scroll_by(scroller, each(0.0, 100.0, 1000.0), 0.0)
+  (frame, board) = (tab.bounding_box(scroller), tab.bounding_box(css(".board")))
+  inset = each(10.0, -10.0)
+  (x, y) = each(
+    (inset, board.height / 2.0),
+    (frame.width - inset, board.height / 2.0),
+    (100.0, inset),
+    (100.0, board.height - inset),
+  )
+  tab.hover("Add a wait after Splash 2")
+  tab.pointer_down()
+  for nudge in [1.0, 0.0] { tab.point_at(scroller, x + nudge, y + board.y - frame.y) }
+  tab.pointer_up()
+  expect wait_count(tab) == if inset > 0.0 { 1 } else { 0 }
+}
