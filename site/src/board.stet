@@ -37,10 +37,12 @@ fn begin_link(source: Action) {
   @aim = none
 }
 
-// A card's whole column counts, so that a drag needn't be exact.
+// A card's whole column counts, so that a drag needn't be exact, but not the part that's scrolled
+// out of sight.
 fn card_under_pointer() -> Action? {
-  board = try page.rect(".board")
+  (board, frame) = (try page.rect(".board"), try page.rect(".board-scroll"))
   pointer = @link_drag.pointer
+  if not (frame.x <= pointer.x <= frame.x + frame.width) { return none }
   if not (board.y <= pointer.y <= board.y + board.height) { return none }
   column = (pointer.x - board.x) / board.width * F64(editor.score.actions.size)
   editor.score.actions.get(try column.floor().to_int())
