@@ -1,4 +1,4 @@
-import test_tabs { css, open_tab }
+import test_tabs { becomes_true, css, open_tab }
 
 with test_tabs
 
@@ -63,4 +63,14 @@ test "both chains of a contradiction are lit and listed, and the wait outside th
   expect tab.texts(css(".below .in-chain")) == ["0–8", "2+"]
   expect tab.texts(css(".arc.spacing")) == ["2+"]
   expect tab.texts(css(".arc:not(.in-chain)")) == ["1+"]
+}
+
+test "the keyboard can scroll a long chain to its sum, though it has no buttons" {
+  tab = open_tab("/?score=s1.p1.k1.w1.s2.p2.k2.w2.s3.p3.k3.w3.s4.p4.k4.w4_")
+  tab.press_in("Add a wait after Splash 4", "tab")
+  tab.press("end")
+  expect becomes_true(
+    5s,
+    () => tab.bounding_box(css(".conclusion")).overlaps(tab.bounding_box(css(".verdict"))),
+  )
 }
