@@ -1,4 +1,4 @@
-.verdict { display: flex; flex-direction: column; gap: 10px; overflow-y: auto; outline: none; }
+.verdict { display: flex; flex-direction: column; gap: 10px; overflow-y: auto; }
 
 h2 { margin-bottom: 4px; color: var(--chain); font-size: 1.3rem; }
 

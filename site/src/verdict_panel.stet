@@ -6,7 +6,7 @@ import ./remedy
 pub view VerdictPanel() {
   live passages = explain.passages(editor.desk)
 
-  <section class="panel verdict" aria-label="Chain of waits" tabindex="-1">
+  <section class="panel verdict" aria-label="Chain of waits" tabindex="0">
     <div role="status"><Headline/></div>
     for i, passage in @passages key i {
       <ol class="steps">
