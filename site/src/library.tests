@@ -42,3 +42,16 @@ test "a puzzle can't be won by loosening its waits" {
   tab.click("Start over")
   expect tab.is_visible("Reach 13 ticks, only by moving the cards.")
 }
+
+test "a puzzle counts again once a wait that was removed is drawn back" {
+  tab = open_tab("/")
+  tab.click("Puzzles")
+  tab.click(role(:menuitem, "Let it soak"))
+  tab.click("Wait Splash 1 → Strike 2: 9+")
+  tab.click("Remove")
+  tab.click("Add a wait after Splash 1")
+  tab.click("Strike 2")
+  tab.type("The minimum in ticks", "9")
+  tab.press("enter")
+  expect tab.texts(css(".progress p")) == ["Reach 13 ticks, only by moving the cards."]
+}
