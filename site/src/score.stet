@@ -161,12 +161,19 @@ pub fn Score.remove_wait(edit self, position: Size) {
 
 // Whether moving the other score's cards could have made this one.
 pub fn Score.is_reordering_of(self, other: Score) -> Bool {
+  spec has_same_cards = @actions.size == other.actions.size
+    and every action in @actions { other.actions.has(action) }
+  spec has_same_waits = is_permutation(@meanings(), other.meanings())
+  claim result == (has_same_cards and has_same_waits)
+
   @actions.size == other.actions.size
     and @actions.all(action => other.actions.has(action))
-    and @waits.map(wait => @meaning_of(wait)) == other.waits.map(wait => other.meaning_of(wait))
+    and @meanings() == other.meanings()
 }
 
-// What a wait asks for, wherever its cards are.
-fn Score.meaning_of(self, wait: Wait) -> (Action, Action, Ticks, Ticks?, Bool) {
-  (@actions[wait.from], @actions[wait.to], wait.least, wait.most, wait.is_for_next_turn())
+// What each wait asks for, wherever its cards are.
+fn Score.meanings(self) -> List<(Action, Action, Ticks, Ticks?, Bool)> {
+  @waits.map(
+    wait => (@actions[wait.from], @actions[wait.to], wait.least, wait.most, wait.is_for_next_turn())
+  )
 }
