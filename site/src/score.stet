@@ -159,16 +159,17 @@ pub fn Score.remove_wait(edit self, position: Size) {
   @waits.remove(position)
 }
 
-// Whether moving the other score's cards could have made this one.
+// Whether the scores have the same cards and waits, wherever they lie and whenever they were drawn.
 pub fn Score.is_reordering_of(self, other: Score) -> Bool {
   spec has_same_cards = @actions.size == other.actions.size
     and every action in @actions { other.actions.has(action) }
   spec has_same_waits = is_permutation(@meanings(), other.meanings())
   claim result == (has_same_cards and has_same_waits)
 
+  (own, others) = (@meanings(), other.meanings())
   @actions.size == other.actions.size
     and @actions.all(action => other.actions.has(action))
-    and @meanings() == other.meanings()
+    and (own + others).all(meaning => own.count(it => it == meaning) == others.count(it => it == meaning))
 }
 
 // What each wait asks for, wherever its cards are.
