@@ -110,6 +110,7 @@ pub fn Score.move_action(edit self, from: Size, to: Size) {
       and wait.least == before.least
       and wait.most == before.most
       and (not before.is_for_next_turn() or wait.is_for_next_turn())
+      and (before.is_for_next_turn() or wait.reaches_next_cycle == before.reaches_next_cycle)
   }
 
   moved = @actions.remove(from)
@@ -169,7 +170,9 @@ pub fn Score.is_reordering_of(self, other: Score) -> Bool {
   (own, others) = (@meanings(), other.meanings())
   @actions.size == other.actions.size
     and @actions.all(action => other.actions.has(action))
-    and (own + others).all(meaning => own.count(it => it == meaning) == others.count(it => it == meaning))
+    and (own + others).all(
+      meaning => own.count(it => it == meaning) == others.count(it => it == meaning)
+    )
 }
 
 // What each wait asks for, wherever its cards are.
