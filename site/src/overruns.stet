@@ -14,6 +14,11 @@ pub fn Overrun.notice(self) -> Text {
 // The waits from one cycle into the next that run over a maximum which both scores have. Waits
 // that are alike are listed once.
 pub fn between(earlier: Cycle, later: Cycle) -> List<Overrun> {
+  claim every overrun: Overrun {
+    result.has(overrun)
+      == any wait in earlier.rhythm.score.waits { ran_over(wait, earlier, later, overrun) }
+  }
+
   var found = List<Overrun>()
   for wait in earlier.rhythm.score.waits {
     overrun = overrun_of(wait, earlier, later) else continue
@@ -21,6 +26,25 @@ pub fn between(earlier: Cycle, later: Cycle) -> List<Overrun> {
   }
 
   found
+}
+
+// The overrun has this wait's two landings, and the ticks by which they're too far apart.
+spec fn ran_over(wait: Wait, earlier: Cycle, later: Cycle, overrun: Overrun) -> Bool {
+  (first, second, next) = (overrun.first, overrun.second, later.rhythm)
+  wait.reaches_next_cycle
+    and wait.most is some(most)
+    and first.action == earlier.rhythm.score.actions[wait.from]
+    and second.action == earlier.rhythm.score.actions[wait.to]
+    and first.tick == earlier.origin + earlier.rhythm.timing.starts[wait.from]
+    and (any at, action in next.score.actions {
+      action == second.action and second.tick == later.origin + next.timing.starts[at]
+    })
+    and overrun.ticks > 0
+    and second.tick - first.tick == most + overrun.ticks
+    and any kept in next.score.waits {
+      (next.score.actions[kept.from], next.score.actions[kept.to]) == (first.action, second.action)
+        and kept.most == wait.most
+    }
 }
 
 fn overrun_of(wait: Wait, earlier: Cycle, later: Cycle) -> Overrun? {
