@@ -31,7 +31,7 @@ task open_link {
   if notation.read(written) is some(score) {
     if score != editor.score {
       editor.open(score, none)
-      toasts.show("Opened a shared score. The one that you had is under Rhythms.")
+      toasts.show("Opened a shared score. Your own are kept under Rhythms.")
     }
 
     if shared_tempo() is some(shared) { playback.set_tempo(shared) }
