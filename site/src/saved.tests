@@ -151,3 +151,15 @@ test "a save loads if it has no earlier scores, or a damaged one" {
   tab.click("Rhythms")
   expect cards(tab) == ["Strike 1 tick 0"] and tab.count(role(:menuitem)) == 5
 }
+
+test "what shows is what's saved, even if a change crosses another tab's save" {
+  tab = open_tab("/?score=k1_")
+  tab.store(:local, "score", `{"draft":"s1_","last_valid":"s1_"}`, is_heard: false)
+  for control in each(["Add Call"][..], ["Undo"][..], ["Rhythms", "Two mallets"][..]) {
+    tab.click(control)
+  }
+
+  shown = cards(tab)
+  tab.reload()
+  expect cards(tab) == shown
+}
