@@ -50,10 +50,13 @@ fn record(next: Version) {
 }
 
 fn show(next: Version) {
-  @desk.revise(next.score)
-  @recipe = next.recipe
-  revised = copy @desk
+  var revised = copy @desk
+  revised.revise(next.score)
+
+  // This comes first, since it may find another tab's save and follow that.
   @store.change(it => it.update(revised, next.recipe))
+  @desk = revised
+  @recipe = next.recipe
 }
 
 // The history is cleared, so that Undo can't erase what the other tab did.
