@@ -71,7 +71,7 @@ test "each arc runs from its first card to its second" {
 }
 
 test "a score that's full of waits says so" {
-  tab = open_tab("/?score=s1.p1_0-1-2" + ".0-1-2".repeat(31))
+  tab = open_tab("/?score=s1.p1_0-1-2" + ".0-1-2".repeat(31) + "&tempo=12")
   tab.click("Add a wait after Pat 1")
   tab.click("Strike 1")
   expect tab.is_visible("A score has room for 32 waits. Remove one first.")
@@ -82,7 +82,7 @@ test "a score that's full of waits says so" {
 const wide_score = "s1.p1.k1.w1.s2.p2.k2.w2.s3.p3.k3.w3.s4.p4.k4.w4_"
 
 test "a drag that's dropped on the panel beside a wide board draws nothing" {
-  tab = open_tab("/?score={wide_score}")
+  tab = open_tab("/?score={wide_score}&tempo=12")
   tab.hover("Add a wait after Pat 1")
   tab.pointer_down()
   for x in [60.0, 100.0] { tab.point_at(css(".verdict"), x, 500.0) }
@@ -91,7 +91,7 @@ test "a drag that's dropped on the panel beside a wide board draws nothing" {
 }
 
 test "a drop counts just inside each edge of the visible board, and not just outside it" {
-  tab = open_tab("/?score={wide_score}")
+  tab = open_tab("/?score={wide_score}&tempo=12")
   scroller = css(".board-scroll")
   tab.scroll_by(scroller, each(0.0, 100.0, 1000.0), 0.0)
   (frame, board) = (tab.bounding_box(scroller), tab.bounding_box(css(".board")))

@@ -80,7 +80,7 @@ test "a look at a friend's link in another tab doesn't cost the player their sco
   tab = open_tab("/")
   tab.click("Add Counter")
   own = cards(tab)
-  open_tab("/?score=s1.p1_0-1-9").close()
+  open_tab("/?score=s1.p1_0-1-9&tempo=12").close()
   expect out_of_reach(tab, [own]) == []
 }
 
@@ -105,8 +105,8 @@ test "every score that was replaced can be got back, whatever came after" (deeds
       :replace(replacement) => {
         replaced.push(cards(tab))
         match replacement {
-          :link => tab.visit("/?score=k{at + 1}_")
-          :link_in_new_tab => open_tab("/?score=k{at + 1}_0-0-1").close()
+          :link => tab.visit("/?score=k{at + 1}_&tempo=12")
+          :link_in_new_tab => open_tab("/?score=k{at + 1}_0-0-1&tempo=12").close()
           :rhythm => choose(tab, "Rhythms", "Two mallets")
           :puzzle => choose(tab, "Puzzles", "The quarrel")
         }
@@ -153,7 +153,7 @@ test "a save loads if it has no earlier scores, or a damaged one" {
 }
 
 test "what shows is what's saved, even if a change crosses another tab's save" {
-  tab = open_tab("/?score=k1_")
+  tab = open_tab("/?score=k1_&tempo=12")
   tab.store(:local, "score", `{"draft":"s1_","last_valid":"s1_"}`, is_heard: false)
   for control in each(["Add Call"][..], ["Undo"][..], ["Rhythms", "Two mallets"][..]) {
     tab.click(control)

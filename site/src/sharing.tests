@@ -33,7 +33,7 @@ test "a link that was cut short says so, and changes nothing" {
 test "the largest score goes through a link, with its longest and its contradictory waits" {
   actions = List.filled_by(16, i => "{"skpwc"[i % 5..i % 5 + 1]}{16 - i}").join(".")
   waits = List.filled_by(16, i => "{i}-{15 - i}-99-0.15-{i}-0-99n").join(".")
-  tab = open_tab("/?score={actions}_{waits}")
+  tab = open_tab("/?score={actions}_{waits}&tempo=12")
   expect tab.count(css(".action")) == 16 and tab.count(css("button.arc-label")) == 32
   tab.click("Copy link")
   expect (tab.copied() else "").ends_with("?score={actions}_{waits}&tempo=12")
@@ -41,7 +41,7 @@ test "the largest score goes through a link, with its longest and its contradict
 
 // A test can't serve the page from a folder, so a file's name stands in for one.
 test "a link leaves the page at its own address, which the next link begins with" {
-  tab = open_tab("/mochi.html?score=" + each("s1.p1_0-1-9", "s1.p1_0-1"))
+  tab = open_tab("/mochi.html?score=" + each("s1.p1_0-1-9&tempo=12", "s1.p1_0-1"))
   expect tab.address() == "/mochi.html"
   tab.click("Copy link")
   expect (tab.copied() else "").contains("/mochi.html?score=")

@@ -48,7 +48,7 @@ test "a contradiction is mended with one click" {
 }
 
 test "a cycle that has to be both long and short is listed as two chains" {
-  tab = open_tab("/?score=s1_0-0-0-5n")
+  tab = open_tab("/?score=s1_0-0-0-5n&tempo=12")
   expect tab.texts(css(".steps small"))
     == ["The mallet has to go up again (next cycle)", "Your maximum (next cycle)"]
   expect tab.texts(css(".conclusion"))
@@ -56,7 +56,7 @@ test "a cycle that has to be both long and short is listed as two chains" {
 }
 
 test "both chains of a contradiction are lit and listed, and the wait outside them isn't" {
-  tab = open_tab("/?score=s1.p1.c1_0-1-7.1-2-1.2-2-0-8n")
+  tab = open_tab("/?score=s1.p1.c1_0-1-7.1-2-1.2-2-0-8n&tempo=12")
   expect tab.texts(css(".route")) == ["Strike 1 → Pat 1", "Pat 1 → Strike 1", "Call 1 → Call 1"]
   expect tab.texts(css(".amount")) == ["≥ 7", "≥ 2", "≤ 8"]
   expect tab.texts(css(".above .in-chain")) == ["7+"]
@@ -66,7 +66,7 @@ test "both chains of a contradiction are lit and listed, and the wait outside th
 }
 
 test "the keyboard can scroll a long chain to its sum, though it has no buttons" {
-  tab = open_tab("/?score=s1.p1.k1.w1.s2.p2.k2.w2.s3.p3.k3.w3.s4.p4.k4.w4_")
+  tab = open_tab("/?score=s1.p1.k1.w1.s2.p2.k2.w2.s3.p3.k3.w3.s4.p4.k4.w4_&tempo=12")
   tab.press_in("Add a wait after Splash 4", "tab")
   tab.press("end")
   expect becomes_true(

@@ -59,7 +59,7 @@ test "during a contradiction the wheel keeps the last valid rhythm" {
 }
 
 test "each link of the chain begins at its own action" {
-  tab = open_tab("/?score=s1.p1_0-1-3.1-0-9n")
+  tab = open_tab("/?score=s1.p1_0-1-3.1-0-9n&tempo=12")
 
   // The pat lands a quarter of the way round, and a link begins a little after its action.
   expect tab.texts(css(`.chain-link:has([style*="rotate: 1.5deg"])`)) == ["3"]
@@ -67,7 +67,7 @@ test "each link of the chain begins at its own action" {
 }
 
 test "an empty score has no needle to spin" {
-  tab = open_tab("/?score=_")
+  tab = open_tab("/?score=_&tempo=12")
   tab.click("Start pounding")
   wait(1s)
   expect tab.count(css(".needle")) == 0
