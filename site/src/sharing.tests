@@ -1,4 +1,4 @@
-import test_tabs { css, open_tab }
+import test_tabs { css, open_tab, role }
 import ./helpers { cards }
 
 with test_tabs
@@ -28,6 +28,21 @@ test "a link that was cut short says so, and changes nothing" {
   tab = open_tab("/?score=s1.p1_0-1")
   expect tab.is_visible("That link doesn't hold a whole score.")
   expect tab.texts(css(".period")) == ["16"] and tab.is_disabled("Undo")
+}
+
+test "a link that's cut where it still spells a score is refused too" {
+  tab = open_tab("/")
+  tab.click("Add Counter")
+  tab.type("Ticks a second", "20")
+  own = cards(tab)
+  rest = each("", ".1-0-2", ".1-0-25n", ".1-0-25n&tempo=1")
+  tab.visit("/?score=s1.p1_0-1-4-6{rest}")
+  expect tab.is_visible("That link doesn't hold a whole score.")
+  expect cards(tab) == own and tab.value("Ticks a second") == "20"
+  tab.click("Rhythms")
+  expect tab.count(role(:menuitem)) == 5
+  tab.visit("/?score=s1.p1_0-1-4-6.1-0-25n&tempo=12")
+  expect tab.texts(css(".period")) == ["29"] and tab.value("Ticks a second") == "12"
 }
 
 test "the largest score goes through a link, with its longest and its contradictory waits" {
