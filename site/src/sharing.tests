@@ -45,6 +45,27 @@ test "a link that's cut where it still spells a score is refused too" {
   expect tab.texts(css(".period")) == ["29"] and tab.value("Ticks a second") == "12"
 }
 
+test "a copied link opens whole or not at all, wherever it's cut" {
+  set_time_limit(120s)
+
+  // This has every part of the notation, and numbers that can be cut in two.
+  tab = open_tab("/?score=s12.p10_0-1-14-16.1-0-25n.0-0-10-99n&tempo={each(4, 12, 24)}")
+  tab.click("Copy link")
+  (_, some(query)) = (tab.copied() else "").cut('?') else panic("no link was copied")
+
+  friend = open_tab("/?score=k9_&tempo=7", browser: "friend")
+  own = (friend.stored(:local, "score"), friend.stored(:local, "tempo"))
+  for end in 0..query.size {
+    friend.visit("/?{query[..end]}")
+    expect cards(friend) == ["Counter 9 tick 0"]
+    expect (friend.stored(:local, "score"), friend.stored(:local, "tempo")) == own
+  }
+
+  friend.visit("/?{query}")
+  friend.click("Copy link")
+  expect (friend.copied() else "").cut('?').1 == query
+}
+
 test "the largest score goes through a link, with its longest and its contradictory waits" {
   actions = List.filled_by(16, i => "{"skpwc"[i % 5..i % 5 + 1]}{16 - i}").join(".")
   waits = List.filled_by(16, i => "{i}-{15 - i}-99-0.15-{i}-0-99n").join(".")
