@@ -28,13 +28,15 @@ action copy_link() {
 
 task open_link {
   written = router.query("score") else return
-  if notation.read(written) is some(score) {
+
+  // The tempo comes last, so a link that still has one hasn't lost any of its score.
+  if notation.read(written) is some(score) and shared_tempo() is some(shared) {
     if score != editor.score {
       editor.open(score, none)
       toasts.show("Opened a shared score. Your own are kept under Rhythms.")
     }
 
-    if shared_tempo() is some(shared) { playback.set_tempo(shared) }
+    playback.set_tempo(shared)
   } else {
     toasts.show("That link doesn't hold a whole score.", kind: :error)
   }

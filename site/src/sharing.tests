@@ -17,15 +17,15 @@ test "a link can be undone, and a reload doesn't open it again" {
   tab = open_tab("/")
   tab.click("Add Counter")
   own = cards(tab)
-  tab.visit("/?score=s1.p1_0-1-9&tempo=1000")
-  expect cards(tab) == ["Strike 1 tick 0", "Pat 1 tick 9"] and tab.value("Ticks a second") == "12"
+  tab.visit("/?score=s1.p1_0-1-9&tempo=15")
+  expect cards(tab) == ["Strike 1 tick 0", "Pat 1 tick 9"] and tab.value("Ticks a second") == "15"
   tab.click("Undo")
   tab.reload()
   expect cards(tab) == own
 }
 
-test "a link that was cut short says so, and changes nothing" {
-  tab = open_tab("/?score=s1.p1_0-1")
+test "a broken link says so, and changes nothing" {
+  tab = open_tab("/?score=" + each("s1.p1_0-1", "s1.p1_0-1&tempo=12", "s1.p1_0-1-9&tempo=1000"))
   expect tab.is_visible("That link doesn't hold a whole score.")
   expect tab.texts(css(".period")) == ["16"] and tab.is_disabled("Undo")
 }
