@@ -1,4 +1,4 @@
-import test_tabs { BrowserTab, css }
+import test_tabs { BrowserTab, css, role }
 import ./actions { Kind }
 import ./notation
 import ./rhythm { Rhythm, solve }
@@ -40,6 +40,17 @@ pub fn cards(tab: BrowserTab) -> List<Text> {
   ticks = tab.texts(css(".action small"))
   names = tab.texts(css(".action strong"))
   List.filled_by(names.size, i => "{names[i]} {ticks[i]}")
+}
+
+pub fn choose(tab: BrowserTab, menu: Str, choice: Str) {
+  tab.click(menu)
+  tab.click(role(:menuitem, choice))
+}
+
+pub fn set_minimum(tab: BrowserTab, arc: Str, ticks: Int) {
+  tab.click("Wait {arc}")
+  tab.type("The minimum in ticks", "{ticks}")
+  tab.press("enter")
 }
 
 pub fn rhythm_of(written: Str) -> Rhythm {

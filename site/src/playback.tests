@@ -1,4 +1,5 @@
 import test_tabs { BrowserTab, css, open_tab, wait }
+import ./helpers { set_minimum }
 import ./notation
 import ./recipes { Recipe }
 import ./sounds { Sound }
@@ -102,12 +103,6 @@ fn start_score(written: Str) -> BrowserTab {
 
 fn wait_ticks(count: Int) { wait(100ms * count) }
 
-fn set_minimum(tab: BrowserTab, arc: Str, ticks: Int) {
-  tab.click("Wait {arc}")
-  tab.type("The minimum in ticks", "{ticks}")
-  tab.press("enter")
-}
-
 test "a wait into the next cycle holds when another wait is lowered" {
   tab = start_score(slow_pat)
   set_minimum(tab, "Strike 1 → Pat 1: 20+", 2)
@@ -148,6 +143,17 @@ test "a wait into the next cycle holds when another tab changes the score" {
   set_minimum(open_tab("/"), "Strike 1 → Pat 1: 20+", 2)
   wait_ticks(40)
   expect times_of(:strike) == [0.0, 38.0] and times_of(:pat) == [20.0, 40.0]
+}
+
+test "undoing into a contradiction changes the rhythm back, and cuts no wait short" {
+  tab = start_score("s1.p1_0-1-4-6.1-0-5n")
+  set_minimum(tab, "Strike 1 → Pat 1: 4–6", 7)
+  set_minimum(tab, "Strike 1 → Pat 1: 7–6", 6)
+  wait_ticks(10)
+  tab.click("Undo")
+  wait_ticks(28)
+  expect times_of(:strike) == [0.0, 9.0, 20.0, 29.0, 38.0]
+  expect times_of(:pat) == [4.0, 15.0, 24.0, 33.0]
 }
 
 test "the first rhythm speeds up without a gap" {

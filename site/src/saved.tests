@@ -1,6 +1,6 @@
 import test_tabs { BrowserTab, css, open_blank_tab, open_tab, role }
 import ./actions { Kind }
-import ./helpers { cards }
+import ./helpers { cards, choose }
 
 with test_tabs
 
@@ -69,11 +69,6 @@ fn out_of_reach(tab: BrowserTab, scores: [List<Text>]) -> List<List<Text>> {
 fn not_showing(tab: BrowserTab, scores: [List<Text>]) -> List<List<Text>> {
   showing = cards(tab)
   scores.filter(score => score != showing)
-}
-
-fn choose(tab: BrowserTab, menu: Str, choice: Str) {
-  tab.click(menu)
-  tab.click(role(:menuitem, choice))
 }
 
 test "a look at a friend's link in another tab doesn't cost the player their score" {
