@@ -27,3 +27,57 @@ test "undoing a mend takes its rhythm away too, and redo brings it back" {
   tab.click("Redo")
   expect tab.is_visible("Wait Strike 1 → Pat 1: =6") and tab.texts(css(".period")) == ["11"]
 }
+
+// Two of the minimums are valid, and the last is a contradiction.
+type Minimum = Int where 5 <= it <= 7
+type Deed = set(Minimum) | add_call | open_empty | open_contradictory | undo | redo
+
+// The score and its rhythm, as they're shown and as they're saved.
+fn snapshot(tab: BrowserTab) -> (List<Text>, Text, Text) {
+  save = saved.read(tab.stored(:local, "score") else "") else panic("nothing is saved")
+  (tab.texts(css(".action, .arc-label, .wheel, .verdict, .note")), save.draft, save.last_valid)
+}
+
+test "undo and redo give back exactly what was there, whatever came between" (deeds: [Deed; 5]) {
+  set_time_limit(120s)
+  tab = open_contradiction()
+  first_wait = css(`[aria-label^="Wait Strike 1 → Pat 1"]`)
+  var versions = List.filled(1, snapshot(tab)), at = 0
+  for deed in deeds {
+    match deed {
+      :set(least) => if tab.count(first_wait) > 0 {
+        tab.click(first_wait)
+        tab.type("The minimum in ticks", "{least}")
+        tab.press("enter")
+      }
+      :add_call => tab.click("Add Call")
+      :open_empty => choose(tab, "Rhythms", "An empty mortar")
+      :open_contradictory => choose(tab, "Puzzles", "The quarrel")
+      :undo => if at > 0 {
+        tab.click("Undo")
+        at -= 1
+      }
+      :redo => if at < versions.size - 1 {
+        tab.click("Redo")
+        at += 1
+      }
+    }
+
+    if deed is not (:undo | :redo) and snapshot(tab) != versions[at] {
+      at += 1
+      versions = versions[..at] + [snapshot(tab)]
+    }
+
+    expect snapshot(tab) == versions[at]
+  }
+
+  for version in reverse versions[..at] {
+    tab.click("Undo")
+    expect snapshot(tab) == version
+  }
+
+  for version in versions[1..] {
+    tab.click("Redo")
+    expect snapshot(tab) == version
+  }
+}
