@@ -3,6 +3,7 @@ import storage
 import extra/undo { History }
 import widgets/toasts
 import ./actions { Action, Kind, max_actions }
+import ./desk { Desk }
 import ./recipes { Recipe }
 import ./saved { Saved }
 import ./score { Score, Wait, max_waits }
@@ -10,8 +11,8 @@ import ./score { Score, Wait, max_waits }
 // `link_from` is a wait that has its first action, while the player picks its second.
 pub type Selection = nothing | action(Action) | wait(position: Size) | link_from(Action)
 
-// What Undo goes back to: a score, and the recipe that it began as.
-data Version { score: Score, recipe: Recipe? }
+// What Undo goes back to: a score with its last valid rhythm, and the recipe that it began as.
+data Version { desk: Desk, recipe: Recipe? }
 
 live store = storage.slot(
   "score",
@@ -30,32 +31,31 @@ pub live can_undo = @history.can_undo()
 pub live can_redo = @history.can_redo()
 pub live score = @desk.draft
 pub live earlier_scores = @store.value.earlier
-live version = Version { score: @score, recipe: @recipe }
+live version = Version { desk: @desk, recipe: @recipe }
 pub live has_room_for_action = @score.actions.size < max_actions
 
-fn revise(revised: Score) { record(Version { score: revised, recipe: @recipe }) }
+fn revise(revised: Score) { record(revised, @recipe) }
 
 // Replaces the whole score, as one step that can be undone. Undo doesn't outlast its tab, so the
 // old score is also set aside in the save.
 pub fn open(opened: Score, source: Recipe?) {
   @store.change(it => it.set_aside())
-  record(Version { score: opened, recipe: source })
+  record(opened, source)
   @selection = :nothing
 }
 
-fn record(next: Version) {
+fn record(draft: Score, source: Recipe?) {
+  var next = Version { desk: @desk, recipe: source }
+  next.desk.revise(draft)
   if next == @version { return }
   @history.record(@version)
   show(next)
 }
 
 fn show(next: Version) {
-  var revised = copy @desk
-  revised.revise(next.score)
-
   // This comes first, since it may find another tab's save and follow that.
-  @store.change(it => it.update(revised, next.recipe))
-  @desk = revised
+  @store.change(it => it.update(next.desk, next.recipe))
+  @desk = next.desk
   @recipe = next.recipe
 }
 
