@@ -18,13 +18,23 @@ test "a wait is listed only once it's past its maximum" {
   expect after_change(steady_pat, "s1.p1_0-1-6.1-1-12-12n") == ["Pat 1 → Pat 1: 1"]
 }
 
-test "a maximum that the new score doesn't have between those cards isn't listed" {
+test "a wait is measured from its old maximum or the lowest new one, whichever is larger" {
+  (waits, over) = each(
+    ("1-1-11-11n", 3),
+    ("1-1-12-13n", 2),
+    ("1-1-0-20n.1-1-0-13n.1-1-0n.1-1-0-14n", 2),
+    ("1-1-0-20n.1-1-0-11n", 3),
+  )
+  expect after_change(steady_pat, "s1.p1_0-1-8.{waits}") == ["Pat 1 → Pat 1: {over}"]
+}
+
+test "a wait isn't listed if the new score allows its length, or has no maximum there" {
   expect after_change(
     steady_pat,
     each(
       "s1.p1_0-1-8",
       "s1.p1_0-1-8.1-1-12n",
-      "s1.p1_0-1-8.1-1-12-13n",
+      "s1.p1_0-1-8.1-1-12-15n",
       "s1.p1_0-1-8.1-0-0-12n",
       "s1.p1_0-1-8-12",
       "s1.p2_0-1-8.1-1-12-12n",

@@ -194,6 +194,19 @@ test "a wait that runs over its maximum is named once, as it ends, and briefly" 
   expect warnings(tab) == []
 }
 
+test "a wait whose maximum was changed too is named for the ticks past the larger one" {
+  (least, most, over) = each((11, 11, 3), (12, 13, 2), (12, 15, 0))
+  tab = start_score(steady_pat)
+  set_minimum(tab, "Strike 1 → Pat 1: 5+", 8)
+  set_minimum(tab, "Pat 1 → Pat 1, next cycle: =12", least)
+  tab.type("The maximum in ticks", "{most}")
+  tab.press("enter")
+  wait_ticks(33)
+  expect times_of(:pat) == [5.0, 20.0, F64(20 + least)]
+  notice = "Pat 1 → Pat 1 ran {over} ticks over its maximum as the rhythm changed."
+  expect warnings(tab) == if over > 0 { [notice] } else { List<Text>() }
+}
+
 test "no wait reaches across a stop" {
   tab = start_score(steady_pat)
   wait_ticks(6)
