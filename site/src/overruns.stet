@@ -11,12 +11,23 @@ pub fn Overrun.notice(self) -> Text {
   "{route} ran {@ticks.with_noun("tick", "ticks")} over its maximum as the rhythm changed."
 }
 
-// The waits from one cycle into the next that run over a maximum which both scores have. Waits
-// that are alike are listed once.
+// The waits from one cycle into the next that outlast both their old maximum and their new one.
+// Waits that are alike are listed once.
 pub fn between(earlier: Cycle, later: Cycle) -> List<Overrun> {
   claim every overrun: Overrun {
     result.has(overrun)
       == any wait in earlier.rhythm.score.waits { ran_over(wait, earlier, later, overrun) }
+  }
+
+  // A wait that neither score would allow never goes unnamed.
+  claim every wait in earlier.rhythm.score.waits {
+    every kept in later.rhythm.score.waits {
+      if breaks_both(wait, earlier, kept, later) {
+        any overrun in result {
+          overrun.first == earlier.cue(wait.from) and overrun.second == later.cue(kept.to)
+        }
+      }
+    }
   }
 
   var found = List<Overrun>()
@@ -26,6 +37,17 @@ pub fn between(earlier: Cycle, later: Cycle) -> List<Overrun> {
   }
 
   found
+}
+
+// The two waits join the same cards, which land further apart than either's maximum.
+spec fn breaks_both(wait: Wait, earlier: Cycle, kept: Wait, later: Cycle) -> Bool {
+  (before, after) = (earlier.rhythm, later.rhythm)
+  length =
+    later.origin + after.timing.starts[kept.to] - (earlier.origin + before.timing.starts[wait.from])
+  wait.reaches_next_cycle
+    and joins(after.score, kept, before.score.actions[wait.from], before.score.actions[wait.to])
+    and (wait.most is some(old_most) and length > old_most)
+    and (kept.most is some(new_most) and length > new_most)
 }
 
 // The overrun has this wait's two landings, and the ticks by which they're too far apart.
@@ -40,11 +62,23 @@ spec fn ran_over(wait: Wait, earlier: Cycle, later: Cycle, overrun: Overrun) -> 
       action == second.action and second.tick == later.origin + next.timing.starts[at]
     })
     and overrun.ticks > 0
-    and second.tick - first.tick == most + overrun.ticks
     and any kept in next.score.waits {
-      (next.score.actions[kept.from], next.score.actions[kept.to]) == (first.action, second.action)
-        and kept.most == wait.most
+      joins(next.score, kept, first.action, second.action)
+        and kept.most is some(lowest)
+        and is_under_maximums(next.score, first.action, second.action, lowest)
+        and second.tick - first.tick == max(most, lowest) + overrun.ticks
     }
+}
+
+// No maximum from the one card to the other is lower than this.
+spec fn is_under_maximums(score: Score, from: Action, to: Action, ticks: Int) -> Bool {
+  every wait in score.waits {
+    if joins(score, wait, from, to) and wait.most is some(most) { ticks <= most }
+  }
+}
+
+spec fn joins(score: Score, wait: Wait, from: Action, to: Action) -> Bool {
+  score.actions[wait.from] == from and score.actions[wait.to] == to
 }
 
 fn overrun_of(wait: Wait, earlier: Cycle, later: Cycle) -> Overrun? {
