@@ -1,7 +1,7 @@
 // A maximum can't always survive a change of rhythm, so the player is told when one doesn't.
 import ./actions { Action }
 import ./performance { Cue, Cycle }
-import ./score { Score, Wait }
+import ./score { Score, Ticks, Wait }
 
 // A wait from one cue to another that was `ticks` longer than its maximum.
 pub data Overrun { first: Cue, second: Cue, ticks: Int }
@@ -82,20 +82,30 @@ spec fn joins(score: Score, wait: Wait, from: Action, to: Action) -> Bool {
 }
 
 fn overrun_of(wait: Wait, earlier: Cycle, later: Cycle) -> Overrun? {
+  proved require earlier.rhythm.score.waits.has(wait)
+  claim every overrun: Overrun {
+    (result == overrun) == ran_over(wait, earlier, later, overrun)
+  }
+
   most = try wait.most
   first = earlier.cue(wait.from)
   second = later.cue(try earlier.card_ending(wait, later.rhythm))
-  ticks = second.tick - first.tick - most
-  if ticks <= 0 or not has_maximum(later.rhythm.score, first.action, second.action, most) {
-    return none
-  }
-
+  new_most = try lowest_maximum(later.rhythm.score, first.action, second.action)
+  ticks = second.tick - first.tick - max(most, new_most)
+  if ticks <= 0 { return none }
   Overrun { first, second, ticks }
 }
 
 // Moving a card can bring a wait inside the cycle, and it's still the same wait.
-fn has_maximum(score: Score, from: Action, to: Action, most: Int) -> Bool {
-  score.waits.any(
-    wait => score.actions[wait.from] == from and score.actions[wait.to] == to and wait.most == most
-  )
+fn lowest_maximum(score: Score, from: Action, to: Action) -> Ticks? {
+  claim match result {
+    some(lowest) => is_under_maximums(score, from, to, lowest)
+      and any wait in score.waits { joins(score, wait, from, to) and wait.most == lowest }
+    none => every wait in score.waits { not joins(score, wait, from, to) or wait.most is none }
+  }
+
+  score.waits
+    .filter(wait => score.actions[wait.from] == from and score.actions[wait.to] == to)
+    .filter_map(wait => wait.most)
+    .min()
 }
