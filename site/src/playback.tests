@@ -237,6 +237,36 @@ test "every wait that runs over is named, however many there are" {
   expect tab.is_visible("Pat 1 → Pat 1 ran 1 tick over its maximum as the rhythm changed.")
 }
 
+// A cycle of 24. Moving the first pat later moves three exact waits with it, which end on ticks 5,
+// 11 and 16 to begin with.
+const three_steady = "s1.p1.s2.p2_0-1-5.1-1-24-24n.3-3-24-24n.2-2-24-24n.1-2-6.2-3-5"
+const three_routes = ["Pat 1 → Pat 1", "Strike 2 → Strike 2", "Pat 2 → Pat 2"]
+
+fn one_tick_over(routes: [Str]) -> Text {
+  routes.map(route => "{route} ran 1 tick over its maximum as the rhythm changed.").join(" ")
+}
+
+// The warning is wholly inside a window of this size, and clear of the cards and the chain.
+fn is_well_placed(tab: BrowserTab, width: Int, height: Int) -> Bool {
+  box = tab.bounding_box(css("[data-kind=warning]"))
+  0.0 <= box.x <= F64(width) - box.width
+    and 0.0 <= box.y <= F64(height) - box.height
+    and not tab.bounding_boxes(css(".action, .verdict")).any(other => other.overlaps(box))
+}
+
+test "four changes in a row leave one notice, with the overruns of the last" {
+  tab = start_score(three_steady)
+  tab.set_frame_rate(20)
+  tab.click("Wait Strike 1 → Pat 1: 5+")
+  for _ in 0..4 {
+    tab.click("Raise the minimum")
+    always(() => warnings(tab).size <= 1, () => wait_ticks(24))
+  }
+
+  wait_ticks(22)
+  expect warnings(tab) == [one_tick_over(three_routes)] and is_well_placed(tab, 1280, 800)
+}
+
 test "an edit while the team is held back is heard in the cycle that it's waiting for" {
   tab = start_score(slow_pat)
   set_minimum(tab, "Strike 1 → Pat 1: 20+", 2)
