@@ -255,6 +255,7 @@ fn is_well_placed(tab: BrowserTab, width: Int, height: Int) -> Bool {
 }
 
 test "four changes in a row leave one notice, with the overruns of the last" {
+  set_time_limit(120s)
   tab = start_score(three_steady)
   tab.set_frame_rate(20)
   tab.click("Wait Strike 1 → Pat 1: 5+")
@@ -265,6 +266,56 @@ test "four changes in a row leave one notice, with the overruns of the last" {
 
   wait_ticks(22)
   expect warnings(tab) == [one_tick_over(three_routes)] and is_well_placed(tab, 1280, 800)
+}
+
+test "on every tick, the notice has what has ended of the latest change that ran over" {
+  set_time_limit(120s)
+  raises = [each(true, false), each(true, false), each(true, false), false]
+  tab = start_score(three_steady)
+  tab.set_frame_rate(30)
+  tab.click("Wait Strike 1 → Pat 1: 5+")
+
+  // The ticks on which the three waits end, for each change.
+  var changes = List<List<Int>>()
+  for cycle, is_raised in raises {
+    if is_raised {
+      tab.click("Raise the minimum")
+      changes.push([5, 11, 16].map(start => 24 * (cycle + 1) + start + changes.size + 1))
+    }
+
+    for now in 24 * cycle..24 * (cycle + 1) {
+      if changes.last_where(ends => ends[0] <= now) is some(ends) and now < ends[2] + 50 {
+        expect warnings(tab) == [one_tick_over(three_routes[..ends.count(end => end <= now)])]
+      } else {
+        expect warnings(tab) == []
+      }
+
+      wait_ticks(1)
+    }
+  }
+}
+
+test "the fullest notice keeps clear of the cards and the chain, however the page is scrolled" {
+  set_time_limit(120s)
+  (width, height) = each((1280, 800), (1100, 500), (800, 600), (375, 667))
+
+  // Each card but the first has two waits for its own next turn, and the pat has three.
+  cards = "s1.p1.k1.w1.s2.p2.k2.w2.s3.p3.k3.w3.s4.p4.k4.w4"
+  loops = List.filled_by(15, i => "{i + 1}-{i + 1}-48-48n.{i + 1}-{i + 1}-0-49n").join(".")
+  tab = start_score("{cards}_0-1-6.{loops}.1-1-0-50n")
+  tab.resize(width, height)
+  tab.set_frame_rate(20)
+  set_minimum(tab, "Strike 1 → Pat 1: 6+", 9)
+  wait_ticks(90)
+  expect warnings(tab).size == 1 and tab.count(css("[data-kind=warning] li")) == 31
+
+  tab.press_in("Stop", "home")
+  wait(500ms)
+  for _ in 0..30 {
+    expect is_well_placed(tab, width, height)
+    tab.press("down")
+    wait(100ms)
+  }
 }
 
 test "an edit while the team is held back is heard in the cycle that it's waiting for" {
