@@ -7,6 +7,7 @@ import ./desk { Desk }
 import ./editor
 import ./help { Help }
 import ./library { RecipeMenu, RecipeNote }
+import ./overrun_notice { OverrunNotice }
 import ./performance { Performance }
 import ./playback
 import ./saved { Saved }
@@ -41,6 +42,7 @@ view Page() {
     <Workbench/>
     <aside><RecipeNote/><VerdictPanel/></aside>
     if commands.shows_help { <Help on.close={commands.show_help(false)}/> }
+    <OverrunNotice is_covered={commands.shows_help}/>
     <toasts.ToastList/>
   </main>
 }

@@ -1,9 +1,9 @@
 // Runs the clock, and books the editor's rhythm a cycle at a time.
 import storage
-import widgets/toasts
 import ./desk { Desk }
 import ./editor
 import ./metronome { Beat, Metronome }
+import ./overrun_notice
 import ./overruns { Overrun }
 import ./performance { Performance, lead_in }
 import ./sounds
@@ -21,8 +21,10 @@ pub var performance = Performance()
 
 var metronome = Metronome(-lead_in, @ticks_a_second)
 
-// The waits that are booked to run over their maximums, and haven't ended yet.
-var coming_overruns = List<Overrun>()
+// The overruns of each booked change that still has some to come, and how many of the first
+// change's have been shown.
+var coming_overruns = List<List<Overrun>>()
+var overruns_shown = 0
 
 pub live cues = @performance.cues()
 pub live tick = @metronome.tick()
@@ -36,6 +38,7 @@ pub fn toggle() {
   @performance = Performance()
   @metronome = Metronome(-lead_in, @ticks_a_second)
   @coming_overruns = []
+  @overruns_shown = 0
   if @is_playing { Speaker.wake() }
 }
 
@@ -67,17 +70,22 @@ fn book_ahead(desk: Desk) {
   booked = @performance.advance(desk, @tick)
   cycles = @performance.cycles
   for at in max(cycles.size - booked, 1)..cycles.size {
-    @coming_overruns += overruns.between(cycles[at - 1], cycles[at])
+    found = overruns.between(cycles[at - 1], cycles[at])
+    if not found.is_empty() { @coming_overruns.push(found.sorted_by(it => it.second.tick)) }
   }
 }
 
-// They're shown as warnings, since those don't replace each other when several come at once.
+// A frame reports on just one change, so that the next can't replace it before it's been drawn.
 fn report_overruns() {
-  for overrun in @coming_overruns {
-    if overrun.second.tick <= @tick { toasts.show(overrun.notice(), kind: :warning) }
+  change = @coming_overruns.first() else return
+  ended = change.filter(overrun => overrun.second.tick <= @tick)
+  if ended.size == @overruns_shown { return }
+  overrun_notice.show(ended)
+  @overruns_shown = ended.size
+  if ended.size == change.size {
+    @coming_overruns.remove(0)
+    @overruns_shown = 0
   }
-
-  @coming_overruns.retain(overrun => overrun.second.tick > @tick)
 }
 
 fn sound(beat: Beat, now: F64) {

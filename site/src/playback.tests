@@ -207,6 +207,25 @@ test "a wait whose maximum was changed too is named for the ticks past the large
   expect warnings(tab) == if over > 0 { [notice] } else { List<Text>() }
 }
 
+test "the notice stays while it's being read or the help hides it, and can be dismissed" {
+  tab = start_score(steady_pat)
+  tab.set_frame_rate(11)
+  set_minimum(tab, "Strike 1 → Pat 1: 5+", 8)
+  wait_ticks(22)
+  tab.click("Stop")
+  match each("pointer", "focus", "help") {
+    "pointer" => tab.hover("Dismiss the overruns")
+    "focus" => tab.focus("Dismiss the overruns")
+    else => tab.click("How it works")
+  }
+
+  wait(6s)
+  tab.press("escape")
+  expect warnings(tab).size == 1
+  tab.click("Dismiss the overruns")
+  expect warnings(tab) == []
+}
+
 test "no wait reaches across a stop" {
   tab = start_score(steady_pat)
   wait_ticks(6)
@@ -233,7 +252,7 @@ test "every wait that runs over is named, however many there are" {
   tab = start_score("{steady_pat}.1-1-0-13n.1-1-0-14n.1-1-0-15n")
   set_minimum(tab, "Strike 1 → Pat 1: 5+", 9)
   wait_ticks(21)
-  expect warnings(tab).size == 4
+  expect tab.count(css("[data-kind=warning] li")) == 4
   expect tab.is_visible("Pat 1 → Pat 1 ran 1 tick over its maximum as the rhythm changed.")
 }
 
