@@ -1,4 +1,4 @@
-import test_tabs { css, open_tab }
+import test_tabs { BrowserTab, css, open_tab }
 import ./helpers { cards }
 
 with test_tabs
@@ -44,4 +44,34 @@ test "a card is moved by dragging it" {
   tab = open_tab("/")
   tab.drag("Splash 1", "Strike 1")
   expect cards(tab)[..2] == ["Splash 1 tick 0", "Strike 1 tick 5"]
+}
+
+// Moves a card by the keys, to the right if `places` is positive.
+fn move(tab: BrowserTab, card: Str, places: Int) {
+  tab.press_in("Move {card}", "space")
+  for _ in 0..places.abs() {
+    tab.press(if places > 0 { "right" } else { "left" })
+  }
+
+  tab.press("space")
+}
+
+fn skip_notices(tab: BrowserTab) -> List<Text> {
+  tab.texts(css(".toast", showing: "a turn")).map(text => text.replace(" ×", ""))
+}
+
+test "a move that stops a wait from skipping a turn says so, and can be undone" {
+  tab = open_tab("/?score=s1.p1_0-1-20n&tempo=12")
+  expect tab.texts(css(".period")) == ["11"]
+  if each(true, false) { move(tab, "Pat 1", -1) } else { tab.drag("Pat 1", "Strike 1") }
+  expect tab.texts(css(".period")) == ["22"]
+  expect skip_notices(tab) == ["Strike 1 → Pat 1 no longer skips a turn. Undo takes the move back."]
+  tab.click("Undo")
+  expect tab.texts(css(".period")) == ["11"]
+}
+
+test "a move that only changes where the loop is cut names no wait" {
+  tab = open_tab("/")
+  move(tab, "Splash 1", -4)
+  expect cards(tab)[0] == "Splash 1 tick 0" and tab.count(css(".toast")) == 0
 }
