@@ -75,3 +75,27 @@ test "a move that only changes where the loop is cut names no wait" {
   move(tab, "Splash 1", -4)
   expect cards(tab)[0] == "Splash 1 tick 0" and tab.count(css(".toast")) == 0
 }
+
+test "every move names just the waits that skipped a turn and whose cards swapped sides" {
+  (from, to) = (each(0..4), each(0..4))
+  names = ["Strike 1", "Pat 1", "Call 1", "Splash 1"]
+  skipping = [(0, 1), (0, 2), (1, 3), (2, 3)]
+
+  // One of those is drawn twice. The others are for a card's next turn, or look back within a
+  // cycle.
+  waits =
+    skipping.map(((a, b)) => "{a}-{b}-1n").join(".") + ".0-1-2n.1-2-0.0-3-1.3-0-1n.2-2-1n.2-1-0"
+  tab = open_tab("/?score=s1.p1.c1.w1_{waits}&tempo=12")
+  move(tab, names[from], to - from)
+
+  order = tab.texts(css(".action strong"))
+  expect order[to] == names[from]
+  lost = skipping
+    .filter(((a, b)) => order.find(names[b]).map(at => order[at..].has(names[a])) == true)
+    .map(((a, b)) => "{names[a]} → {names[b]}")
+  expect skip_notices(tab).size == min(lost.size, 1)
+  for notice in skip_notices(tab) {
+    expect notice.words().list().count(word => word == "→") == lost.size
+    expect lost.all(route => notice.contains(route)) and notice.contains("Undo")
+  }
+}
