@@ -98,8 +98,18 @@ pub fn add_action(kind: Kind) {
 
 pub fn move_action(from: Size, to: Size) {
   var revised = copy @score
-  revised.move_action(from, to)
+  lost_skips = revised.move_action(from, to).map(at => revised.waits[at])
   revise(revised)
+  if lost_skips.is_empty() { return }
+
+  var routes = List<Text>()
+  for wait in lost_skips {
+    route = revised.route(wait.from, wait.to)
+    if not routes.has(route) { routes.push(route) }
+  }
+
+  skips = if routes.size == 1 { "skips" } else { "skip" }
+  toasts.show("{routes.join(", ")} no longer {skips} a turn. Undo takes the move back.")
 }
 
 // Finishes the wait that has been begun. If there's such a wait already, that one is selected.

@@ -28,6 +28,8 @@ pub fn Wait.has_ends_of(self, other: Wait) -> Bool {
 // Whether the wait is for the very next time that its second action comes round.
 fn Wait.is_for_next_turn(self) -> Bool { @reaches_next_cycle == (@to <= @from) }
 
+fn Wait.skips_a_turn(self) -> Bool { @reaches_next_cycle and @from < @to }
+
 pub type Score { pub readonly actions: List<Action> = [], pub readonly waits: List<Wait> = [] }
   claim @actions.size <= max_actions and @waits.size <= max_waits
   claim every wait in @waits { wait.from < @actions.size and wait.to < @actions.size }
@@ -99,8 +101,10 @@ fn after_removal(position: Size, removed: Size) -> Size {
 }
 
 // Each wait follows its two actions. One that was for its second action's next turn still is, so
-// moving the last action to the front only changes where the loop is cut.
-pub fn Score.move_action(edit self, from: Size, to: Size) {
+// moving the last action to the front only changes where the loop is cut. But no wait reaches past
+// the next cycle, so one that skips a turn stops doing so if its actions swap sides. Returns the
+// positions of those.
+pub fn Score.move_action(edit self, from: Size, to: Size) -> ignorable List<Size> {
   require from < @actions.size and to < @actions.size
   claim @actions[to] == old @actions[from] and @actions.without(to) == (old @actions).without(from)
   claim @waits.size == old @waits.size and every at, wait in @waits {
@@ -113,9 +117,24 @@ pub fn Score.move_action(edit self, from: Size, to: Size) {
       and (before.is_for_next_turn() or wait.reaches_next_cycle == before.reaches_next_cycle)
   }
 
+  // The result has just the waits that were for a later turn, and are now for the next.
+  claim every at: Size {
+    result.has(at)
+      == (at < @waits.size
+        and (old @waits)[at].reaches_next_cycle
+        and not (old @waits)[at].is_for_next_turn()
+        and @waits[at].is_for_next_turn())
+  }
+
+  var lost_skips = List<Size>()
+  for at, wait in @waits {
+    if wait.skips_a_turn() and not wait.after_move(from, to).skips_a_turn() { lost_skips.push(at) }
+  }
+
   moved = @actions.remove(from)
   @actions.insert(to, moved)
   @waits = @waits.map(wait => wait.after_move(from, to))
+  lost_skips
 }
 
 fn Wait.after_move(self, from: Size, to: Size) -> Wait {
