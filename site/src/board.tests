@@ -15,6 +15,14 @@ test "a new wait begins at its present length, so the rhythm stays as it was" {
   expect tab.texts(css(".inspector h3")) == ["Pat 1 → Splash 1"]
 }
 
+test "a new wait that's longer than a minimum can be begins at 99" {
+  tab = open_tab("/?score=s1.p1.s2_0-1-60.1-2-60&tempo=12")
+  before = cards(tab)
+  tab.click("Add a wait after Strike 1")
+  tab.click("Strike 2")
+  expect tab.is_visible("Wait Strike 1 → Strike 2: 99+") and cards(tab) == before
+}
+
 test "a wait for an earlier card, or for the same one, reaches into the next cycle" {
   tab = open_tab("/")
   tab.click("Add a wait after Strike 2")

@@ -1,5 +1,5 @@
 import test_tabs { css, open_tab }
-import ./helpers { cards }
+import ./helpers { cards, set_minimum }
 
 with test_tabs
 
@@ -41,6 +41,22 @@ test "a new maximum changes nothing until it's lowered" {
   expect cards(tab)[0] == "Strike 1 tick ?"
   tab.click("At most")
   expect cards(tab) == before
+}
+
+test "a wait that lasts longer than any maximum can't be given one, and the page says why" {
+  tab = open_tab("/?score=s1.p1.s2_0-1-60.1-2-60.0-2-0&tempo=12")
+  tab.reload()
+  tab.click("Wait Strike 1 → Strike 2: 0+")
+  tab.click("At most")
+  expect not tab.is_checked("At most") and tab.texts(css(".period")) == ["126"]
+  expect tab.is_visible("This wait now lasts 120 ticks, and a maximum can be 99 at most.")
+  expect tab.is_disabled("Undo")
+
+  set_minimum(tab, "Pat 1 → Strike 2: 60+", 39)
+  tab.click("Wait Strike 1 → Strike 2: 0+")
+  tab.click("At most")
+  expect tab.value("The maximum in ticks") == "99"
+  expect tab.texts(css(".verdict h2")) == ["Why 105 ticks, and no fewer?"]
 }
 
 test "a wait can be sent into the next cycle, or removed" {
