@@ -1,6 +1,6 @@
 // The score that's being worked on, and the rhythm that the team plays meanwhile.
 import ./actions { Action }
-import ./rhythm { Rhythm, Verdict, solve }
+import ./rhythm { Rhythm, Verdict, fits_if_playable, length, nothing_is_faster, solve }
 import ./score { Score, Ticks, Wait, longest_wait }
 
 pub type Desk {
@@ -49,8 +49,22 @@ pub fn Desk.start_of(self, action: Action) -> Int? {
 // How long a wait between two of the draft's actions is in its rhythm, as nearly as a wait can say.
 // A contradiction has no rhythm, so there it's the wait's minimum.
 pub fn Desk.present_length(self, wait: Wait) -> Ticks {
+  claim if @is_solved() { result == length(wait, @rhythm.timing) }
+
   if not @is_solved() { return wait.least }
   timing = @rhythm.timing
-  length = wait.laps() * timing.period + timing.starts[wait.to] - timing.starts[wait.from]
-  length.clamp(0, longest_wait)
+  ticks = wait.laps() * timing.period + timing.starts[wait.to] - timing.starts[wait.from]
+  ticks.clamp(0, longest_wait)
+}
+
+// Giving a wait its present length as a maximum makes no contradiction, and slows nothing down.
+pub proof fn a_new_maximum_is_harmless(desk: Desk, at: Size, most: Ticks, limited: Score) {
+  require desk.is_solved() and at < desk.draft.waits.size
+  require most == desk.present_length(desk.draft.waits[at])
+  require limited.actions == desk.draft.actions
+  require limited.waits == desk.draft.waits.with_item_at(at, Wait { ..desk.draft.waits[at], most })
+  claim solve(limited) is :solved(found, _) and found.timing.period <= desk.rhythm.timing.period
+
+  fits_if_playable(limited, desk.rhythm.timing)
+  nothing_is_faster(limited, desk.rhythm.timing)
 }

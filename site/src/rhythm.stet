@@ -5,7 +5,7 @@ import ./score { Score, Wait }
 import ./solver
 
 // The ticks from a wait's first action to its second.
-spec fn length(wait: Wait, timing: Timing) -> Int {
+pub spec fn length(wait: Wait, timing: Timing) -> Int {
   next_cycle = if wait.reaches_next_cycle { timing.period } else { 0 }
   next_cycle + timing.starts[wait.to] - timing.starts[wait.from]
 }
