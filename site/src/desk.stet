@@ -1,7 +1,7 @@
 // The score that's being worked on, and the rhythm that the team plays meanwhile.
 import ./actions { Action }
 import ./rhythm { Rhythm, Verdict, fits_if_playable, length, nothing_is_faster, solve }
-import ./score { Score, Ticks, Wait, longest_wait }
+import ./score { Score, Ticks, Wait }
 
 pub type Desk {
   pub readonly draft: Score,
@@ -46,15 +46,14 @@ pub fn Desk.start_of(self, action: Action) -> Int? {
   @rhythm.timing.starts[try @rhythm.score.actions.find(action)]
 }
 
-// How long a wait between two of the draft's actions is in its rhythm, as nearly as a wait can say.
-// A contradiction has no rhythm, so there it's the wait's minimum.
-pub fn Desk.present_length(self, wait: Wait) -> Ticks {
+// How long a wait between two of the draft's actions is in its rhythm. A contradiction has no
+// rhythm, so there it's the wait's minimum.
+pub fn Desk.present_length(self, wait: Wait) -> Int {
   claim if @is_solved() { result == length(wait, @rhythm.timing) }
 
   if not @is_solved() { return wait.least }
   timing = @rhythm.timing
-  ticks = wait.laps() * timing.period + timing.starts[wait.to] - timing.starts[wait.from]
-  ticks.clamp(0, longest_wait)
+  wait.laps() * timing.period + timing.starts[wait.to] - timing.starts[wait.from]
 }
 
 // Giving a wait its present length as a maximum makes no contradiction, and slows nothing down.

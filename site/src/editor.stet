@@ -6,7 +6,7 @@ import ./actions { Action, Kind, max_actions }
 import ./desk { Desk }
 import ./recipes { Recipe }
 import ./saved { Saved }
-import ./score { Score, Wait, max_waits }
+import ./score { Score, Ticks, Wait, longest_wait, max_waits }
 
 // `link_from` is a wait that has its first action, while the player picks its second.
 pub type Selection = nothing | action(Action) | wait(position: Size) | link_from(Action)
@@ -121,8 +121,10 @@ pub fn link_to(target: Action) {
     return
   }
 
+  // A minimum below the present length changes nothing either.
+  least = Ticks(min(@desk.present_length(wait), longest_wait))
   var revised = copy @score
-  if revised.add_wait(Wait { ..wait, least: @desk.present_length(wait) }) is some(added) {
+  if revised.add_wait(Wait { ..wait, least }) is some(added) {
     revise(revised)
     @selection = :wait(added)
   } else {
@@ -140,8 +142,14 @@ pub fn replace_wait(position: Size, wait: Wait) {
 // A new maximum begins at the wait's present length, so that it changes nothing by itself.
 pub fn limit_wait(position: Size, has_maximum: Bool) {
   wait = @score.waits[position]
-  most = if has_maximum { some(@desk.present_length(wait)) } else { none }
-  replace_wait(position, Wait { ..wait, most })
+  length = @desk.present_length(wait)
+  if not has_maximum {
+    replace_wait(position, Wait { ..wait, most: none })
+  } else if Ticks.of(length) is some(most) {
+    replace_wait(position, Wait { ..wait, most })
+  } else {
+    toasts.show("This wait now lasts {length} ticks, and a maximum can be {longest_wait} at most.")
+  }
 }
 
 pub fn remove_selected() {
