@@ -22,6 +22,15 @@ test "what isn't a whole number of ticks is turned down" {
   expect tab.value("The minimum in ticks") == "3"
 }
 
+test "a maximum of 100 is refused with the range" {
+  tab = open_tab("/?score=s1.p1.s2_0-1-60.1-2-39.0-2-0-99&tempo=12")
+  tab.click("Wait Strike 1 → Strike 2: 0–99")
+  tab.type("The maximum in ticks", "100")
+  tab.press("enter")
+  expect tab.has_text(css("body"), "from 0 to 99")
+    and tab.is_visible("Wait Strike 1 → Strike 2: 0–99")
+}
+
 test "a number that's left in the field goes to its own wait" {
   tab = open_tab("/")
   tab.click("Wait Strike 1 → Pat 1: 4+")
