@@ -31,6 +31,29 @@ test "a maximum of 100 is refused with the range" {
     and tab.is_visible("Wait Strike 1 → Strike 2: 0–99")
 }
 
+test "whatever is typed in either field is taken, or else told the range" {
+  name = each("minimum", "maximum")
+  (typed, taken) = each(
+    ("0", some("0")),
+    ("99", some("99")),
+    (" 7 ", some("7")),
+    ("１２", some("12")),
+    ("100", none),
+    ("-1", none),
+    ("2.5", none),
+    ("99999999999999999999", none),
+    ("", none),
+    ("soon", none),
+  )
+  tab = open_tab("/?score=s1.p1_0-1-5-5&tempo=12")
+  tab.click("Wait Strike 1 → Pat 1: =5")
+  tab.type("The {name} in ticks", typed)
+  if each(true, false) { tab.press("enter") } else { tab.click("Pat 1") }
+  expect tab.has_text(css("body"), "A {name} is from 0 to 99 whole ticks.") == (taken is none)
+  label = taken.map(ticks => if name == "minimum" { "{ticks}–5" } else { "5–{ticks}" }) else "=5"
+  expect tab.texts(css("button.arc-label")) == [label]
+}
+
 test "a number that's left in the field goes to its own wait" {
   tab = open_tab("/")
   tab.click("Wait Strike 1 → Pat 1: 4+")
