@@ -1,5 +1,7 @@
 // The strip under the board, which describes and edits whatever is selected.
 import icons { Icon }
+import unicode
+import widgets/toasts
 import ./actions { Action }
 import ./editor
 import ./score { Ticks, Wait, longest_wait }
@@ -71,6 +73,14 @@ view Stepper(name: Str, ticks: Ticks, on.set: Ticks) {
     if Ticks.of(ticks + change) is some(next) { on.set(next) }
   }
 
+  // The field holds text, since one that holds a number refuses an entry without saying why.
+  fn enter(typed: Str) {
+    match read_ticks(typed) {
+      some(entered) => on.set(entered)
+      none => toasts.show("A {name} is from 0 to {longest_wait} whole ticks.")
+    }
+  }
+
   <div class="stepper">
     <button class="icon" aria-label="Lower the {name}" disabled={ticks == 0} on.click={step(-1)}>
       <Icon name={icons.minus}/>
@@ -78,8 +88,8 @@ view Stepper(name: Str, ticks: Ticks, on.set: Ticks) {
     <input
       inputmode="numeric"
       aria-label="The {name} in ticks"
-      value={ticks}
-      on.change={on.set(value)}
+      value="{ticks}"
+      on.change={enter(value)}
     />
     <button
       class="icon"
@@ -90,6 +100,16 @@ view Stepper(name: Str, ticks: Ticks, on.set: Ticks) {
       <Icon name={icons.plus}/>
     </button>
   </div>
+}
+
+// The digits may be those of any script.
+fn read_ticks(typed: Str) -> Ticks? {
+  var plain = ""
+  for char in unicode.trim(typed).chars {
+    plain.add(if unicode.digit_value(char) is some(digit) { "{digit}" } else { "{char}" })
+  }
+
+  Ticks.of(try plain.to_int())
 }
 
 view RemoveButton() {
