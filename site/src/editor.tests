@@ -1,5 +1,5 @@
 import test_tabs { BrowserTab, css, open_tab }
-import ./helpers { choose, set_minimum }
+import ./helpers { cards, choose, set_minimum }
 
 with test_tabs
 
@@ -16,6 +16,17 @@ test "undo brings back a contradiction with the rhythm that it had, and saves bo
   tab.click("Undo")
   if each(false, true) { tab.reload() }
   expect tab.is_visible("Wait Strike 1 → Pat 1: 7–6") and tab.texts(css(".period")) == ["9"]
+}
+
+test "during a contradiction, the cards of the last valid rhythm say where they were" {
+  tab = open_contradiction()
+  expect cards(tab) == ["Strike 1 was tick 0", "Pat 1 was tick 4"]
+  choose(tab, "Rhythms", "An empty mortar")
+  tab.click("Undo")
+  tab.reload()
+  tab.click("Add Call")
+  expect cards(tab) == ["Strike 1 was tick 0", "Pat 1 was tick 4", "Call 1 tick ?"]
+  expect tab.attribute("Pat 1", "aria-description") == "was tick 4"
 }
 
 test "undoing a mend takes its rhythm away too, and redo brings it back" {
