@@ -63,7 +63,14 @@
 
 .action[aria-pressed="true"] { box-shadow: 0 0 0 2px var(--panel), 0 0 0 4px var(--rice); }
 .action :global(svg) { width: 22px; height: 22px; margin-bottom: 2px; }
-.action small { color: inherit; font-size: 0.75rem; font-variant-numeric: tabular-nums; }
+
+/* A long tick, such as "was tick 103", shrinks to fit a narrow card. */
+.action small {
+  color: inherit;
+  font-size: min(0.75rem, 195cqi / var(--letters));
+  font-variant-numeric: tabular-nums;
+  line-height: 0.975rem;
+}
 
 @media (prefers-reduced-motion: no-preference) {
   .action.sounding { filter: brightness(1.15) drop-shadow(0 0 10px var(--kind)); }

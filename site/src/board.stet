@@ -86,7 +86,11 @@ pub view Board() {
 }
 
 view Card(action: Action) {
-  tick = if editor.desk.start_of(action) is some(start) { "tick {start}" } else { "tick ?" }
+  tick = match editor.desk.start_of(action) {
+    some(start) if editor.desk.is_solved() => "tick {start}"
+    some(start) => "was tick {start}"
+    none => "tick ?"
+  }
 
   <button
     id="card-{action.kind.name}-{action.number}"
@@ -101,7 +105,7 @@ view Card(action: Action) {
   >
     <KindIcon kind={action.kind}/>
     <strong>{action.name()}</strong>
-    <small>{tick}</small>
+    <small style.--letters={tick.size}>{tick}</small>
   </button>
   <button
     class="plain knob"

@@ -1,5 +1,5 @@
 import test_tabs { BrowserTab, css, open_tab }
-import ./helpers { cards }
+import ./helpers { cards, set_minimum }
 
 with test_tabs
 
@@ -88,6 +88,17 @@ test "a score that's full of waits says so" {
 
 // These cards don't all fit, so the board scrolls.
 const wide_score = "s1.p1.k1.w1.s2.p2.k2.w2.s3.p3.k3.w3.s4.p4.k4.w4_"
+
+test "the longest last valid ticks fit the narrowest cards, which keep their size" {
+  waits = List.filled_by(14, i => "{i + 1}-{i + 2}-99").join(".")
+  tab = open_tab("/?score={wide_score}0-1-4-6.{waits}&tempo=12")
+  height = tab.bounding_box("Pat 1").height
+  set_minimum(tab, "Strike 1 → Pat 1: 4–6", 7)
+  expect cards(tab).last() == "Splash 4 was tick 1390"
+  card = tab.bounding_box("Pat 1")
+  expect tab.bounding_boxes(css(".action small")).all(tick => tick.width <= card.width)
+  expect card.height == height
+}
 
 test "a drag that's dropped on the panel beside a wide board draws nothing" {
   tab = open_tab("/?score={wide_score}&tempo=12")

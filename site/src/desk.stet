@@ -40,14 +40,13 @@ pub fn Desk.revise(edit self, score: Score) {
 
 pub fn Desk.is_solved(self) -> Bool { @verdict is :solved(_, _) }
 
-// The tick that one of the draft's actions lands on, unless the draft is a contradiction.
+// The tick that an action lands on in the last valid rhythm, if it's in that.
 pub fn Desk.start_of(self, action: Action) -> Int? {
   claim (result is none) == not @rhythm.score.actions.has(action)
   claim every at, played in @rhythm.score.actions {
     if played == action { result == @rhythm.timing.starts[at] }
   }
 
-  if not @is_solved() { return none }
   @rhythm.timing.starts[try @rhythm.score.actions.find(action)]
 }
 

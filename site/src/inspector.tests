@@ -70,7 +70,7 @@ test "a new maximum changes nothing until it's lowered" {
   tab.click("At most")
   expect tab.value("The maximum in ticks") == "5" and cards(tab) == before
   tab.click("Lower the maximum")
-  expect cards(tab)[0] == "Strike 1 tick ?"
+  expect cards(tab)[0] == "Strike 1 was tick 0"
   tab.click("At most")
   expect cards(tab) == before
 }
