@@ -163,6 +163,24 @@ test "the first rhythm speeds up without a gap" {
   expect times_of(:strike) == [0.0, 8.0, 16.0, 23.0, 31.0]
 }
 
+test "the wheel says that an edit in a cycle's last 5 ticks starts after the next cycle" {
+  tab = start_score(notation.write(Recipe.classic.score()))
+  wait_ticks(13)
+  set_minimum(tab, "Strike 1 → Pat 1: 4+", 3)
+  for (ticks, pace) in [
+    (3, "Starts after the next cycle"),
+    (16, "Starts with the next cycle"),
+    (15, "80 blows a minute"),
+  ] {
+    for _ in 0..ticks {
+      expect tab.texts(css(".pace")) == [pace]
+      wait_ticks(1)
+    }
+  }
+
+  expect times_of(:strike) == [0.0, 8.0, 16.0, 24.0, 32.0, 39.0, 47.0]
+}
+
 // A cycle of 12, with the pat on 5. The next pat has to be exactly 12 ticks later.
 const steady_pat = "s1.p1_0-1-5.1-1-12-12n"
 
