@@ -181,6 +181,36 @@ test "the wheel says that an edit in a cycle's last 5 ticks starts after the nex
   expect times_of(:strike) == [0.0, 8.0, 16.0, 24.0, 32.0, 39.0, 47.0]
 }
 
+test "whenever an edit or an undo comes, what the wheel says is what's then heard" {
+  (edited, is_undo) = (each(-4..9), each(false, true))
+  tab = open_tab("/?score=s1.p1_0-1-4.1-0-5n&tempo=10")
+  tab.click("Start pounding")
+  wait(50ms)
+  var said = List<(F64, Text)>()
+  for now in -5..20 {
+    if now == if is_undo { -5 } else { edited } { set_minimum(tab, "Strike 1 → Pat 1: 4+", 3) }
+    if now == edited and is_undo { tab.click("Undo") }
+    if now >= edited { said.push((F64(now), tab.texts(css(".pace")).join(""))) }
+    wait_ticks(1)
+  }
+
+  wait_ticks(12)
+
+  // Each cycle's first tick, and whether its pat came when the score now has it.
+  (strikes, pats) = (times_of(:strike), times_of(:pat))
+  wanted = if is_undo { 4.0 } else { 3.0 }
+  cycles = List.filled_by(pats.size, at => (strikes[at], pats[at] - strikes[at] == wanted))
+  for (now, pace) in said {
+    if cycles.first_where(((origin, _)) => origin > now) is some((_, false)) {
+      expect pace == "Starts after the next cycle"
+    } else if cycles.last_where(((origin, _)) => origin <= now) is some((_, false)) {
+      expect pace == "Starts with the next cycle"
+    } else {
+      expect pace.ends_with("blows a minute")
+    }
+  }
+}
+
 // A cycle of 12, with the pat on 5. The next pat has to be exactly 12 ticks later.
 const steady_pat = "s1.p1_0-1-5.1-1-12-12n"
 
