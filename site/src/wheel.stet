@@ -20,6 +20,10 @@ live blows_a_minute = F64(@blows * playback.ticks_a_second * 60) / F64(@period)
 live playing_cycle = playback.performance.cycle_at(playback.tick)
 live is_rhythm_pending = @playing_cycle is some(cycle) and cycle.rhythm != @rhythm
 
+// A cycle that's been booked takes no more edits, even before it begins.
+live is_edit_late =
+  playback.performance.cycles.any(cycle => cycle.origin > playback.tick and cycle.rhythm != @rhythm)
+
 fn degrees(ticks: Int) -> F64 { F64(ticks) * 360.0 / F64(@period) }
 
 fn point(angle: F64, radius: F64) -> (F64, F64) {
@@ -45,7 +49,9 @@ pub view Wheel() {
       }
     </svg>
     <p class="pace">
-      if @is_rhythm_pending {
+      if @is_edit_late {
+        "Starts after the next cycle"
+      } else if @is_rhythm_pending {
         "Starts with the next cycle"
       } else {
         if not editor.desk.is_solved() { "Last valid: " }
