@@ -1,6 +1,6 @@
 // The score that's being worked on, and the rhythm that the team plays meanwhile.
 import ./actions { Action }
-import ./rhythm { Rhythm, Verdict, fits_if_playable, length, nothing_is_faster, solve }
+import ./rhythm { Rhythm, Verdict, length, nothing_is_faster, solve }
 import ./score { Score, Ticks, Wait }
 
 pub type Desk {
@@ -68,6 +68,5 @@ pub proof fn a_new_maximum_is_harmless(desk: Desk, at: Size, most: Ticks, limite
   require limited.waits == desk.draft.waits.with_item_at(at, Wait { ..desk.draft.waits[at], most })
   claim solve(limited) is :solved(found, _) and found.timing.period <= desk.rhythm.timing.period
 
-  fits_if_playable(limited, desk.rhythm.timing)
   nothing_is_faster(limited, desk.rhythm.timing)
 }
