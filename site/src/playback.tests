@@ -364,7 +364,14 @@ test "on every tick, the notice has what has ended of the latest change that ran
 
 test "the fullest notice keeps clear of the cards and the chain, however the page is scrolled" {
   set_time_limit(120s)
-  (width, height) = each((1280, 800), (1100, 500), (800, 600), (375, 667))
+  (width, height, has_long_chain) = each(
+    (1280, 800, false),
+    (1100, 500, false),
+    (800, 600, false),
+    (800, 600, true),
+    (375, 667, false),
+    (375, 667, true),
+  )
 
   // Each card but the first has two waits for its own next turn, and the pat has three.
   cards = "s1.p1.k1.w1.s2.p2.k2.w2.s3.p3.k3.w3.s4.p4.k4.w4"
@@ -375,6 +382,9 @@ test "the fullest notice keeps clear of the cards and the chain, however the pag
   set_minimum(tab, "Strike 1 → Pat 1: 6+", 9)
   wait_ticks(90)
   expect warnings(tab).size == 1 and tab.count(css("[data-kind=warning] li")) == 31
+
+  // This is a contradiction whose chain runs through every card.
+  if has_long_chain { set_minimum(tab, "Strike 1 → Pat 1: 9+", 99) }
 
   tab.press_in("Stop", "home")
   wait(500ms)
