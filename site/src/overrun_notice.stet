@@ -66,8 +66,8 @@ view Notice(is_covered: Bool) {
   </div>
 }
 
-// The first clear band of the stage's column that's ample, or else the tallest. If the chain fills
-// the window, that's a strip along its edge.
+// The first clear band of the stage's column that's ample, or else the tallest. It's always high
+// enough to read, even in a window that's too small to have such a band.
 fn find_room() -> Rect? {
   (stage, chain) = (try page.rect(".stage"), try page.rect(".verdict"))
   (board, cards) = (try page.rect(".board, .bare"), try page.rect(".cards, .bare"))

@@ -1,5 +1,10 @@
 .verdict { display: flex; flex-direction: column; gap: 10px; overflow-y: auto; }
 
+/* A long chain mustn't fill a narrow window, or the notice of overruns would have to cover it. */
+@media (width < 1100px) {
+  .verdict { max-height: calc(100dvh - 160px); }
+}
+
 h2 { margin-bottom: 4px; color: var(--chain); font-size: 1.3rem; }
 
 .steps { margin: 0; padding: 0; list-style: none; }
