@@ -43,6 +43,11 @@ test "the page goes on working when nothing can be saved" {
   expect tab.texts(css(".pace")) == ["160 blows a minute"]
 }
 
+// The cards, without ticks during a contradiction, when those aren't the score's own.
+fn own_cards(tab: BrowserTab) -> List<Text> {
+  cards(tab).map(card => card.cut_text(" was tick").0.replace(" tick ?", ""))
+}
+
 // Those of the scores, given by their cards, that neither Undo nor a menu brings back.
 fn out_of_reach(tab: BrowserTab, scores: [List<Text>]) -> List<List<Text>> {
   var missing = not_showing(tab, scores)
@@ -67,15 +72,23 @@ fn out_of_reach(tab: BrowserTab, scores: [List<Text>]) -> List<List<Text>> {
 }
 
 fn not_showing(tab: BrowserTab, scores: [List<Text>]) -> List<List<Text>> {
-  showing = cards(tab)
+  showing = own_cards(tab)
   scores.filter(score => score != showing)
 }
 
 test "a look at a friend's link in another tab doesn't cost the player their score" {
   tab = open_tab("/")
   tab.click("Add Counter")
-  own = cards(tab)
+  own = own_cards(tab)
   open_tab("/?score=s1.p1_0-1-9&tempo=12").close()
+  expect out_of_reach(tab, [own]) == []
+}
+
+test "a contradiction that was replaced can be got back, though another rhythm is behind it" {
+  tab = open_tab("/?score=s1.p1_0-1-7-6&tempo=12")
+  own = own_cards(tab)
+  choose(tab, "Rhythms", "Two mallets")
+  tab.reload()
   expect out_of_reach(tab, [own]) == []
 }
 
@@ -98,7 +111,7 @@ test "every score that was replaced can be got back, whatever came after" (deeds
       :redo => tab.press("ctrl+shift+z")
       :reload => tab.reload()
       :replace(replacement) => {
-        replaced.push(cards(tab))
+        replaced.push(own_cards(tab))
         match replacement {
           :link => tab.visit("/?score=k{at + 1}_&tempo=12")
           :link_in_new_tab => open_tab("/?score=k{at + 1}_0-0-1&tempo=12").close()
@@ -115,7 +128,7 @@ test "every score that was replaced can be got back, whatever came after" (deeds
 test "a score that's replaced while nothing can be saved is kept once saving works again" {
   tab = open_tab("/")
   tab.click("Add Counter")
-  own = cards(tab)
+  own = own_cards(tab)
   tab.set_storage_full(true)
   choose(tab, "Rhythms", "Two mallets")
   tab.set_storage_full(false)
@@ -154,7 +167,7 @@ test "what shows is what's saved, even if a change crosses another tab's save" {
     tab.click(control)
   }
 
-  shown = cards(tab)
+  shown = own_cards(tab)
   tab.reload()
   expect cards(tab) == shown
 }
