@@ -119,6 +119,8 @@ table why_busy(kind: Kind) -> Str {
 }
 
 fn conclusion(score: Score, chain: [Bound]) -> Text {
+  if chain is [only] and only.laps != 0 { return lone_conclusion(only) }
+
   (ticks, laps) = (ticks_of(chain), laps_of(chain))
   needed = chain.filter(bound => not bound.is_maximum()).map(bound => bound.ticks)
   allowed = chain.filter(bound => bound.is_maximum()).map(bound => -bound.ticks)
@@ -132,6 +134,18 @@ fn conclusion(score: Score, chain: [Bound]) -> Text {
     "{score.actions[chain[0].from].name()} would have to land {sum(needed, [])} after itself."
   } else {
     "This needs at least {sum(needed, [])}, but allows at most {sum(allowed, [])}."
+  }
+}
+
+// One step that goes right round the cycle has nothing to add up.
+fn lone_conclusion(only: Bound) -> Text {
+  ticks = only.ticks.abs().with_noun("tick", "ticks")
+  if only.laps > 0 {
+    "A cycle takes at least {ticks}."
+  } else if only.ticks < 0 {
+    "A cycle takes at most {ticks}."
+  } else {
+    "A maximum of {ticks} leaves no time for a cycle."
   }
 }
 

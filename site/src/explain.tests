@@ -61,15 +61,24 @@ test "a wait against the order of the cards goes round in a circle" {
 test "a cycle that's too short for its work is told as two chains" {
   expect told("s1_0-0-0-5n") == [
     "Strike 1 → Strike 1 ≥ 6: The mallet has to go up again",
-    "6 ticks, so a cycle takes at least 6.",
+    "A cycle takes at least 6 ticks.",
     "Strike 1 → Strike 1 ≤ 5: Your maximum",
-    "5 ticks, so a cycle takes at most 5.",
+    "A cycle takes at most 5 ticks.",
   ]
   expect told("s1.p1_0-1-0-1n").last() == "1 − 2 = −1 ticks, which leaves no time for a cycle."
+}
+
+test "a chain of one step says its number once" {
+  expect told("s1.p1_0-1-9.0-0-0-10n").last() == "A cycle takes at most 10 ticks."
+  expect told("s1_0-0-0-1n").last() == "A cycle takes at most 1 tick."
+  expect told("s1_0-0-0-0n").last() == "A maximum of 0 ticks leaves no time for a cycle."
+  expect told("s1_0-0-10n").last() == "A cycle takes at least 10 ticks."
+  expect told("s1_0-0-3").last() == "Strike 1 would have to land 3 ticks after itself."
 }
 
 test "the limiting chain always comes to the length of the cycle" (sketch: Sketch) {
   score = sketch.score()
   :solved(rhythm, limit) = solve(score) else return
-  expect passage(score, limit).conclusion.ends_with(" at least {rhythm.timing.period}.")
+  unit = if limit.size == 1 { " ticks" } else { "" }
+  expect passage(score, limit).conclusion.ends_with(" at least {rhythm.timing.period}{unit}.")
 }

@@ -52,7 +52,7 @@ test "a cycle that has to be both long and short is listed as two chains" {
   expect tab.texts(css(".steps small"))
     == ["The mallet has to go up again (next cycle)", "Your maximum (next cycle)"]
   expect tab.texts(css(".conclusion"))
-    == ["6 ticks, so a cycle takes at least 6.", "5 ticks, so a cycle takes at most 5."]
+    == ["A cycle takes at least 6 ticks.", "A cycle takes at most 5 ticks."]
 }
 
 test "both chains of a contradiction are lit and listed, and the wait outside them isn't" {
