@@ -1,4 +1,5 @@
-// The score that's being worked on, and the rhythm that the team plays meanwhile.
+// The score that's being worked on, and the rhythm that the team plays meanwhile. The rhythm is
+// solved without the pins, so that pinning a card isn't a change of rhythm.
 import ./actions { Action }
 import ./rhythm { Rhythm, Verdict, length, nothing_is_faster, solve }
 import ./score { Score, Ticks, Wait }
@@ -8,10 +9,13 @@ pub type Desk {
   pub readonly verdict: Verdict,
   pub readonly rhythm: Rhythm,
 }
-  claim @verdict == solve(@draft) and @verdict.is_about(@draft)
-  claim if @verdict is :solved(found, _) { @rhythm == found and @rhythm.score == @draft }
+  claim @verdict == solve(@draft.without_pins()) and @verdict.is_about(@draft)
+  claim if @verdict is :solved(found, _) {
+    @rhythm == found and @rhythm.score == @draft.without_pins()
+  }
   claim @rhythm == Rhythm.silent()
     or (solve(@rhythm.score) is :solved(found, _) and found == @rhythm)
+  claim @rhythm.score == @rhythm.score.without_pins()
   // So the rhythm is always that of the last valid draft.
   claim every method { @is_solved() or @rhythm == old @rhythm }
 
@@ -20,21 +24,26 @@ pub fn Desk.new(score: Score) -> Desk {
   claim result.draft == score
   claim result.is_solved() or result.rhythm == Rhythm.silent()
 
-  verdict = solve(score)
+  verdict = solve(score.without_pins())
   rhythm = if verdict is :solved(found, _) { copy found } else { Rhythm.silent() }
   Desk { draft: score, verdict, rhythm }
 }
 
 // A contradiction is kept as the draft, so that it can be mended, and leaves the rhythm as it was.
 pub fn Desk.revise(edit self, score: Score) {
-  claim @draft == score and @verdict == solve(score)
+  claim @draft == score and @verdict == solve(score.without_pins())
   claim match @verdict {
-    :solved(found, _) => @rhythm == found and @rhythm.score == score
+    :solved(found, _) => @rhythm == found and @rhythm.score == score.without_pins()
     :contradiction(_, _) => identical(@rhythm, old @rhythm)
   }
 
+  // So an edit that only pins or unpins changes nothing that's played, drawn or explained.
+  claim if score.actions == old @draft.actions and score.waits == old @draft.waits {
+    @verdict == old @verdict and @rhythm == old @rhythm
+  }
+
   @draft = score
-  @verdict = solve(score)
+  @verdict = solve(score.without_pins())
   if @verdict is :solved(found, _) { @rhythm = found }
 }
 
@@ -66,7 +75,8 @@ pub proof fn a_new_maximum_is_harmless(desk: Desk, at: Size, most: Ticks, limite
   require most == desk.present_length(desk.draft.waits[at])
   require limited.actions == desk.draft.actions
   require limited.waits == desk.draft.waits.with_item_at(at, Wait { ..desk.draft.waits[at], most })
-  claim solve(limited) is :solved(found, _) and found.timing.period <= desk.rhythm.timing.period
+  claim solve(limited.without_pins()) is :solved(found, _)
+    and found.timing.period <= desk.rhythm.timing.period
 
-  nothing_is_faster(limited, desk.rhythm.timing)
+  nothing_is_faster(limited.without_pins(), desk.rhythm.timing)
 }

@@ -1,4 +1,4 @@
-import ./helpers { Sketch, score_of }
+import ./helpers { Sketch, score_of, with_pins }
 import ./score { Wait }
 
 fn pat_after(least: Int, most: Int) -> Score {
@@ -27,4 +27,12 @@ test "after any edits, the rhythm is that of the last valid score" (sketches: Li
     if solve(score) is :solved(_, _) { last_valid = score }
     expect desk.draft == score and desk.rhythm == Desk(last_valid).rhythm
   }
+}
+
+test "pins change neither the verdict nor the rhythm" (sketch: Sketch, pins: List<Bool>) {
+  var desk = Desk(pat_after(5, 9))
+  desk.revise(sketch.score(max_actions: 4))
+  before = copy desk
+  desk.revise(with_pins(before.draft, pins))
+  expect desk.verdict == before.verdict and desk.rhythm == before.rhythm
 }

@@ -35,6 +35,16 @@ fn WaitSketch.among(self, count: Size) -> Wait {
   }
 }
 
+// Pins those of the score's cards that have a true in their place.
+pub fn with_pins(score: Score, pins: [Bool]) -> Score {
+  var pinned = copy score
+  for at, is_pinned in pins.first_items(score.actions.size) {
+    if is_pinned { pinned.toggle_pin(at) }
+  }
+
+  pinned
+}
+
 // The cards on the board, in order, as in "Pat 1 tick 4".
 pub fn cards(tab: BrowserTab) -> List<Text> {
   ticks = tab.texts(css(".action small"))

@@ -1,6 +1,7 @@
 // A score as one short line of text, such as "s1.p1_0-1-4-6.1-0-5n". The actions come before the
-// underscore, each as a letter and its number. After it, each wait has its two positions, its
-// minimum and any maximum, and then an "n" if it reaches into the next cycle.
+// underscore, each as a letter and its number, and then an "f" if it's fixed by a pin. After it,
+// each wait has its two positions, its minimum and any maximum, and then an "n" if it reaches into
+// the next cycle.
 import ./actions { Action, Kind, Number, max_actions }
 import ./score { Score, Ticks, Wait }
 
@@ -12,9 +13,22 @@ table letter(kind: Kind) -> Str {
   :call    => "c"
 }
 
+data Card { action: Action, is_pinned: Bool }
+
+fn cards(score: Score) -> List<Card> {
+  List.filled_by(score.actions.size, at => Card {
+    action: score.actions[at],
+    is_pinned: score.pins[at],
+  })
+}
+
 // The notation as proofs see it. Both the writer and the reader are held to this.
 pub spec fn spelling(score: Score) -> [u8] {
-  score.actions.map(action_spelling).join(".") + "_" + score.waits.map(wait_spelling).join(".")
+  cards(score).map(card_spelling).join(".") + "_" + score.waits.map(wait_spelling).join(".")
+}
+
+spec fn card_spelling(card: Card) -> [u8] {
+  action_spelling(card.action) + if card.is_pinned { "f" } else { "" }
 }
 
 spec fn action_spelling(action: Action) -> [u8] {
@@ -43,15 +57,17 @@ pub fn write(score: Score) -> Text {
   // So it goes into a link's address as it is.
   claim every byte in result.bytes { is_plain(byte) }
 
-  "{score.actions.map(write_action).join(".")}_{score.waits.map(write_wait).join(".")}"
+  "{cards(score).map(write_card).join(".")}_{score.waits.map(write_wait).join(".")}"
 }
 
 spec fn is_plain(byte: u8) -> Bool { byte is 'a'..='z' | '0'..='9' | '.' | '-' | '_' }
 
-fn write_action(action: Action) -> Text {
-  claim result == action_spelling(action)
+fn write_card(card: Card) -> Text {
+  claim result == card_spelling(card)
 
-  "{letter(action.kind)}{action.number}"
+  var text = "{letter(card.action.kind)}{card.action.number}"
+  if card.is_pinned { text.add("f") }
+  text
 }
 
 fn write_wait(wait: Wait) -> Text {
@@ -75,30 +91,35 @@ pub fn read(text: Str) -> Score? {
     score_splits(score, text)
   }
 
-  (action_text, some(wait_text)) = text.cut('_') else return none
-  Score.checked(try read_actions(action_text), try read_waits(wait_text))
+  (card_text, some(wait_text)) = text.cut('_') else return none
+  found = try read_cards(card_text)
+  Score.checked(
+    found.map(card => card.action),
+    try read_waits(wait_text),
+    found.map(card => card.is_pinned),
+  )
 }
 
-// The text comes apart into the spellings of the score's actions and waits.
+// The text comes apart into the spellings of the score's cards and waits.
 spec fn is_split(text: [u8], score: Score) -> Bool {
   text.cut('_').1 is some(rest)
     and pieces(rest) == score.waits.map(wait_spelling)
-    and pieces(text.cut('_').0) == score.actions.map(action_spelling)
+    and pieces(text.cut('_').0) == cards(score).map(card_spelling)
 }
 
 spec fn pieces(text: [u8]) -> [[u8]] {
   if text.is_empty() { [] } else { text.parts('.') }
 }
 
-fn read_actions(text: Str) -> List<Action>? {
+fn read_cards(text: Str) -> List<Card>? {
   claim every score: Score {
-    if pieces(text) == score.actions.map(action_spelling) { result == score.actions }
+    if pieces(text) == cards(score).map(card_spelling) { result == cards(score) }
   }
 
-  var actions = List<Action>()
-  for part in parts(text) { actions.push(try read_action(part)) }
+  var found = List<Card>()
+  for part in parts(text) { found.push(try read_card(part)) }
 
-  actions
+  found
 }
 
 fn read_waits(text: Str) -> List<Wait>? {
@@ -116,6 +137,14 @@ fn parts(text: Str) -> List<Str> {
   claim result == pieces(text)
 
   if text.is_empty() { [] } else { text.split('.').list() }
+}
+
+fn read_card(text: Str) -> Card? {
+  claim every card: Card {
+    if text == card_spelling(card) { result == card }
+  }
+
+  Card { action: try read_action(text.strip_suffix("f") else text), is_pinned: text.ends_with("f") }
 }
 
 fn read_action(text: Str) -> Action? {
@@ -164,10 +193,8 @@ proof fn score_splits(score: Score, text: [u8]) {
   require text == spelling(score)
   claim is_split(text, score)
 
-  actions = score.actions.map(action_spelling)
-  waits = score.waits.map(wait_spelling)
-  joined_splits(actions)
-  joined_splits(waits)
+  joined_splits(cards(score).map(card_spelling))
+  joined_splits(score.waits.map(wait_spelling))
 }
 
 // Items that have no separators in them come apart as they were joined.

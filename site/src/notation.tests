@@ -1,4 +1,4 @@
-import ./helpers { Sketch, score_of }
+import ./helpers { Sketch, score_of, with_pins }
 
 test "a score is written as its actions and then its waits" {
   score = score_of(
@@ -12,8 +12,14 @@ test "a score is written as its actions and then its waits" {
   expect write(Score()) == "_" and read("_") == Score()
 }
 
-test "a score reads back as it was written" (sketch: Sketch) {
-  expect read(write(sketch.score())) == sketch.score()
+test "a pin is a letter after its card, so a score from before there were pins has none" {
+  expect write(with_pins(score_of([:strike, :pat], []), [false, true])) == "s1.p1f_"
+  expect read("s1.p1_0-1-4")?.pins == [false, false]
+}
+
+test "a score reads back as it was written" (sketch: Sketch, pins: List<Bool>) {
+  score = with_pins(sketch.score(), pins)
+  expect read(write(score)) == score
 }
 
 test "text that isn't a score is refused" {
@@ -26,6 +32,10 @@ test "text that isn't a score is refused" {
     "s17_",
     "s1.s1_",
     "s1._",
+    "f_",
+    "sf_",
+    "s1ff_",
+    "s1.s1f_",
     "s1_0-1-2",
     "s1_0-0",
     "s1_0-0-100",

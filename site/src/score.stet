@@ -30,8 +30,13 @@ fn Wait.is_for_next_turn(self) -> Bool { @reaches_next_cycle == (@to <= @from) }
 
 fn Wait.skips_a_turn(self) -> Bool { @reaches_next_cycle and @from < @to }
 
-pub type Score { pub readonly actions: List<Action> = [], pub readonly waits: List<Wait> = [] }
-  claim @actions.size <= max_actions and @waits.size <= max_waits
+// `pins` says of each action whether the search for a faster order has to leave it in its place.
+pub type Score {
+  pub readonly actions: List<Action> = [],
+  pub readonly waits: List<Wait> = [],
+  pub readonly pins: List<Bool> = [],
+}
+  claim @actions.size <= max_actions and @waits.size <= max_waits and @pins.size == @actions.size
   claim every wait in @waits { wait.from < @actions.size and wait.to < @actions.size }
   claim every later in 0..@actions.size {
     every earlier in 0..later { @actions[earlier] != @actions[later] }
@@ -40,19 +45,43 @@ pub type Score { pub readonly actions: List<Action> = [], pub readonly waits: Li
 pub fn Score.new() -> Score { Score {} }
 
 // Returns none unless the parts make a score.
-pub fn Score.checked(actions: [Action], waits: [Wait]) -> Score? {
-  claim if result is some(score) { score.actions == actions and score.waits == waits }
-  claim every score: Score {
-    if score.actions == actions and score.waits == waits { result == score }
+pub fn Score.checked(actions: [Action], waits: [Wait], pins: [Bool]) -> Score? {
+  claim if result is some(score) {
+    score.actions == actions and score.waits == waits and score.pins == pins
   }
 
-  if actions.size > max_actions or waits.size > max_waits { return none }
+  claim every score: Score {
+    if score.actions == actions and score.waits == waits and score.pins == pins { result == score }
+  }
+
+  if actions.size > max_actions or waits.size > max_waits or pins.size != actions.size {
+    return none
+  }
+
   if waits.any(wait => wait.from >= actions.size or wait.to >= actions.size) { return none }
   for at, action in actions {
     if actions[..at].has(action) { return none }
   }
 
-  Score { actions, waits }
+  Score { actions, waits, pins }
+}
+
+pub fn Score.without_pins(self) -> Score {
+  claim result.actions == @actions and result.waits == @waits and not result.pins.has(true)
+
+  Score { ..self, pins: List.filled(@actions.size, false) }
+}
+
+pub fn Score.is_pinned(self, action: Action) -> Bool {
+  @actions.find(action) is some(at) and @pins[at]
+}
+
+pub fn Score.toggle_pin(edit self, position: Size) {
+  require position < @actions.size
+  claim @actions == old @actions and @waits == old @waits
+  claim @pins == (old @pins).with_item_at(position, not old @pins[position])
+
+  @pins[position] = not @pins[position]
 }
 
 // Two actions in words, as in "Pat 1 → Strike 2".
@@ -64,22 +93,24 @@ pub fn Score.route(self, from: Size, to: Size) -> Text {
 pub fn Score.add_action(edit self, kind: Kind) -> ignorable Action? {
   claim @waits == old @waits
   claim if result is some(added) { @actions == old @actions + [added] and added.kind == kind }
+  claim if result is not none { @pins == old @pins + [false] }
 
   if @actions.size >= max_actions { return none }
   for number in 1..=max_actions {
     added = Action { kind, number: Number(number) }
     if @actions.has(added) { continue }
     @actions.push(added)
+    @pins.push(false)
     return added
   }
 
   none
 }
 
-// The action's waits go with it.
+// The action's waits and its pin go with it.
 pub fn Score.remove_action(edit self, position: Size) {
   require position < @actions.size
-  claim @actions == (old @actions).without(position)
+  claim @actions == (old @actions).without(position) and @pins == (old @pins).without(position)
 
   spec kept = (old @waits).filter(wait => wait.from != position and wait.to != position)
   claim @waits.size == kept.size and every at, wait in @waits {
@@ -89,6 +120,7 @@ pub fn Score.remove_action(edit self, position: Size) {
   }
 
   @actions.remove(position)
+  @pins.remove(position)
   @waits = @waits.filter(wait => wait.from != position and wait.to != position).map(wait => Wait {
     ..wait,
     from: after_removal(wait.from, position),
@@ -107,6 +139,7 @@ fn after_removal(position: Size, removed: Size) -> Size {
 pub fn Score.move_action(edit self, from: Size, to: Size) -> ignorable List<Size> {
   require from < @actions.size and to < @actions.size
   claim @actions[to] == old @actions[from] and @actions.without(to) == (old @actions).without(from)
+  claim @pins[to] == old @pins[from] and @pins.without(to) == (old @pins).without(from)
   claim @waits.size == old @waits.size and every at, wait in @waits {
     before = (old @waits)[at]
     @actions[wait.from] == (old @actions)[before.from]
@@ -133,6 +166,8 @@ pub fn Score.move_action(edit self, from: Size, to: Size) -> ignorable List<Size
 
   moved = @actions.remove(from)
   @actions.insert(to, moved)
+  pin = @pins.remove(from)
+  @pins.insert(to, pin)
   @waits = @waits.map(wait => wait.after_move(from, to))
   lost_skips
 }
@@ -180,6 +215,7 @@ pub fn Score.remove_wait(edit self, position: Size) {
 }
 
 // Whether the scores have the same cards and waits, wherever they lie and whenever they were drawn.
+// Pins make no difference.
 pub fn Score.is_reordering_of(self, other: Score) -> Bool {
   spec has_same_cards = @actions.size == other.actions.size
     and every action in @actions { other.actions.has(action) }

@@ -49,3 +49,18 @@ test "a wait that skips a turn still reaches the next cycle after a move" {
   score.move_action(2, 0)
   expect score.waits == [Wait { from: 1, to: 2, least: 3, reaches_next_cycle: true }]
 }
+
+test "a pin goes with its card, and a new card has none" {
+  (from, to) = (each(0..4), each(0..4))
+  var score = score_of([:strike, :pat, :call, :splash], [])
+  pat = copy score.actions[1]
+  score.toggle_pin(1)
+  score.move_action(from, to)
+  score.add_action(:counter)
+  expect score.actions.filter(action => score.is_pinned(action)) == [pat]
+
+  is_pat_removed = score.actions[from] == pat
+  score.remove_action(from)
+  expect score.is_pinned(pat) != is_pat_removed
+  expect score.pins.count(is_pinned => is_pinned) == if is_pat_removed { 0 } else { 1 }
+}
