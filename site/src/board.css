@@ -52,7 +52,7 @@
   justify-items: center;
   gap: 0;
   width: 100%;
-  padding: 8px 0 5px;
+  padding: 6px 0 18px;
   border-radius: 12px;
   background: var(--kind);
   color: var(--night);
@@ -62,7 +62,8 @@
 }
 
 .action[aria-pressed="true"] { box-shadow: 0 0 0 2px var(--panel), 0 0 0 4px var(--rice); }
-.action :global(svg) { width: 22px; height: 22px; margin-bottom: 2px; }
+.action.pinned { background: linear-gradient(transparent 55%, rgb(18 20 43 / 0.3)), var(--kind); }
+.action :global(svg) { width: 22px; height: 22px; }
 
 /* A long tick, such as "was tick 103", shrinks to fit a narrow card. */
 .action small {
@@ -76,10 +77,8 @@
   .action.sounding { filter: brightness(1.15) drop-shadow(0 0 10px var(--kind)); }
 }
 
-.knob {
+.knob, .pin {
   position: absolute;
-  top: 6px;
-  right: 3px;
   display: grid;
   place-items: center;
   width: 24px;
@@ -87,6 +86,11 @@
   min-height: 0;
   padding: 0;
   border-radius: 50%;
+}
+
+.knob {
+  top: 6px;
+  right: 3px;
   background: var(--night);
   color: var(--rice);
   cursor: crosshair;
@@ -94,18 +98,26 @@
 }
 
 .knob:hover { background: var(--rice); color: var(--night); }
-.knob :global(svg) { width: 14px; height: 14px; }
+.knob :global(svg), .pin :global(svg) { width: 14px; height: 14px; }
 
-/* A narrow card has its handle and its knob along the bottom. */
+/* A loose pin lies tilted and faint. One that's pushed in stands upright and solid. */
+.pin { right: calc(50% - 12px); bottom: -4px; background: none; color: var(--night); opacity: 0.6; rotate: 45deg; }
+.pin:hover, .pin:focus-visible { opacity: 1; }
+.pin[aria-pressed="true"] { background: var(--rice); box-shadow: inset 0 0 0 2px var(--night); opacity: 1; rotate: none; }
+.pin[aria-pressed="true"] :global(svg) { fill: currentColor; }
+
+/* A narrow card has its handle and its knob along the bottom, and its pin at the top. */
 @container (width < 84px) {
-  .action { padding-bottom: 30px; font-size: 0.72rem; }
+  .action { padding-block: 8px 30px; font-size: 0.72rem; }
+  .action :global(svg) { margin: 0 22px 2px 0; }
   .knob { top: auto; bottom: 4px; }
+  .pin { top: 5px; right: 3px; bottom: auto; }
   .board :global(.sortable-handle) { top: auto; bottom: 2px; }
 }
 
 /* While a wait is being drawn, the whole of each card is its target. */
 .is-linking .action { cursor: crosshair; }
-.is-linking .knob, .is-linking :global(.sortable-handle) { opacity: 0.2; pointer-events: none; }
+.is-linking .knob, .is-linking .pin, .is-linking :global(.sortable-handle) { opacity: 0.2; pointer-events: none; }
 
 .arcs { position: relative; height: calc(var(--levels) * var(--rise) + 22px); }
 

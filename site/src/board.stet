@@ -92,10 +92,13 @@ view Card(action: Action) {
     none => "tick ?"
   }
 
+  is_pinned = editor.score.is_pinned(action)
+
   <button
     id="card-{action.kind.name}-{action.number}"
     class="plain action kind-{action.kind.name}"
     class.sounding={playback.sounding.has(action)}
+    class.pinned={is_pinned}
     aria-label={action.name()}
     aria-description={tick}
     aria-pressed={editor.selection == :action(action) or editor.selection == :link_from(action)}
@@ -106,6 +109,16 @@ view Card(action: Action) {
     <KindIcon kind={action.kind}/>
     <strong>{action.name()}</strong>
     <small style.--letters={tick.size}>{tick}</small>
+  </button>
+  <button
+    class="plain pin"
+    aria-label="Pin {action.name()}"
+    aria-pressed={is_pinned}
+    title="A pinned card keeps its place in a search"
+    on.click={editor.toggle_pin(action)}
+    on.pointerdown={event.stop_propagation()}
+  >
+    <Icon name={icons.pin}/>
   </button>
   <button
     class="plain knob"

@@ -1,5 +1,5 @@
 import test_tabs { BrowserTab, css, open_tab }
-import ./helpers { cards, set_minimum }
+import ./helpers { cards, pinned_cards, set_minimum }
 
 with test_tabs
 
@@ -126,4 +126,28 @@ test "a drop counts just inside each edge of the visible board, and not just out
   for nudge in [1.0, 0.0] { tab.point_at(scroller, x + nudge, y + board.y - frame.y) }
   tab.pointer_up()
   expect wait_count(tab) == if inset > 0.0 { 1 } else { 0 }
+}
+
+test "a card is pinned and unpinned by pointer or keyboard, and each is a step for Undo" {
+  tab = open_tab("/?score={each("s1.p1.c1_0-1-4", wide_score)}&tempo=12")
+  before = cards(tab)
+  key = each("", "space", "enter")
+  for card in ["Pat 1", "Strike 1", "Pat 1"] {
+    if key == "" { tab.click("Pin {card}") } else { tab.press_in("Pin {card}", key) }
+  }
+
+  expect pinned_cards(tab) == ["Strike 1"] and cards(tab) == before
+  expect tab.attribute("Pin Strike 1", "aria-pressed") == "true"
+  expect tab.attribute("Pin Pat 1", "aria-pressed") == "false"
+  tab.click("Undo")
+  expect pinned_cards(tab) == ["Strike 1", "Pat 1"]
+  tab.click("Undo")
+  expect pinned_cards(tab) == ["Pat 1"]
+}
+
+test "a pinned card can still be dragged, and its pin goes with it" {
+  tab = open_tab("/")
+  tab.click("Pin Splash 1")
+  tab.drag("Splash 1", "Strike 1")
+  expect cards(tab)[0] == "Splash 1 tick 0" and pinned_cards(tab) == ["Splash 1"]
 }

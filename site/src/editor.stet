@@ -112,6 +112,12 @@ pub fn move_action(from: Size, to: Size) {
   toasts.show("{routes.join(", ")} no longer {skips} a turn. Undo takes the move back.")
 }
 
+pub fn toggle_pin(action: Action) {
+  var revised = copy @score
+  revised.toggle_pin(revised.actions.find(action) else return)
+  revise(revised)
+}
+
 // Finishes the wait that has been begun. If there's such a wait already, that one is selected.
 pub fn link_to(target: Action) {
   :link_from(source) = @selection else return

@@ -52,6 +52,9 @@ pub fn cards(tab: BrowserTab) -> List<Text> {
   List.filled_by(names.size, i => "{names[i]} {ticks[i]}")
 }
 
+// The names of the cards that look pinned.
+pub fn pinned_cards(tab: BrowserTab) -> List<Text> { tab.texts(css(".action.pinned strong")) }
+
 pub fn choose(tab: BrowserTab, menu: Str, choice: Str) {
   tab.click(menu)
   tab.click(role(:menuitem, choice))

@@ -33,6 +33,17 @@ test "a puzzle is solved by moving cards, and leads to the next" {
   expect tab.texts(css(".note h2")) == ["Let it soak"]
 }
 
+test "a pin doesn't alter a puzzle" {
+  tab = open_tab("/")
+  tab.click("Puzzles")
+  tab.click(role(:menuitem, "Take turns"))
+  tab.click("Pin Pat 1")
+  move_left(tab, "Counter 1", 1)
+  expect tab.is_visible("Reach 12 ticks, only by moving the cards.")
+  move_left(tab, "Pat 1", 2)
+  expect tab.is_visible("Solved! No order beats 12 ticks.")
+}
+
 test "a puzzle can't be won by loosening its waits" {
   tab = open_tab("/")
   tab.click("Puzzles")

@@ -482,3 +482,15 @@ test "however the tempo changes, each wait is heard for its ticks at the tempos 
 
   expect paces.last() == tempos.last()
 }
+
+test "pinning and unpinning, on whichever ticks, is neither heard nor seen on the wheel" {
+  tab = start_score(steady_pat)
+  for _ in 0..26 {
+    tab.click("Pin Pat 1")
+    expect tab.texts(css(".pace")) == ["50 blows a minute"]
+    wait_ticks(1)
+  }
+
+  expect times_of(:strike) == [0.0, 12.0, 24.0] and times_of(:pat) == [5.0, 17.0]
+  expect warnings(tab) == []
+}

@@ -1,6 +1,6 @@
 import test_tabs { BrowserTab, css, open_blank_tab, open_tab, role }
 import ./actions { Kind }
-import ./helpers { cards, choose }
+import ./helpers { cards, choose, pinned_cards }
 
 with test_tabs
 
@@ -170,4 +170,15 @@ test "what shows is what's saved, even if a change crosses another tab's save" {
   shown = own_cards(tab)
   tab.reload()
   expect cards(tab) == shown
+}
+
+test "pins are kept by a reload, another tab and an earlier score" {
+  (tab, other) = (open_tab("/"), open_tab("/"))
+  tab.click("Pin Call 1")
+  tab.reload()
+  expect pinned_cards(tab) == ["Call 1"] and pinned_cards(other) == ["Call 1"]
+  choose(tab, "Rhythms", "Pound, turn and pound")
+  expect pinned_cards(tab) == []
+  choose(tab, "Rhythms", "Earlier score 1: 5 cards, 5 waits")
+  expect pinned_cards(tab) == ["Call 1"]
 }

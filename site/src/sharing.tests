@@ -49,7 +49,7 @@ test "a copied link opens whole or not at all, wherever it's cut" {
   set_time_limit(120s)
 
   // This has every part of the notation, and numbers that can be cut in two.
-  tab = open_tab("/?score=s12.p10_0-1-14-16.1-0-25n.0-0-10-99n&tempo={each(4, 12, 24)}")
+  tab = open_tab("/?score=s12f.p10_0-1-14-16.1-0-25n.0-0-10-99n&tempo={each(4, 12, 24)}")
   tab.click("Copy link")
   (_, some(query)) = (tab.copied() else "").cut('?') else panic("no link was copied")
 
