@@ -66,8 +66,9 @@ pub fn set_minimum(tab: BrowserTab, arc: Str, ticks: Int) {
   tab.press("enter")
 }
 
+pub fn read_score(written: Str) -> Score { notation.read(written) else panic("that isn't a score") }
+
 pub fn rhythm_of(written: Str) -> Rhythm {
-  score = notation.read(written) else panic("that isn't a score")
-  :solved(rhythm, _) = solve(score) else panic("that's a contradiction")
+  :solved(rhythm, _) = solve(read_score(written)) else panic("that's a contradiction")
   rhythm
 }

@@ -26,9 +26,9 @@ pub fn Wait.has_ends_of(self, other: Wait) -> Bool {
 }
 
 // Whether the wait is for the very next time that its second action comes round.
-fn Wait.is_for_next_turn(self) -> Bool { @reaches_next_cycle == (@to <= @from) }
+pub fn Wait.is_for_next_turn(self) -> Bool { @reaches_next_cycle == (@to <= @from) }
 
-fn Wait.skips_a_turn(self) -> Bool { @reaches_next_cycle and @from < @to }
+pub fn Wait.skips_a_turn(self) -> Bool { @reaches_next_cycle and @from < @to }
 
 // `pins` says of each action whether the search for a faster order has to leave it in its place.
 pub type Score {
@@ -173,18 +173,70 @@ pub fn Score.move_action(edit self, from: Size, to: Size) -> ignorable List<Size
 }
 
 fn Wait.after_move(self, from: Size, to: Size) -> Wait {
-  moved = Wait { ..self, from: after_move(@from, from, to), to: after_move(@to, from, to) }
-  if @is_for_next_turn() {
-    Wait { ..moved, reaches_next_cycle: moved.to <= moved.from }
-  } else {
-    moved
-  }
+  @between(after_move(@from, from, to), after_move(@to, from, to))
+}
+
+// The same wait, once its actions have moved to these positions.
+fn Wait.between(self, from: Size, to: Size) -> Wait {
+  reaches_next_cycle = if @is_for_next_turn() { to <= from } else { @reaches_next_cycle }
+  Wait { ..self, from, to, reaches_next_cycle }
 }
 
 fn after_move(position: Size, from: Size, to: Size) -> Size {
   if position == from { return to }
   closed_up = after_removal(position, from)
   if closed_up >= to { closed_up + 1 } else { closed_up }
+}
+
+// The other score is this one in an allowed order, which is one that the search may offer.
+pub spec fn Score.allows(self, other: Score) -> Bool {
+  other.actions.size == @actions.size
+    and (every action in @actions { other.actions.has(action) })
+    and (every action in other.actions { @actions.has(action) })
+    and other.pins == @pins
+    and (every at, action in @actions { not @pins[at] or other.actions[at] == action })
+    and other.waits.size == @waits.size
+    and every at, wait in @waits {
+      moved = other.waits[at]
+      other.actions[moved.from] == @actions[wait.from]
+        and other.actions[moved.to] == @actions[wait.to]
+        and moved.least == wait.least
+        and moved.most == wait.most
+        and (not wait.is_for_next_turn() or moved.is_for_next_turn())
+        and (not wait.skips_a_turn() or moved.skips_a_turn())
+        and (wait.is_for_next_turn() or moved.reaches_next_cycle == wait.reaches_next_cycle)
+    }
+}
+
+// The other score's first cards are the ones that this score has at these positions.
+pub spec fn Score.leads_to(self, opening: [Size], other: Score) -> Bool {
+  opening.size <= other.actions.size and every place, card in opening {
+    card < @actions.size and other.actions[place] == @actions[card]
+  }
+}
+
+// An order gives, for each place, the present position of the card that's to go there. Returns none
+// unless it's an allowed one.
+pub fn Score.reordered(self, order: [Size]) -> Score? {
+  require order.size == @actions.size
+  claim if result is some(other) { @allows(other) and @leads_to(order, other) }
+  claim every other: Score {
+    if @allows(other) and @leads_to(order, other) { result == other }
+  }
+
+  var actions = List<Action>(), places = List<Size>()
+  for at, card in order {
+    if @pins[at] and card != at { return none }
+    actions.push(try @actions.get(card))
+    places.push(try order.find(at))
+  }
+
+  if @waits.any(wait => wait.skips_a_turn() and places[wait.to] < places[wait.from]) { return none }
+  Score.checked(
+    actions,
+    @waits.map(wait => wait.between(places[wait.from], places[wait.to])),
+    @pins,
+  )
 }
 
 // The shortest wait from one action to the other's next turn, or none if either isn't in the score.

@@ -1,4 +1,4 @@
-import ./helpers { score_of }
+import ./helpers { read_score, score_of }
 
 fn names(score: Score) -> List<Text> { score.actions.map(action => action.name()) }
 
@@ -63,4 +63,20 @@ test "a pin goes with its card, and a new card has none" {
   score.remove_action(from)
   expect score.is_pinned(pat) != is_pat_removed
   expect score.pins.count(is_pinned => is_pinned) == if is_pat_removed { 0 } else { 1 }
+}
+
+test "an allowed order leaves the pinned cards in their places" {
+  score = read_score("s1.p1f.c1_")
+  expect score.reordered([2, 1, 0]) == read_score("c1.p1f.s1_")
+  expect score.reordered([1, 0, 2]) is none and score.reordered([0, 1, 0]) is none
+}
+
+test "in an allowed order, each kind of wait keeps its meaning" {
+  expect read_score("s1.p1_0-1-4-6.1-0-5n.0-0-7n").reordered([1, 0])
+    == read_score("p1.s1_1-0-4-6n.0-1-5.1-1-7n")
+  expect read_score("s1.p1_1-0-3").reordered([1, 0]) == read_score("p1.s1_0-1-3")
+
+  skipping = read_score("s1.p1.c1_0-1-4n")
+  expect skipping.reordered([0, 2, 1]) == read_score("s1.c1.p1_0-2-4n")
+  expect skipping.reordered([1, 2, 0]) is none
 }
