@@ -7,7 +7,7 @@ import ./chain {
 import ./score { longest_wait }
 
 // A loop has at most one bound for each action, so none needs a longer cycle than this.
-const longest_period = max_actions * longest_wait
+pub const longest_period = max_actions * longest_wait
 
 // The furthest that one bound can push an action.
 const longest_push = longest_wait + longest_period
@@ -23,7 +23,7 @@ pub fn fastest(count: Size, bounds: [Bound]) -> Outcome {
   require count <= max_actions
   require every bound in bounds { bound.from < count and bound.to < count }
   claim match result {
-    :timed(timing, floor) => timing.period >= 1
+    :timed(timing, floor) => 1 <= timing.period <= longest_period
       and is_layout(timing, count, bounds)
       and every period in 1..timing.period { rules_out(floor, bounds, period) }
     :stuck(floor, ceiling) => every period: Int {
@@ -58,6 +58,28 @@ pub fn fastest(count: Size, bounds: [Bound]) -> Outcome {
       }
     }
   }
+}
+
+// Whether the bounds can all hold in a period of up to `longest`. This is far quicker than
+// `fastest`, since it starts from the longest, and has nothing to explain.
+pub fn fits_within(count: Size, bounds: [Bound], longest: Int) -> Bool {
+  require count <= max_actions and longest <= longest_period
+  require every bound in bounds { bound.from < count and bound.to < count }
+  claim result or every timing: Timing {
+    not (1 <= timing.period <= longest and every bound in bounds { holds(bound, timing) })
+  }
+
+  claim terminates
+
+  var period = longest
+  while period >= 1 {
+    :overrun(found) = settle(count, bounds, period) else return true
+    laps = laps_of(found)
+    if laps >= 0 { return false }
+    period = (-ticks_of(found)).floor_div(-laps)
+  }
+
+  false
 }
 
 pub spec fn is_layout(timing: Timing, count: Size, bounds: [Bound]) -> Bool {
