@@ -25,18 +25,7 @@ pub type Search {
   pending: List<List<Size>> = [[]],
 }
 
-// It begins by trying every single drag, so even a search that's stopped at once does that well.
-pub fn Search.new(score: Score) -> Search {
-  var search = Search { score, own_period: period_of(score) }
-  count = score.actions.size
-  for from in 0..count {
-    for to in 0..count {
-      search.try_order(orders.dragged(orders.present(count), from, to))
-    }
-  }
-
-  search
-}
+pub fn Search.new(score: Score) -> Search { Search { score, own_period: period_of(score) } }
 
 pub fn Search.is_finished(self) -> Bool { @pending.is_empty() }
 
@@ -57,6 +46,13 @@ pub fn Search.step(edit self) {
   cards = openings.next_cards(@score, opening)
   if cards.size > 1 and not openings.may_fit(@score, opening, @longest_wanted(opening)) { return }
   for card in reverse cards { @pending.push(opening + [card]) }
+}
+
+pub fn Search.try_every_drag(edit self) {
+  count = @score.actions.size
+  for from in 0..count {
+    for to in 0..count { @try_order(orders.dragged(orders.present(count), from, to)) }
+  }
 }
 
 // Keeps an order if it's allowed, and is the best so far.

@@ -10,6 +10,12 @@ fn finished(score: Score) -> Search {
   search
 }
 
+fn after_one_drag(score: Score) -> Int? {
+  var search = Search(score)
+  search.try_every_drag()
+  search.shortest()
+}
+
 // What's offered, as in "s1.p1_ at 6 in 1".
 fn offered(score: Score) -> Text? {
   best = try finished(score).best
@@ -24,7 +30,7 @@ test "a contradiction is offered an order that works, if an allowed one does" {
 
 test "an order is found that no one drag leads toward" {
   score = read_score("s1.p1.k1.p2.s2.w1.k2.p3_2-1-4n.6-4-14n.7-5-9n.5-1-9n.3-5-6")
-  expect Search(score).shortest() == 19
+  expect after_one_drag(score) == 19
   expect (offered(score) else "").cut('_').0 == "s1.p1.k1.w1.s2.k2.p3.p2"
   expect (offered(score) else "").ends_with(" at 17 in 2")
 }
@@ -133,14 +139,14 @@ test "and so it does for five loose cards among eleven pinned ones" (
   expect finished(score).shortest() == periods.min()
 }
 
-test "a search that's only begun does as well as any one allowed drag" (
+test "trying every drag does as well as any one allowed drag" (
   kinds: [Kind; 10],
   sketch: Sketch,
   pins: List<Bool>,
 ) {
   set_time_limit(120s)
   score = with_pins(Sketch { ..sketch, first: kinds[0], rest: kinds[1..] }.score(), pins)
-  shortest = Search(score).shortest()
+  shortest = after_one_drag(score)
   for from in 0..10 {
     for to in 0..10 {
       var moved = copy score
