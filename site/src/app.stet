@@ -11,6 +11,7 @@ import ./overrun_notice { OverrunNotice }
 import ./performance { Performance }
 import ./playback
 import ./saved { Saved }
+import ./search_panel { SearchPanel }
 import ./sharing { ShareButton }
 import ./speaker { BrowserSpeaker, Speaker }
 import ./theater { Theater }
@@ -40,7 +41,7 @@ view Page() {
     <Theater/>
     <Wheel/>
     <Workbench/>
-    <aside><RecipeNote/><VerdictPanel/></aside>
+    <aside><RecipeNote/><SearchPanel/><VerdictPanel/></aside>
     if commands.shows_help { <Help on.close={commands.show_help(false)}/> }
     <OverrunNotice is_covered={commands.shows_help}/>
     <toasts.ToastList/>

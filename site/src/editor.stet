@@ -112,6 +112,9 @@ pub fn move_action(from: Size, to: Size) {
   toasts.show("{routes.join(", ")} no longer {skips} a turn. Undo takes the move back.")
 }
 
+// Takes up an order that the search has offered, as one edit.
+pub fn reorder(reordered: Score) { revise(reordered) }
+
 pub fn toggle_pin(action: Action) {
   var revised = copy @score
   revised.toggle_pin(revised.actions.find(action) else return)

@@ -1,4 +1,4 @@
-import test_tabs { BrowserTab, css, role }
+import test_tabs { BrowserTab, becomes_true, css, role }
 import ./actions { Kind }
 import ./notation
 import ./rhythm { Rhythm, solve }
@@ -54,6 +54,16 @@ pub fn cards(tab: BrowserTab) -> List<Text> {
 
 // The names of the cards that look pinned.
 pub fn pinned_cards(tab: BrowserTab) -> List<Text> { tab.texts(css(".action.pinned strong")) }
+
+// All that the search has to say, as in "Best so far: 12 ticks".
+pub fn report(tab: BrowserTab) -> List<Text> { tab.texts(css(".report p, .report li")) }
+
+// Runs a search until it ends, and returns its report.
+pub fn run_search(tab: BrowserTab, button: Str = "Find a faster order") -> List<Text> {
+  tab.click(button)
+  expect becomes_true(10s, () => tab.is_visible(button))
+  report(tab)
+}
 
 pub fn choose(tab: BrowserTab, menu: Str, choice: Str) {
   tab.click(menu)

@@ -27,6 +27,18 @@ pub type Search {
 
 pub fn Search.new(score: Score) -> Search { Search { score, own_period: period_of(score) } }
 
+pub table Conclusion | sentence: Str {
+  none_is_faster     | "No allowed order is faster"
+  none_works         | "No allowed order works"
+  unfinished         | "A better one may exist"
+}
+
+// What may be said if the search ends here.
+pub fn Search.conclusion(self) -> Conclusion {
+  if not @is_finished() { return :unfinished }
+  if @shortest() is none { :none_works } else { :none_is_faster }
+}
+
 pub fn Search.is_finished(self) -> Bool { @pending.is_empty() }
 
 // The shortest cycle so far, counting the score's own.
