@@ -32,6 +32,7 @@ pub live can_redo = @history.can_redo()
 pub live score = @desk.draft
 pub live earlier_scores = @store.value.earlier
 live version = Version { desk: @desk, recipe: @recipe }
+pub live counts_as_puzzle = @recipe?.progress(@desk) is some(:unsolved | :solved)
 pub live has_room_for_action = @score.actions.size < max_actions
 
 fn revise(revised: Score) { record(revised, @recipe) }

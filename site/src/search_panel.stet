@@ -28,8 +28,12 @@ pub view SearchPanel() {
     </div>
     if not finder.is_running and finder.search?.best is not none {
       <div class="row">
-        <button class="primary" on.click={finder.use_offer()}>"Use it"</button>
-        <button class="ghost" on.click={finder.dismiss()}>"Keep my order"</button>
+        if editor.counts_as_puzzle {
+          <button class="ghost" on.click={finder.dismiss()}>"Hide the hint"</button>
+        } else {
+          <button class="primary" on.click={finder.use_offer()}>"Use it"</button>
+          <button class="ghost" on.click={finder.dismiss()}>"Keep my order"</button>
+        }
       </div>
     }
   </section>
@@ -44,12 +48,20 @@ view Progress(shortest: Int?) {
 
 view Answer(search: Search) {
   if search.best is some(offer) {
-    <FullOffer offer={offer} own_period={search.own_period}/>
+    if editor.counts_as_puzzle {
+      <Hint offer={offer}/>
+    } else {
+      <FullOffer offer={offer} own_period={search.own_period}/>
+    }
   } else if not search.is_finished() {
     wanted = if search.own_period is none { "an order that works" } else { "a faster order" }
     <p class="gain">"The search ended without finding {wanted}."</p>
   }
   <p class="assurance">{search.conclusion().sentence}</p>
+}
+
+view Hint(offer: Offer) {
+  <p class="gain">"Hint: {offer.period} ticks, in {offer.drags().with_noun("drag", "drags")}."</p>
 }
 
 view FullOffer(offer: Offer, own_period: Int?) {

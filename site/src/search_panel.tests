@@ -195,3 +195,27 @@ test "a number that's entered by pressing the search's button is part of what's 
   tab.type("The minimum in ticks", "6")
   expect run_search(tab)[0].starts_with("From 17 ticks to ")
 }
+
+test "a puzzle gets only a hint, even with a pin, until it no longer counts" {
+  (puzzle, button, hint) = each(
+    ("Let it soak", "Find a faster order", "Hint: 13 ticks, in 3 drags."),
+    ("The quarrel", "Find an order that works", "Hint: 14 ticks, in 2 drags."),
+  )
+  tab = open_tab("/")
+  choose(tab, "Puzzles", puzzle)
+  expect run_search(tab, button: button) == [hint, none_is_faster] and not tab.is_visible("Use it")
+  tab.click("Hide the hint")
+  expect report(tab) == []
+  tab.click("Pin Strike 1")
+  expect run_search(tab, button: button)[0].starts_with("Hint: ") and not tab.is_visible("Use it")
+  tab.click("Add Call")
+  expect run_search(tab, button: button).size == cards(tab).size + 2 and tab.is_visible("Use it")
+}
+
+test "an offer becomes a hint if the same score is then opened as a puzzle" {
+  tab = open_score("s1.w1.s2.p1.k1.p2_1-2-9.2-3-6.4-5-5")
+  expect run_search(tab)[0] == "From 26 ticks to 13, in 3 drags." and tab.is_visible("Use it")
+  choose(tab, "Puzzles", "Let it soak")
+  expect report(tab) == ["Hint: 13 ticks, in 3 drags.", none_is_faster]
+    and not tab.is_visible("Use it")
+}
