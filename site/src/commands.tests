@@ -40,6 +40,7 @@ test "the keys start the team and open the help" {
   expect tab.is_visible("Stop")
   tab.press("?")
   expect tab.has_text(css("dialog"), "Splash. In the mortar for 3 ticks.")
+  expect tab.has_text(css("dialog"), "With up to 8 unpinned cards, the search runs to the end.")
   tab.click("Got it")
   expect tab.count(css("dialog")) == 0
 }

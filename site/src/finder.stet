@@ -8,7 +8,7 @@ import ./search { Search }
 
 // A search with more unpinned cards than this has a time limit. That leaves some of the 10 seconds
 // that are promised for a timer that's late, as in a hidden tab.
-const most_loose_cards = 8
+pub const most_loose_cards = 8
 const time_limit = 8s
 
 // A round takes some 10 ms, and the page hears of the best order after each.
