@@ -29,6 +29,9 @@ claim before playback.book_ahead(desk) { desk == editor.desk }
 // An edit can't start a new desk, which would lose that rhythm. Only loading a save does.
 claim never uses Desk.new except [Saved.desk, Saved.first_visit]
 
+// An offer is used only if it's an allowed order of the score that's on the page.
+claim before editor.reorder(offered) { editor.score.allows(offered) }
+
 with Speaker = BrowserSpeaker {}
 
 view Page() {

@@ -5,7 +5,6 @@ import ./openings
 import ./orders
 import ./score { Score }
 import ./search { Search, period_of }
-import ./solver { longest_period }
 
 const moves_per_walk = 300
 const most_blind_moves = 3
@@ -27,13 +26,13 @@ pub fn walk(edit search: Search, seed: Int) {
   for move in 0..moves_per_walk {
     next = neighbor(score, order, edit rng)
     to_match = if move < blind_moves { none } else { period }
-    if to_match is some(ticks) and not openings.may_fit(score, next, ticks) { continue }
+    if to_match is not none and not openings.may_fit(score, next, to_match) { continue }
     reordered = score.reordered(next) else continue
     order = next
     search.try_order(order)
 
     // Solving is slow, so it's left out where the cycle is known to be the same.
-    shorter = if to_match is some(ticks) { ticks - 1 } else { longest_period }
+    shorter = to_match.map(ticks => ticks - 1)
     period = if openings.may_fit(score, order, shorter) { period_of(reordered) } else { to_match }
   }
 }

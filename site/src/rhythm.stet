@@ -76,7 +76,6 @@ pub spec fn Verdict.is_about(self, score: Score) -> Bool {
 pub fn solve(score: Score) -> Verdict {
   claim match result {
     :solved(rhythm, limit) => rhythm.score == score
-      and rhythm.timing.period <= solver.longest_period
       and every period in 1..rhythm.timing.period { rules_out(limit, bounds_of(score), period) }
     :contradiction(floor, ceiling) => every period: Int {
       period < 1

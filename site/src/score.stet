@@ -224,19 +224,33 @@ pub fn Score.reordered(self, order: [Size]) -> Score? {
     if @allows(other) and @leads_to(order, other) { result == other }
   }
 
-  var actions = List<Action>(), places = List<Size>()
-  for at, card in order {
-    if @pins[at] and card != at { return none }
-    actions.push(try @actions.get(card))
-    places.push(try order.find(at))
+  places = try places_in(order)
+  if order.any(card => @pins[card] and places[card] != card) { return none }
+  if @waits.any(wait => wait.skips_a_turn() and places[wait.to] < places[wait.from]) { return none }
+  waits = @waits.map(wait => wait.between(places[wait.from], places[wait.to]))
+  Score { actions: order.map(card => @actions[card]), waits, pins: @pins }
+}
+
+// The place that an order gives to each card, or none unless it has each just once.
+fn places_in(order: [Size]) -> List<Size>? {
+  claim match result {
+    some(places) => places.size == order.size
+      and (every card, place in places { place < order.size and order[place] == card })
+      and every place, card in order { card < order.size and places[card] == place }
+    none => not (order.all_distinct(card => card) and every card in order { card < order.size })
   }
 
-  if @waits.any(wait => wait.skips_a_turn() and places[wait.to] < places[wait.from]) { return none }
-  Score.checked(
-    actions,
-    @waits.map(wait => wait.between(places[wait.from], places[wait.to])),
-    @pins,
-  )
+  var places = List.filled(order.size, Size(0))
+  for place, card in order {
+    invariant places.size == order.size
+    invariant every done in 0..place { order[done] < order.size and places[order[done]] == done }
+
+    if card >= order.size or order[..place].has(card) { return none }
+    places[card] = place
+  }
+
+  proof pigeonhole_in_range(order, card => card, 0, order.size)
+  places
 }
 
 // The shortest wait from one action to the other's next turn, or none if either isn't in the score.

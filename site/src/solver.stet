@@ -2,12 +2,13 @@
 // every period.
 import ./actions { max_actions }
 import ./chain {
-  Bound, Timing, excess, holds, is_clash, is_path, laps_of, rules_out, sets_period, ticks_of,
+  Bound, Timing, breaks_a_bound, excess, holds, is_clash, is_path, laps_of, rules_out, sets_period,
+  ticks_of,
 }
 import ./score { longest_wait }
 
 // A loop has at most one bound for each action, so none needs a longer cycle than this.
-pub const longest_period = max_actions * longest_wait
+const longest_period = max_actions * longest_wait
 
 // The furthest that one bound can push an action.
 const longest_push = longest_wait + longest_period
@@ -23,7 +24,7 @@ pub fn fastest(count: Size, bounds: [Bound]) -> Outcome {
   require count <= max_actions
   require every bound in bounds { bound.from < count and bound.to < count }
   claim match result {
-    :timed(timing, floor) => 1 <= timing.period <= longest_period
+    :timed(timing, floor) => timing.period >= 1
       and is_layout(timing, count, bounds)
       and every period in 1..timing.period { rules_out(floor, bounds, period) }
     :stuck(floor, ceiling) => every period: Int {
@@ -60,26 +61,50 @@ pub fn fastest(count: Size, bounds: [Bound]) -> Outcome {
   }
 }
 
-// Whether the bounds can all hold in a period of up to `longest`. This is far quicker than
-// `fastest`, since it starts from the longest, and has nothing to explain.
-pub fn fits_within(count: Size, bounds: [Bound], longest: Int) -> Bool {
-  require count <= max_actions and longest <= longest_period
+// Whether the bounds can all hold in a period of up to `longest`, or in any if that's none. This is
+// far quicker than `fastest`, since it starts from the longest, and has nothing to explain.
+pub fn fits_within(count: Size, bounds: [Bound], longest: Int?) -> Bool {
+  require count <= max_actions
   require every bound in bounds { bound.from < count and bound.to < count }
   claim result or every timing: Timing {
-    not (1 <= timing.period <= longest and every bound in bounds { holds(bound, timing) })
+    not (is_within(timing, longest) and every bound in bounds { holds(bound, timing) })
   }
 
   claim terminates
 
-  var period = longest
+  first = min(longest else longest_period, longest_period)
+  var period = first
   while period >= 1 {
+    invariant period <= first
+      and (period == first or every timing: Timing {
+        not (timing.period > period
+          and is_within(timing, longest)
+          and every bound in bounds { holds(bound, timing) })
+      })
+
+    decreases period
+
     :overrun(found) = settle(count, bounds, period) else return true
+    prove every timing: Timing {
+      if excess(found, timing.period) > 0 {
+        not every bound in bounds { holds(bound, timing) }
+      }
+    } by {
+      breaks_a_bound(found, bounds, timing)
+    }
+
+    prove ticks_of(found) <= longest_period
+
     laps = laps_of(found)
     if laps >= 0 { return false }
     period = (-ticks_of(found)).floor_div(-laps)
   }
 
   false
+}
+
+pub spec fn is_within(timing: Timing, longest: Int?) -> Bool {
+  timing.period >= 1 and (longest is not some(ticks) or timing.period <= ticks)
 }
 
 pub spec fn is_layout(timing: Timing, count: Size, bounds: [Bound]) -> Bool {
