@@ -192,6 +192,7 @@ proof fn sure_bounds_hold(
     starts: score.actions.map(action => timing.starts[other.actions.find(action) else 0]),
   }
 
+  // Both of a bound's cards are within their spans, and the bound holds wherever they are in those.
   prove every bound in bounds { holds(bound, by_card) } by {
     stays_in_span(score, opening, other, bound.from)
     stays_in_span(score, opening, other, bound.to)

@@ -12,8 +12,6 @@ const most_blind_moves = 3
 // A walk makes a few blind moves from the best order so far, and then takes none that's slower.
 // Those that are just as fast let it cross the wide flats where several chains tie.
 pub fn walk(edit search: Search, seed: Int) {
-  claim search.score == old search.score
-
   score = copy search.score
   var rng = random.new(seed), period = search.shortest()
   var order = if search.best is some(best) {

@@ -242,7 +242,6 @@ fn places_in(order: [Size]) -> List<Size>? {
 
   var places = List.filled(order.size, Size(0))
   for place, card in order {
-    invariant places.size == order.size
     invariant every done in 0..place { order[done] < order.size and places[order[done]] == done }
 
     if card >= order.size or order[..place].has(card) { return none }

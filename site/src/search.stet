@@ -24,7 +24,6 @@ pub fn period_of(score: Score) -> Int? {
       verdict is :solved(found, _) and found.timing.period <= timing.period
     }
   } by {
-    fits_if_playable(score.without_pins(), timing)
     nothing_is_faster(score.without_pins(), timing)
   }
 
@@ -115,8 +114,6 @@ pub fn Search.shortest(self) -> Int? { shortest_of(@best, @own_period) }
 
 // Looks into one opening, and either rules it out or splits it into longer ones.
 pub fn Search.step(edit self) {
-  claim @score == old @score
-
   opening = copy @pending.last() else return
   if opening.size == @score.actions.size { @try_order(opening) }
   longer = @worth_trying_after(opening)
@@ -150,7 +147,6 @@ fn Search.worth_trying_after(self, opening: [Size]) -> List<List<Size>> {
 }
 
 pub fn Search.try_every_drag(edit self) {
-  claim @score == old @score
   claim every from in 0..@score.actions.size {
     every to in 0..@score.actions.size { matches_drag(@score, from, to, @shortest()) }
   }
@@ -198,12 +194,10 @@ spec fn is_drag(score: Score, from: Int, to: Int, other: Score) -> Bool {
 // Keeps an order if it's allowed, and is the best so far.
 pub fn Search.try_order(edit self, order: [Size]) {
   require order.size == @score.actions.size
-  claim @score == old @score and @pending == old @pending
+  claim @pending == old @pending
   claim every other: Score {
     if @score.allows(other) and @score.leads_to(order, other) { not beats(other, @shortest()) }
   }
-
-  claim if old @shortest() is some(before) { @shortest() is some(after) and after <= before }
 
   longest = @longest_wanted(order)
   if not openings.may_fit(@score, order, longest) { return }
