@@ -33,16 +33,16 @@ pub view Help(on.close) {
     </p>
     <h3>"Pins and faster orders"</h3>
     <p>
-      "Find a faster order searches the orders of your cards. During a contradiction it reads Find an order that works. Press a card's pin, and the search leaves that card in its place. You can still drag it, and its pin goes with it. Pins are saved and shared with the score, and never change what the team plays."
+      "“Find a faster order” searches the orders of your cards. During a contradiction it reads “Find an order that works”. Press a card's pin, and the search leaves that card in its place. You can still drag it, and its pin goes with it. Pins are saved and shared with the score, and never change what the team plays."
     </p>
     <p>
       "In an allowed order, every wait keeps its cards and its numbers. One for the next turn still is. One that skips a turn still does, so its cards keep their sides. One that looks back within its cycle keeps Next cycle clear, and its cards may swap sides."
     </p>
     <p>
-      "With up to {finder.most_loose_cards} unpinned cards, the search runs to the end. It offers the shortest cycle, and of those, the order that takes the fewest drags. With more, it takes 10 seconds at most, and does at least as well as any one allowed drag. If it runs out of time or you stop it, it offers its best, and a better one may exist."
+      "With up to {finder.most_loose_cards} unpinned cards, the search runs to the end. It offers the shortest cycle, and of those, the order that takes the fewest drags. If orders still tie, the one that first has a card from further left wins. With more cards, it takes 10 seconds at most, and does at least as well as any one allowed drag. If it runs out of time or you stop it, it offers its best, and a better one may exist."
     </p>
     <p>
-      "Nothing changes until you press Use it, and Undo takes that back. Any change to the score, even a pin, ends the search and withdraws its answer. In a puzzle the answer is only a hint: the cycle, and the number of drags."
+      "Nothing changes until you press “Use it”, and Undo takes that back. Any change to the score, even a pin, ends the search and withdraws its answer. In a puzzle the answer is only a hint: the cycle, and the number of drags."
     </p>
     <h3>"Keys"</h3>
     <shortcuts.Sheet commands={commands.all}/>

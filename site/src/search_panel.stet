@@ -29,7 +29,7 @@ pub view SearchPanel() {
     if not finder.is_running and finder.search?.best is not none {
       <div class="row">
         if editor.counts_as_puzzle {
-          <button class="ghost" on.click={finder.dismiss()}>"Hide the hint"</button>
+          <button on.click={finder.dismiss()}>"Hide the hint"</button>
         } else {
           <button class="primary" on.click={finder.use_offer()}>"Use it"</button>
           <button class="ghost" on.click={finder.dismiss()}>"Keep my order"</button>
