@@ -81,6 +81,7 @@ pub fn Search.new(score: Score) -> Search { Search { score, own_period: period_o
 
 pub table Conclusion | sentence: Str {
   none_is_faster     | "No allowed order is faster"
+  none_beats_offer   | "No allowed order is faster than that"
   none_works         | "No allowed order works"
   unfinished         | "A better one may exist"
 }
@@ -88,13 +89,14 @@ pub table Conclusion | sentence: Str {
 // What may be said if the search ends here.
 pub fn Search.conclusion(self) -> Conclusion {
   claim (result == :unfinished) == not @is_finished()
+  claim (result == :none_beats_offer) == (@is_finished() and @best is not none)
 
   // These are said of any timing that the team could play, and not of what the solver would find.
   claim every other: Score {
     every timing: Timing {
       if @score.allows(other) and is_playable(other, timing) {
         result != :none_works
-          and if result == :none_is_faster {
+          and if result is :none_is_faster | :none_beats_offer {
             @shortest() is some(shortest) and shortest <= timing.period
           }
       }
@@ -104,7 +106,8 @@ pub fn Search.conclusion(self) -> Conclusion {
   }
 
   if not @is_finished() { return :unfinished }
-  if @shortest() is none { :none_works } else { :none_is_faster }
+  if @best is not none { return :none_beats_offer }
+  if @own_period is none { :none_works } else { :none_is_faster }
 }
 
 pub fn Search.is_finished(self) -> Bool { @pending.is_empty() }

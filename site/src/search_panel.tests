@@ -4,6 +4,7 @@ import ./helpers { cards, choose, pinned_cards, report, run_search, set_minimum 
 with test_tabs
 
 const none_is_faster = "No allowed order is faster"
+const none_beats_offer = "No allowed order is faster than that"
 
 // No search of this score is over within a few rounds.
 const large = "s1.s2.s3.s4.k1.k2.k3.k4.p1.p2.p3.p4.p5.p6.p7.p8_"
@@ -20,7 +21,7 @@ test "the first rhythm is offered its fastest order, which is one step for Undo"
     "Splash 1",
     "Strike 2",
     "Pat 1",
-    none_is_faster,
+    none_beats_offer,
   ]
   expect cards(tab) == before and tab.is_disabled("Undo")
   tab.click("Use it")
@@ -68,7 +69,7 @@ test "a contradiction is offered an order that works" {
     "Strike 1",
     "Pat 1",
     "Strike 2",
-    none_is_faster,
+    none_beats_offer,
   ]
 }
 
@@ -91,7 +92,7 @@ test "a contradiction that no allowed order mends is offered nothing" {
 test "a search of eight cards finishes" {
   tab = open_score("s1.p1.k1.p2.s2.w1.k2.p3_2-1-4n.6-4-14n.7-5-9n.5-1-9n.3-5-6")
   expect run_search(tab).join(", ")
-    == "From 19 ticks to 17, in 2 drags., Strike 1, Pat 1, Counter 1, Splash 1, Strike 2, Counter 2, Pat 3, Pat 2, {none_is_faster}"
+    == "From 19 ticks to 17, in 2 drags., Strike 1, Pat 1, Counter 1, Splash 1, Strike 2, Counter 2, Pat 3, Pat 2, {none_beats_offer}"
 }
 
 test "and so does one that can rule out next to nothing, among eight pinned cards" {
@@ -203,7 +204,8 @@ test "a puzzle gets only a hint, even with a pin, until it no longer counts" {
   )
   tab = open_tab("/")
   choose(tab, "Puzzles", puzzle)
-  expect run_search(tab, button: button) == [hint, none_is_faster] and not tab.is_visible("Use it")
+  expect run_search(tab, button: button) == [hint, none_beats_offer]
+    and not tab.is_visible("Use it")
   tab.click("Hide the hint")
   expect report(tab) == []
   tab.click("Pin Strike 1")
@@ -216,6 +218,6 @@ test "an offer becomes a hint if the same score is then opened as a puzzle" {
   tab = open_score("s1.w1.s2.p1.k1.p2_1-2-9.2-3-6.4-5-5")
   expect run_search(tab)[0] == "From 26 ticks to 13, in 3 drags." and tab.is_visible("Use it")
   choose(tab, "Puzzles", "Let it soak")
-  expect report(tab) == ["Hint: 13 ticks, in 3 drags.", none_is_faster]
+  expect report(tab) == ["Hint: 13 ticks, in 3 drags.", none_beats_offer]
     and not tab.is_visible("Use it")
 }
