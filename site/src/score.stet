@@ -96,15 +96,44 @@ pub fn Score.add_action(edit self, kind: Kind) -> ignorable Action? {
   claim if result is not none { @pins == old @pins + [false] }
 
   if @actions.size >= max_actions { return none }
+  added = try @first_free(kind)
+  @actions.push(added)
+  @pins.push(false)
+  added
+}
+
+// Gives the action at this position a new job, under the lowest number that's free for it.
+pub fn Score.change_kind(edit self, position: Size, kind: Kind) {
+  require position < @actions.size
+  claim @waits == old @waits and @pins == old @pins
+  claim @actions == (old @actions).with_item_at(position, @actions[position])
+  claim @actions[position].kind == kind
+  claim if (old @actions)[position].kind == kind {
+    self == old self
+  } else {
+    is_first_free(old @actions, @actions[position])
+  }
+
+  if @actions[position].kind == kind { return }
+  @actions[position] = @first_free(kind) else panic("15 other cards can't take 16 numbers")
+}
+
+fn Score.first_free(self, kind: Kind) -> Action? {
+  claim if result is some(free) { free.kind == kind and is_first_free(@actions, free) }
+
   for number in 1..=max_actions {
-    added = Action { kind, number: Number(number) }
-    if @actions.has(added) { continue }
-    @actions.push(added)
-    @pins.push(false)
-    return added
+    action = Action { kind, number: Number(number) }
+    if not @actions.has(action) { return action }
   }
 
   none
+}
+
+// None of the actions has this name, but each lower number of its kind is taken.
+spec fn is_first_free(actions: [Action], free: Action) -> Bool {
+  not actions.has(free) and every number: Number {
+    number >= free.number or actions.has(Action { kind: free.kind, number })
+  }
 }
 
 // The action's waits and its pin go with it.

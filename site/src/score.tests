@@ -1,4 +1,5 @@
-import ./helpers { read_score, score_of }
+import ./helpers { Sketch, read_score, score_of, with_pins }
+import ./notation
 
 fn names(score: Score) -> List<Text> { score.actions.map(action => action.name()) }
 
@@ -79,4 +80,41 @@ test "in an allowed order, each kind of wait keeps its meaning" {
   skipping = read_score("s1.p1.c1_0-1-4n")
   expect skipping.reordered([0, 2, 1]) == read_score("s1.c1.p1_0-2-4n")
   expect skipping.reordered([1, 2, 0]) is none
+}
+
+fn with_kind(written: Str, position: Size, kind: Kind) -> Text {
+  var score = read_score(written)
+  score.change_kind(position, kind)
+  notation.write(score)
+}
+
+test "a card of a new kind takes the lowest free number, and one of the same kind keeps its own" {
+  expect with_kind("s1.p1.p3.w1_", 3, :pat) == "s1.p1.p3.p2_"
+  expect with_kind("s1.p1.p3.w1_", 1, :call) == "s1.c1.p3.w1_"
+  expect with_kind("s1.p1.p3.w1_", 2, :pat) == "s1.p1.p3.w1_"
+
+  pats = List.filled_by(15, at => "p{at + 1}").join(".")
+  expect with_kind("s1f.{pats}_0-15-3", 0, :pat) == "p16f.{pats}_0-15-3"
+}
+
+test "a change of kind gives the score that adding, linking and removing would" (
+  sketch: Sketch,
+  pins: List<Bool>,
+  place: Size,
+  kind: Kind,
+) {
+  before = with_pins(sketch.score(max_actions: 15), pins)
+  (at, last) = (place % before.actions.size, before.actions.size)
+  var changed = copy before, by_hand = copy before
+  changed.change_kind(at, kind)
+  if before.actions[at].kind != kind {
+    by_hand.add_action(kind)
+    if before.pins[at] { by_hand.toggle_pin(last) }
+    by_hand.remove_action(at)
+    by_hand.move_action(last - 1, at)
+    while not by_hand.waits.is_empty() { by_hand.remove_wait(0) }
+    for wait in before.waits { by_hand.add_wait(wait) }
+  }
+
+  expect changed == by_hand
 }
