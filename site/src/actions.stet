@@ -1,4 +1,5 @@
 // What the team can do, and how much room each action needs.
+import json { Json }
 
 pub table Player | label: Str {
   pounder        | "first pounder"
@@ -36,6 +37,7 @@ pub type Number = Int where 1 <= it <= max_actions
 
 // The number tells apart actions of one kind, and stays the same when the action is moved.
 pub data Action { kind: Kind, number: Number }
+pub Action is Json
 
 pub fn Action.name(self) -> Text { "{@kind.label} {@number}" }
 

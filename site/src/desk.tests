@@ -1,4 +1,4 @@
-import ./helpers { Sketch, score_of, with_pins }
+import ./helpers { Sketch, read_score, score_of, with_pins }
 import ./score { Wait }
 
 fn pat_after(least: Int, most: Int) -> Score {
@@ -35,4 +35,19 @@ test "pins change neither the verdict nor the rhythm" (sketch: Sketch, pins: Lis
   before = copy desk
   desk.revise(with_pins(before.draft, pins))
   expect desk.verdict == before.verdict and desk.rhythm == before.rhythm
+}
+
+test "a card that comes back to its kind leaves the rhythm as it was" {
+  var desk = Desk(read_score("s1.k1.p1_0-1-2-3"))
+  before = copy desk.rhythm
+  for kind in [Kind.strike, :call, :pat, :counter] { desk.change_kind(1, kind) }
+  expect desk.rhythm == before
+}
+
+test "a removed card's tick doesn't go to a card that's given its name, or to that one's old name" {
+  var desk = Desk(read_score("s1.p1.c1_0-1-4.1-2-3"))
+  desk.revise(read_score("s1.p1_0-1-4-3"))
+  desk.change_kind(1, :call)
+  desk.revise(read_score("s1.c1.p1_0-1-4-3"))
+  expect desk.draft.actions.map(action => desk.start_of(action)) == [some(0), some(4), none]
 }

@@ -48,6 +48,10 @@ pub fn open(opened: Score, source: Recipe?) {
 fn record(draft: Score, source: Recipe?) {
   var next = Version { desk: @desk, recipe: source }
   next.desk.revise(draft)
+  step_to(next)
+}
+
+fn step_to(next: Version) {
   if next == @version { return }
   @history.record(@version)
   show(next)
@@ -115,6 +119,14 @@ pub fn move_action(from: Size, to: Size) {
 
 // Takes up an order that the search has offered, as one edit.
 pub fn reorder(reordered: Score) { revise(reordered) }
+
+pub fn change_kind(action: Action, kind: Kind) {
+  at = @score.actions.find(action) else return
+  var next = copy @version
+  next.desk.change_kind(at, kind)
+  step_to(next)
+  @selection = :action(next.desk.draft.actions[at])
+}
 
 pub fn toggle_pin(action: Action) {
   var revised = copy @score

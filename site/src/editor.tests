@@ -1,5 +1,5 @@
 import test_tabs { BrowserTab, css, open_tab }
-import ./helpers { cards, choose, set_minimum }
+import ./helpers { cards, pick_kind, choose, set_minimum }
 
 with test_tabs
 
@@ -27,6 +27,20 @@ test "during a contradiction, the cards of the last valid rhythm say where they 
   tab.click("Add Call")
   expect cards(tab) == ["Strike 1 was tick 0", "Pat 1 was tick 4", "Call 1 tick ?"]
   expect tab.attribute("Pat 1", "aria-description") == "was tick 4"
+}
+
+test "a card of a new kind says where it was, and one that takes its old name doesn't" {
+  tab = open_tab("/?score=s1.k1.p1_0-1-2-3&tempo=12")
+  other = open_tab("/")
+  pick_kind(tab, "Counter 1", "Strike")
+  expect cards(tab) == ["Strike 1 was tick 0", "Strike 2 was tick 2", "Pat 1 was tick 4"]
+  pick_kind(tab, "Pat 1", "Counter")
+  tab.click("Add Pat")
+  for key in ["ctrl+z", "ctrl+z", "ctrl+shift+z", "ctrl+shift+z"] { tab.press(key) }
+  if each(false, true) { tab.reload() }
+  expect cards(tab)
+    == ["Strike 1 was tick 0", "Strike 2 was tick 2", "Counter 1 was tick 4", "Pat 1 tick ?"]
+  expect cards(other) == cards(tab)
 }
 
 test "undoing a mend takes its rhythm away too, and redo brings it back" {

@@ -70,6 +70,11 @@ pub fn choose(tab: BrowserTab, menu: Str, choice: Str) {
   tab.click(role(:menuitem, choice))
 }
 
+pub fn pick_kind(tab: BrowserTab, card: Str, kind: Str) {
+  tab.click(card)
+  tab.click(kind)
+}
+
 pub fn set_minimum(tab: BrowserTab, arc: Str, ticks: Int) {
   tab.click("Wait {arc}")
   tab.type("The minimum in ticks", "{ticks}")

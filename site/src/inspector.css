@@ -20,6 +20,25 @@ label { font-weight: inherit; }
 .stepper { display: flex; gap: 2px; }
 .stepper input { width: 2.6rem; padding-inline: 0; font-weight: 700; text-align: center; }
 
+.kinds { display: flex; gap: 4px; }
+.kinds :global(svg) { color: var(--kind); }
+.kinds [aria-pressed="true"] { border-color: var(--kind); background: var(--kind); color: var(--night); }
+.kinds [aria-pressed="true"] :global(svg) { color: inherit; }
+
+/* The description's length depends on the kind, so it comes last, where it can't move the kinds. */
+@media (width < 1400px) {
+  .description { order: 1; flex-basis: 100%; }
+  .kinds { margin-left: auto; }
+  .kinds + .remove { margin-left: 0; }
+}
+
+@media (width < 760px) {
+  .kinds { order: 1; flex-basis: 100%; }
+  .kinds button { flex: 1; flex-direction: column; gap: 2px; min-width: 0; height: auto; padding: 6px 0; font-size: 0.8rem; }
+  .kinds + .remove { margin-left: auto; }
+  .description { order: 2; }
+}
+
 @media (width >= 760px) {
   .inspector { position: sticky; z-index: 3; bottom: 8px; }
 }

@@ -2,7 +2,8 @@
 import icons { Icon }
 import unicode
 import widgets/toasts
-import ./actions { Action }
+import ./actions { Action, Kind }
+import ./board { KindIcon }
 import ./editor
 import ./score { Ticks, Wait, longest_wait }
 
@@ -24,7 +25,21 @@ pub view Inspector() {
 
 view ActionDetails(action: Action) {
   <h3>{action.name()}</h3>
-  <p class="hint">{action.kind.description()}</p>
+  <p class="hint description">{action.kind.description()}</p>
+
+  // These aren't radio buttons, since an arrow key would make an edit of each kind that it passed.
+  <div class="kinds" role="group" aria-label="Kind of {action.name()}">
+    for kind in Kind.all {
+      <button
+        class="kind-{kind.name}"
+        aria-pressed={kind == action.kind}
+        on.click={editor.change_kind(action, kind)}
+      >
+        <KindIcon kind={kind}/>
+        {kind.label}
+      </button>
+    }
+  </div>
   <RemoveButton/>
 }
 

@@ -1,5 +1,5 @@
-import test_tabs { css, open_tab }
-import ./helpers { cards, set_minimum }
+import test_tabs { BrowserTab, css, open_tab }
+import ./helpers { cards, pick_kind, choose, pinned_cards, set_minimum }
 
 with test_tabs
 
@@ -116,4 +116,117 @@ test "the stepper holds still as the chain changes" {
   before = tab.bounding_box("Lower the minimum")
   for _ in 0..3 { tab.click("Lower the minimum") }
   expect tab.count(css(".below .spacing")) == 1 and tab.bounding_box("Lower the minimum") == before
+}
+
+fn marked_kinds(tab: BrowserTab) -> List<Text> { tab.texts(css(".kinds [aria-pressed=true]")) }
+
+test "a card that's given another kind keeps its place, its pin and its waits" {
+  tab = open_tab("/")
+  tab.click("Pin Strike 2")
+  tab.click("Strike 2")
+  expect tab.texts(css(".kinds button")) == ["Strike", "Counter", "Pat", "Splash", "Call"]
+  expect marked_kinds(tab) == ["Strike"]
+  tab.click("Counter")
+  changed: List<Text> = [
+    "Strike 1 tick 0", "Pat 1 tick 4", "Call 1 tick 5", "Counter 1 tick 8", "Splash 1 tick 11",
+  ]
+  expect cards(tab) == changed and tab.texts(css(".period")) == ["16"]
+  expect pinned_cards(tab) == ["Counter 1"] and marked_kinds(tab) == ["Counter"]
+  expect tab.texts(css(".action[aria-pressed=true] strong")) == ["Counter 1"]
+  expect tab.is_focused("Counter")
+
+  tab.click("Undo")
+  expect cards(tab)[3] == "Strike 2 tick 8" and pinned_cards(tab) == ["Strike 2"]
+  tab.click("Redo")
+  tab.reload()
+  expect cards(tab) == changed
+  tab.click("Copy link")
+  expect (tab.copied() else "").ends_with(
+    "?score=s1.p1.c1.k1f.w1_0-1-4.1-3-4.2-3-2-3.3-4-3.4-0-5n&tempo=12"
+  )
+}
+
+test "a card takes the lowest free number of its new kind, and its own kind does nothing" {
+  tab = open_tab("/?score=s1.p1.p3.w1_&tempo=12")
+  tab.reload()
+  pick_kind(tab, "Pat 3", "Pat")
+  expect tab.texts(css(".period")) == ["9"] and tab.is_disabled("Undo")
+  pick_kind(tab, "Splash 1", "Pat")
+  expect tab.texts(css(".action strong")) == ["Strike 1", "Pat 1", "Pat 3", "Pat 2"]
+  expect tab.texts(css(".period")) == ["8"]
+  tab.click("Undo")
+  pick_kind(tab, "Pat 1", "Call")
+  expect cards(tab) == ["Strike 1 tick 0", "Call 1 tick 0", "Pat 3 tick 2", "Splash 1 tick 4"]
+  expect tab.texts(css(".period")) == ["7"]
+  tab.click("Call")
+  tab.click("Undo")
+  expect cards(tab)[1] == "Pat 1 tick 2" and tab.is_disabled("Undo")
+}
+
+test "a change of kind can make a contradiction, and mend it" {
+  tab = open_tab("/?score=s1.k1.p1_0-1-2-3&tempo=12")
+  pick_kind(tab, "Counter 1", "Strike")
+  expect tab.texts(css(".action strong")) == ["Strike 1", "Strike 2", "Pat 1"]
+  expect tab.texts(css(".conclusion"))
+    == ["This needs at least 6 ticks, but allows at most 3 ticks."]
+  expect tab.is_visible("Until they're mended, the team keeps its last rhythm, of 6 ticks.")
+  tab.click("Counter")
+  expect cards(tab) == ["Strike 1 tick 0", "Counter 1 tick 2", "Pat 1 tick 4"]
+}
+
+const full = "s1.s2.s3.s4.k1.k2.k3.k4.p1.p2.p3.p4.p5.p6.p7.p8_"
+
+fn tab_to(tab: BrowserTab, control: Str) {
+  for _ in 0..100 {
+    if not tab.is_focused(control) { tab.press("tab") }
+  }
+
+  expect tab.is_focused(control)
+}
+
+test "a card of a full score is given another kind by the keys alone" {
+  key = each("enter", "space")
+  tab = open_tab("/?score={full}&tempo=12")
+  expect tab.texts(css(".period")) == ["56"]
+  for control in ["Pat 8", "Call"] {
+    tab_to(tab, control)
+    tab.press(key)
+  }
+
+  expect tab.texts(css(".action strong"))[14..] == ["Pat 7", "Call 1"]
+  expect tab.texts(css(".period")) == ["54"] and tab.is_focused("Call")
+  tab.press("ctrl+z")
+  expect cards(tab)[15] == "Pat 8 tick 54"
+}
+
+test "the kinds and Remove are all in view at once, and the page doesn't scroll sideways" {
+  width = each(390, 1280)
+  tab = open_tab("/?score={full}&tempo=12")
+  tab.resize(width, 800)
+  tab.click("Dismiss")
+  tab.click("Pat 8")
+  for kind in ["Call", "Counter"] {
+    tab.click(kind)
+    (strip, boxes) =
+      (tab.bounding_box(css(".inspector")), tab.bounding_boxes(css(".inspector button")))
+    expect boxes.size == 6 and not tab.overflows_horizontally(css("html"))
+    for box in boxes {
+      expect 0.0 <= strip.x <= box.x and box.x + box.width <= strip.x + strip.width <= F64(width)
+      expect 0.0 <= box.y <= 800.5 - box.height and boxes.count(other => other.overlaps(box)) == 1
+    }
+
+    expect not tab.overflows_horizontally(css(".kinds .kind-counter"))
+  }
+}
+
+test "a puzzle doesn't count while one of its cards has another kind" {
+  tab = open_tab("/")
+  choose(tab, "Puzzles", "Take turns")
+  expect tab.texts(css(".period")) == ["20"]
+  pick_kind(tab, "Pat 2", "Splash")
+  expect tab.texts(css(".period")) == ["21"]
+  expect tab.texts(css(".progress p")) == ["It only counts with its own cards and waits."]
+  tab.click("Pat")
+  expect cards(tab)[5] == "Pat 2 tick 18"
+  expect tab.texts(css(".progress p")) == ["Reach 12 ticks, only by moving the cards."]
 }

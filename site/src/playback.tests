@@ -1,5 +1,5 @@
 import test_tabs { BrowserTab, css, open_tab, wait }
-import ./helpers { report, run_search, set_minimum }
+import ./helpers { pick_kind, report, run_search, set_minimum }
 import ./notation
 import ./recipes { Recipe }
 import ./sounds { Sound }
@@ -545,4 +545,14 @@ test "the largest search ends in time, with every sound on its tick meanwhile" {
   tab.click("Pat 8")
   tab.click("Remove")
   expect report(tab) == [] and not tab.is_visible("Use it")
+}
+
+test "a card's new kind is heard from the next cycle" {
+  tab = start_score("s1.s2.p1_")
+  wait_ticks(1)
+  pick_kind(tab, "Strike 2", "Counter")
+  expect tab.texts(css(".pace")) == ["Starts with the next cycle"]
+  wait_ticks(21)
+  expect times_of(:strike) == [0.0, 6.0, 12.0, 18.0] and times_of(:counter) == [14.0, 20.0]
+  expect times_of(:pat) == [8.0, 16.0, 22.0]
 }

@@ -1,6 +1,7 @@
 // Turns a score into its fastest safe rhythm, or into the chain of waits that makes it impossible.
 import ./actions { Action, spacing }
 import ./chain { Bound, Timing, breaks_a_bound, holds, is_clash, rules_out, sets_period }
+import ./roll { CardId, Roll }
 import ./score { Score, Wait }
 import ./solver
 
@@ -33,13 +34,27 @@ pub spec fn fits(score: Score, timing: Timing) -> Bool {
     }
 }
 
-// Only this file can make a Rhythm, so anything that's played or drawn from one is safe.
-pub type Rhythm { pub readonly score: Score, pub readonly timing: Timing }
+// Only this file can make a Rhythm, so anything that's played or drawn from one is safe. `cards`
+// says which card each action is, so that it can be found in another rhythm, whatever its kind
+// there.
+pub type Rhythm {
+  pub readonly score: Score,
+  pub readonly timing: Timing,
+  pub readonly cards: List<CardId>,
+}
   claim fits(@score, @timing)
   claim every start in @timing.starts { start >= 0 }
+  claim @cards.size == @score.actions.size and every later in 0..@cards.size {
+    every earlier in 0..later { @cards[earlier] != @cards[later] }
+  }
 
 pub fn Rhythm.silent() -> Rhythm {
-  Rhythm { score: Score(), timing: Timing { period: 1, starts: [] } }
+  Rhythm { score: Score(), timing: Timing { period: 1, starts: [] }, cards: [] }
+}
+
+// The same rhythm, played by the cards that have its names on this roll.
+pub fn Rhythm.under(self, roll: Roll) -> Rhythm {
+  Rhythm { ..self, cards: roll.ids_of(@score.actions) }
 }
 
 // A contradiction is one chain, `ceiling`, that fits no cycle. Or else that chain needs a short
@@ -94,7 +109,8 @@ pub fn solve(score: Score) -> Verdict {
   claim never panics
 
   match solver.fastest(score.actions.size, bounds_of(score)) {
-    :timed(timing, floor) => :solved(Rhythm { score, timing }, floor)
+    :timed(timing, floor) =>
+      :solved(Rhythm { score, timing, cards: Roll().ids_of(score.actions) }, floor)
     :stuck(floor, ceiling) => :contradiction(floor, ceiling)
   }
 }

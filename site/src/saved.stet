@@ -4,8 +4,17 @@ import json { Json }
 import ./desk { Desk }
 import ./notation
 import ./recipes { Recipe }
+import ./roll { Roll }
 
-pub data Saved { draft: Text, last_valid: Text, recipe: Text? = none, earlier: List<Earlier> = [] }
+pub data Saved {
+  draft: Text,
+  last_valid: Text,
+  recipe: Text? = none,
+  earlier: List<Earlier> = [],
+  roll: Roll = Roll(),
+  last_valid_roll: Roll = Roll(),
+}
+
 pub Saved is Json
 
 // A draft that was set aside when a link or a recipe took its place.
@@ -19,11 +28,16 @@ pub fn Saved.of(desk: Desk, recipe: Recipe?) -> Saved {
     draft: notation.write(desk.draft),
     last_valid: notation.write(desk.rhythm.score),
     recipe: if recipe is some(known) { known.name } else { none },
+    roll: desk.roll,
+    last_valid_roll: desk.last_valid_roll,
   }
 }
 
 spec fn Saved.spells(self, desk: Desk) -> Bool {
-  @draft == notation.spelling(desk.draft) and @last_valid == notation.spelling(desk.rhythm.score)
+  @draft == notation.spelling(desk.draft)
+    and @last_valid == notation.spelling(desk.rhythm.score)
+    and @roll == desk.roll
+    and @last_valid_roll == desk.last_valid_roll
 }
 
 pub fn Saved.first_visit() -> Saved { Saved.of(Desk(Recipe.classic.score()), :classic) }
@@ -60,7 +74,10 @@ pub fn Saved.desk(self) -> Desk {
     if @spells(kept) { result == kept }
   }
 
-  var desk = Desk(notation.read(@last_valid) else panic("an unreadable score was saved"))
+  var desk = Desk(
+    notation.read(@last_valid) else panic("an unreadable score was saved"),
+    roll: @last_valid_roll,
+  )
   prove every kept: Desk {
     if @spells(kept) { desk.draft == kept.rhythm.score }
   }
@@ -69,7 +86,7 @@ pub fn Saved.desk(self) -> Desk {
     if @spells(kept) { desk.rhythm == kept.rhythm }
   }
 
-  desk.revise(notation.read(@draft) else panic("an unreadable score was saved"))
+  desk.take_up(notation.read(@draft) else panic("an unreadable score was saved"), @roll)
   desk
 }
 

@@ -35,6 +35,17 @@ test "a damaged save gives way to the first score" {
   expect tab.texts(css(".period")) == ["16"]
 }
 
+test "a save counts as damaged just when its roll takes two names for the same card" {
+  (since, period) = each((0, "16"), (1, "6"))
+  pat = `{"kind":"pat","number":1}`
+  ids = `[[{"kind":"strike","number":1},{"first_name":` + "{pat},\"since\":{since}}]]"
+  tab = open_blank_tab()
+  roll = `{"changes":1,"ids":` + "{ids}}"
+  tab.store(:local, "score", `{"draft":"s1.p1_","last_valid":"s1.p1_","roll":` + "{roll}}")
+  tab.visit("/")
+  expect tab.texts(css(".period")) == [period]
+}
+
 test "the page goes on working when nothing can be saved" {
   tab = open_tab("/")
   tab.set_storage_full(true)

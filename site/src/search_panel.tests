@@ -1,5 +1,5 @@
 import test_tabs { BrowserTab, css, open_tab, wait }
-import ./helpers { cards, choose, pinned_cards, report, run_search, set_minimum }
+import ./helpers { cards, pick_kind, choose, pinned_cards, report, run_search, set_minimum }
 
 with test_tabs
 
@@ -31,6 +31,26 @@ test "the first rhythm is offered its fastest order, which is one step for Undo"
   expect run_search(tab) == [none_is_faster] and not tab.is_visible("Use it")
   tab.click("Undo")
   expect cards(tab) == before and tab.texts(css(".period")) == ["16"] and tab.is_disabled("Undo")
+}
+
+test "a change of kind withdraws an offer, and a new search has the new card" {
+  tab = open_tab("/")
+  offer = run_search(tab)
+  pick_kind(tab, "Strike 2", "Strike")
+  expect report(tab) == offer and offer.last() == none_beats_offer
+  tab.click("Counter")
+  expect report(tab) == [] and not tab.is_visible("Use it")
+  expect run_search(tab) == [
+    "From 16 ticks to 9, in 2 drags.",
+    "Strike 1",
+    "Call 1",
+    "Splash 1",
+    "Counter 1",
+    "Pat 1",
+    none_beats_offer,
+  ]
+  tab.click("Use it")
+  expect run_search(tab) == [none_is_faster]
 }
 
 test "an offer can be declined" {
