@@ -97,7 +97,7 @@ view Card(action: Action) {
   <button
     id="card-{action.kind.name}-{action.number}"
     class="plain action kind-{action.kind.name}"
-    class.sounding={playback.sounding.has(action)}
+    class.sounding={playback.sounding.has(editor.desk.roll.id_of(action))}
     class.pinned={is_pinned}
     aria-label={action.name()}
     aria-description={tick}

@@ -1,7 +1,8 @@
 // A maximum can't always survive a change of rhythm, so the player is told when one doesn't.
-import ./actions { Action }
 import ./performance { Cue, Cycle }
-import ./score { Score, Ticks, Wait }
+import ./rhythm { Rhythm }
+import ./roll { CardId }
+import ./score { Ticks, Wait }
 
 // A wait from one cue to another that was `ticks` longer than its maximum.
 pub data Overrun { first: Cue, second: Cue, ticks: Int }
@@ -45,7 +46,7 @@ spec fn breaks_both(wait: Wait, earlier: Cycle, kept: Wait, later: Cycle) -> Boo
   length =
     later.origin + after.timing.starts[kept.to] - (earlier.origin + before.timing.starts[wait.from])
   wait.reaches_next_cycle
-    and joins(after.score, kept, before.score.actions[wait.from], before.score.actions[wait.to])
+    and joins(after, kept, before.cards[wait.from], before.cards[wait.to])
     and (wait.most is some(old_most) and length > old_most)
     and (kept.most is some(new_most) and length > new_most)
 }
@@ -56,29 +57,32 @@ spec fn ran_over(wait: Wait, earlier: Cycle, later: Cycle, overrun: Overrun) -> 
   wait.reaches_next_cycle
     and wait.most is some(most)
     and first.action == earlier.rhythm.score.actions[wait.from]
-    and second.action == earlier.rhythm.score.actions[wait.to]
+    and first.card == earlier.rhythm.cards[wait.from]
+    and second.card == earlier.rhythm.cards[wait.to]
     and first.tick == earlier.origin + earlier.rhythm.timing.starts[wait.from]
-    and (any at, action in next.score.actions {
-      action == second.action and second.tick == later.origin + next.timing.starts[at]
+    and (any at, card in next.cards {
+      card == second.card
+        and second.action == next.score.actions[at]
+        and second.tick == later.origin + next.timing.starts[at]
     })
     and overrun.ticks > 0
     and any kept in next.score.waits {
-      joins(next.score, kept, first.action, second.action)
+      joins(next, kept, first.card, second.card)
         and kept.most is some(lowest)
-        and is_under_maximums(next.score, first.action, second.action, lowest)
+        and is_under_maximums(next, first.card, second.card, lowest)
         and second.tick - first.tick == max(most, lowest) + overrun.ticks
     }
 }
 
 // No maximum from the one card to the other is lower than this.
-spec fn is_under_maximums(score: Score, from: Action, to: Action, ticks: Int) -> Bool {
-  every wait in score.waits {
-    if joins(score, wait, from, to) and wait.most is some(most) { ticks <= most }
+spec fn is_under_maximums(rhythm: Rhythm, from: CardId, to: CardId, ticks: Int) -> Bool {
+  every wait in rhythm.score.waits {
+    if joins(rhythm, wait, from, to) and wait.most is some(most) { ticks <= most }
   }
 }
 
-spec fn joins(score: Score, wait: Wait, from: Action, to: Action) -> Bool {
-  score.actions[wait.from] == from and score.actions[wait.to] == to
+spec fn joins(rhythm: Rhythm, wait: Wait, from: CardId, to: CardId) -> Bool {
+  rhythm.cards[wait.from] == from and rhythm.cards[wait.to] == to
 }
 
 fn overrun_of(wait: Wait, earlier: Cycle, later: Cycle) -> Overrun? {
@@ -90,22 +94,24 @@ fn overrun_of(wait: Wait, earlier: Cycle, later: Cycle) -> Overrun? {
   most = try wait.most
   first = earlier.cue(wait.from)
   second = later.cue(try earlier.card_ending(wait, later.rhythm))
-  new_most = try lowest_maximum(later.rhythm.score, first.action, second.action)
+  new_most = try lowest_maximum(later.rhythm, first.card, second.card)
   ticks = second.tick - first.tick - max(most, new_most)
   if ticks <= 0 { return none }
   Overrun { first, second, ticks }
 }
 
 // Moving a card can bring a wait inside the cycle, and it's still the same wait.
-fn lowest_maximum(score: Score, from: Action, to: Action) -> Ticks? {
+fn lowest_maximum(rhythm: Rhythm, from: CardId, to: CardId) -> Ticks? {
   claim match result {
-    some(lowest) => is_under_maximums(score, from, to, lowest)
-      and any wait in score.waits { joins(score, wait, from, to) and wait.most == lowest }
-    none => every wait in score.waits { not joins(score, wait, from, to) or wait.most is none }
+    some(lowest) => is_under_maximums(rhythm, from, to, lowest)
+      and any wait in rhythm.score.waits { joins(rhythm, wait, from, to) and wait.most == lowest }
+    none => every wait in rhythm.score.waits {
+      not joins(rhythm, wait, from, to) or wait.most is none
+    }
   }
 
-  score.waits
-    .filter(wait => score.actions[wait.from] == from and score.actions[wait.to] == to)
+  rhythm.score.waits
+    .filter(wait => rhythm.cards[wait.from] == from and rhythm.cards[wait.to] == to)
     .filter_map(wait => wait.most)
     .min()
 }

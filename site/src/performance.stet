@@ -3,6 +3,7 @@
 import ./actions { Action, spacing }
 import ./desk { Desk }
 import ./rhythm { Rhythm, is_in_mortar }
+import ./roll { CardId }
 import ./score { Wait }
 
 // A swing begins before its blow lands, so each cycle is booked this many ticks early.
@@ -12,11 +13,15 @@ pub data Cycle { rhythm: Rhythm, origin: Int }
 
 pub fn Cycle.end(self) -> Int { @origin + @rhythm.timing.period }
 
-// An action, and the tick that it lands on.
-pub data Cue { action: Action, tick: Int }
+// An action, the card that it's played for, and the tick that it lands on.
+pub data Cue { action: Action, card: CardId, tick: Int }
 
 pub fn Cycle.cue(self, at: Size) -> Cue {
-  Cue { action: @rhythm.score.actions[at], tick: @origin + @rhythm.timing.starts[at] }
+  Cue {
+    action: @rhythm.score.actions[at],
+    card: @rhythm.cards[at],
+    tick: @origin + @rhythm.timing.starts[at],
+  }
 }
 
 fn Cycle.size(self) -> Size { @rhythm.score.actions.size }
@@ -30,12 +35,12 @@ spec fn leaves_room(earlier: Cycle, rhythm: Rhythm, origin: Int) -> Bool {
   }
 }
 
-// Each wait that reaches out of a cycle ends on the card of the same name in the next, if there is
-// one, and no sooner than the minimum that it began with.
+// Each wait that reaches out of a cycle ends on the same card in the next, if that's still there
+// under any name, and no sooner than the minimum that it began with.
 spec fn keeps_minimums(earlier: Cycle, rhythm: Rhythm, origin: Int) -> Bool {
   every wait in earlier.rhythm.score.waits {
-    every j, action in rhythm.score.actions {
-      if wait.reaches_next_cycle and action == earlier.rhythm.score.actions[wait.to] {
+    every j, card in rhythm.cards {
+      if wait.reaches_next_cycle and card == earlier.rhythm.cards[wait.to] {
         earlier.origin + earlier.rhythm.timing.starts[wait.from] + wait.least
           <= origin + rhythm.timing.starts[j]
       }
@@ -225,7 +230,7 @@ fn finish_waits(earlier: Cycle, rhythm: Rhythm, earliest: Int) -> Int {
 // none if the wait stays within this cycle, or if its card is gone.
 pub fn Cycle.card_ending(self, wait: Wait, next: Rhythm) -> Size? {
   if not wait.reaches_next_cycle { return none }
-  next.score.actions.find(@rhythm.score.actions[wait.to])
+  next.cards.find(@rhythm.cards[wait.to])
 }
 
 // The first tick from `earliest` on which a rhythm can follow a cycle.
@@ -289,7 +294,9 @@ pub spec fn Performance.has_booked(self, cue: Cue) -> Bool {
 
 spec fn has_cue(cycle: Cycle, cue: Cue) -> Bool {
   any i, action in cycle.rhythm.score.actions {
-    cue.action == action and cue.tick == cycle.origin + cycle.rhythm.timing.starts[i]
+    cue.action == action
+      and cue.card == cycle.rhythm.cards[i]
+      and cue.tick == cycle.origin + cycle.rhythm.timing.starts[i]
   }
 }
 
@@ -319,7 +326,7 @@ pub proof fn no_hand_is_struck(performance: Performance, hand: Cue, mallet: Cue,
 }
 
 // Whichever cycle a wait begins in, and whatever is played next, the card that it's for lands no
-// sooner than its minimum.
+// sooner than its minimum, even if it has another kind by then.
 pub proof fn no_wait_is_cut_short(
   performance: Performance,
   cycle: Size,
@@ -332,9 +339,9 @@ pub proof fn no_wait_is_cut_short(
   spec began = performance.history[cycle]
 
   require began.rhythm.score.waits.has(wait)
-  require has_cue(began, first) and first.action == began.rhythm.score.actions[wait.from]
+  require has_cue(began, first) and first.card == began.rhythm.cards[wait.from]
   require has_cue(performance.history[cycle + wait.laps()], second)
-    and second.action == began.rhythm.score.actions[wait.to]
+    and second.card == began.rhythm.cards[wait.to]
 
   claim second.tick - first.tick >= wait.least
 }

@@ -1,4 +1,5 @@
-import ./helpers { Sketch, rhythm_of }
+import ./actions { Kind }
+import ./helpers { Sketch, read_score, rhythm_of }
 import ./rhythm { solve }
 
 fn heard(performance: Performance) -> List<Text> {
@@ -35,6 +36,33 @@ test "a wait ends on the card of its name, wherever that is, even if its first c
   performance.book(rhythm_of("s1.p1.c1_0-1-20.2-1-20n"))
   performance.book(rhythm_of("p2.s1.p1_"))
   expect heard(performance)[2..] == ["Call 1 20", "Pat 2 36", "Strike 1 38", "Pat 1 40"]
+}
+
+test "a wait follows its card to a new kind, and doesn't end on the card that takes its name" {
+  var desk = Desk(read_score("s1.p1_1-1-20n")), performance = Performance()
+  performance.book(desk.rhythm)
+  desk.change_kind(1, :splash)
+  desk.change_kind(0, :pat)
+  performance.book(desk.rhythm)
+  expect heard(performance) == ["Strike 1 0", "Pat 1 2", "Pat 1 20", "Splash 1 22"]
+}
+
+// No card moves here, so the test can go by places, and needs no roll.
+test "however the kinds change, each wait into the next cycle keeps its minimum" (
+  sketch: Sketch,
+  rounds: [[(Size, Kind); 2]; 3],
+) {
+  var desk = Desk(sketch.score(max_actions: 4)), performance = Performance()
+  if not desk.is_solved() { return }
+  performance.book(desk.rhythm)
+  for at, changes in rounds {
+    for (place, kind) in changes { desk.change_kind(place % desk.draft.actions.size, kind) }
+    performance.book(desk.rhythm)
+    (earlier, later) = (performance.cycles[at], performance.cycles[at + 1])
+    for wait in desk.draft.waits.filter(wait => wait.reaches_next_cycle) {
+      expect later.cue(wait.to).tick - earlier.cue(wait.from).tick >= wait.least
+    }
+  }
 }
 
 test "a wait that only the new score has holds nothing back" {

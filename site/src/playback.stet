@@ -30,8 +30,8 @@ pub live cues = @performance.cues()
 pub live tick = @metronome.tick()
 pub live position = @metronome.position()
 
-// The actions that landed on this tick or the one before.
-pub live sounding = @cues.filter(cue => 0 <= @tick - cue.tick < 2).map(cue => cue.action)
+// The cards that landed on this tick or the one before.
+pub live sounding = @cues.filter(cue => 0 <= @tick - cue.tick < 2).map(cue => cue.card)
 
 pub fn toggle() {
   @is_playing = not @is_playing

@@ -556,3 +556,40 @@ test "a card's new kind is heard from the next cycle" {
   expect times_of(:strike) == [0.0, 6.0, 12.0, 18.0] and times_of(:counter) == [14.0, 20.0]
   expect times_of(:pat) == [8.0, 16.0, 22.0]
 }
+
+test "a wait that has begun holds when its card is given another kind, in this tab or another" {
+  tab = start_score(slow_pat)
+  editing = if each(false, true) { open_tab("/") } else { tab }
+  pick_kind(editing, "Pat 1", "Splash")
+  set_minimum(editing, "Strike 1 → Splash 1: 20+", 2)
+  wait_ticks(40)
+  expect times_of(:shout(:yoisho)) == [20.0, 40.0] and times_of(:splash) == [40.0]
+}
+
+test "a change of kind alone cuts no wait short, and nor does undoing it" {
+  // The second card is on tick 2 as a pat, and on 0 as a call. Its next turn is 20 ticks later.
+  is_undo = each(false, true)
+  tab = open_tab("/?score={if is_undo { "s1.c1" } else { "s1.p1" }}_1-1-20n&tempo=10")
+  if is_undo { pick_kind(tab, "Call 1", "Pat") }
+  tab.click("Start pounding")
+  wait(550ms)
+  if is_undo { tab.click("Undo") } else { pick_kind(tab, "Pat 1", "Call") }
+  wait_ticks(22)
+  expect heard() == [(Sound.strike, 0.0), (:pat, 2.0), (:strike, 22.0), (:shout(:yoisho), 22.0)]
+}
+
+test "a wait that a change of kind makes run over is named" {
+  tab = start_score("s1.c1_1-1-12-12n")
+  pick_kind(tab, "Call 1", "Pat")
+  wait_ticks(14)
+  expect times_of(:shout(:yoisho)) == [0.0] and times_of(:pat) == [14.0]
+  expect warnings(tab) == ["Call 1 → Pat 1 ran 2 ticks over its maximum as the rhythm changed."]
+}
+
+test "a card lights up as its old turn is played, and not the one that has its old name" {
+  tab = start_score("s1.p1.c1_0-1-6.1-2-6")
+  pick_kind(tab, "Pat 1", "Splash")
+  pick_kind(tab, "Call 1", "Pat")
+  wait_ticks(6)
+  expect tab.texts(css(".sounding strong")) == ["Splash 1"]
+}

@@ -1,8 +1,12 @@
 import ./helpers { Sketch }
 import ./performance { Performance }
 import ./rhythm { solve }
+import ./roll { CardId }
 
-fn cue(kind: Kind, tick: Int) -> Cue { Cue { action: Action { kind, number: 1 }, tick } }
+fn cue(kind: Kind, tick: Int) -> Cue {
+  action = Action { kind, number: 1 }
+  Cue { action, card: CardId { first_name: action }, tick }
+}
 
 test "each tool meets the dough as its action lands, and is at rest well before and after" {
   kind = each(Kind.strike, :counter, :pat, :splash)
