@@ -19,6 +19,13 @@ live link_drag = dragging.drag<Action>(
 )
 
 live is_linking = editor.selection is :link_from(_)
+
+live selected_card = if editor.selection is :action(action) {
+  some(editor.desk.roll.id_of(action))
+} else {
+  none
+}
+
 live settled_arcs = arcs.of_desk(editor.desk)
 
 live all_arcs = if sketched_arc() is some(sketch) {
@@ -57,9 +64,10 @@ fn drop_link() {
 }
 
 pub view Board() {
-  // A new card may be past the edge of a board that scrolls.
+  // A new card may be past the edge of a board that scrolls. A new kind doesn't make a new card, so
+  // the page stays on the kinds.
   task show_selected_card {
-    restart on editor.selection
+    restart on @selected_card
 
     :action(selected) = editor.selection else return
     await next_draw()

@@ -1,4 +1,4 @@
-import test_tabs { BrowserTab, css, open_tab }
+import test_tabs { BrowserTab, css, open_tab, wait }
 import ./helpers { cards, pick_kind, choose, pinned_cards, set_minimum }
 
 with test_tabs
@@ -216,6 +216,20 @@ test "the kinds and Remove are all in view at once, and the page doesn't scroll 
     }
 
     expect not tab.overflows_horizontally(css(".kinds .kind-counter"))
+  }
+}
+
+test "the kinds hold still as they're tried, even with the card scrolled out of sight" {
+  (width, height) = each((390, 200), (390, 800), (1280, 800))
+  tab = open_tab("/")
+  tab.resize(width, height)
+  pick_kind(tab, "Strike 2", "Strike")
+  before = tab.bounding_boxes(css(".kinds button"))
+  expect (tab.bounding_box("Strike 2").y < 0.0) == (height == 200)
+  for kind in ["Counter", "Call", "Strike"] {
+    tab.click(kind)
+    wait(500ms)
+    expect tab.bounding_boxes(css(".kinds button")) == before
   }
 }
 
