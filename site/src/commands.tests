@@ -41,6 +41,7 @@ test "the keys start the team and open the help" {
   tab.press("?")
   expect tab.has_text(css("dialog"), "Splash. In the mortar for 3 ticks.")
   expect tab.has_text(css("dialog"), "With up to 8 unpinned cards, the search runs to the end.")
+  expect tab.has_text(css("dialog"), "select the card and pick a kind in the strip under the board")
   tab.click("Got it")
   expect tab.count(css("dialog")) == 0
 }

@@ -24,6 +24,9 @@ pub view Help(on.close) {
         </li>
       }
     </ul>
+    <p>
+      "To give a card's job to another rabbit, select the card and pick a kind in the strip under the board. It's still the same card, with its place, its pin and its waits, and it takes the lowest number that's free for its new kind. The rhythm is worked out again, which may make or mend a contradiction, and Undo takes the change back."
+    </p>
     <h3>"Waits"</h3>
     <p>
       "A wait counts whole ticks from one landing to another: 4+ is at least four, 2–3 is two or three, and =5 is exactly five. Arcs below the cards reach into the next cycle."
