@@ -17,7 +17,7 @@ pub type Desk {
   claim if @verdict is :solved(found, _) {
     @rhythm == found.under(@roll)
       and @rhythm.score == @draft.without_pins()
-      and @last_valid_roll == @roll
+      and identical(@last_valid_roll, @roll)
   }
   claim @rhythm == Rhythm.silent()
     or (solve(@rhythm.score) is :solved(found, _) and found.under(@last_valid_roll) == @rhythm)
@@ -27,7 +27,9 @@ pub type Desk {
 
 // A desk that opens on a contradiction is silent.
 pub fn Desk.new(score: Score, roll: Roll = Roll()) -> Desk {
-  claim result.draft == score and result.roll == roll and result.last_valid_roll == roll
+  claim result.draft == score
+    and identical(result.roll, roll)
+    and identical(result.last_valid_roll, roll)
   claim result.is_solved() or result.rhythm == Rhythm.silent()
 
   verdict = solve(score.without_pins())
@@ -37,7 +39,7 @@ pub fn Desk.new(score: Score, roll: Roll = Roll()) -> Desk {
 
 // A contradiction is kept as the draft, so that it can be mended, and leaves the rhythm as it was.
 pub fn Desk.revise(edit self, score: Score) {
-  claim @draft == score and @verdict == solve(score.without_pins()) and @roll == old @roll
+  claim @draft == score and @verdict == solve(score.without_pins()) and identical(@roll, old @roll)
   claim match @verdict {
     :solved(found, _) => @rhythm == found.under(@roll) and @rhythm.score == score.without_pins()
     :contradiction(_, _) => identical(@rhythm, old @rhythm)
@@ -58,7 +60,10 @@ pub fn Desk.change_kind(edit self, position: Size, kind: Kind) {
   claim @draft.actions[position].kind == kind
   claim @draft.waits == old @draft.waits and @draft.pins == old @draft.pins
   claim @roll.ids_of(@draft.actions) == old @roll.ids_of(@draft.actions)
-  claim if (old @draft.actions)[position].kind == kind { self == old self }
+  claim if (old @draft.actions)[position].kind == kind { identical(self, old self) }
+
+  // So no wait that has begun loses the card that it ends on.
+  claim if old @is_solved() { @rhythm.cards == old @rhythm.cards }
 
   if @draft.actions[position].kind == kind { return }
   var score = copy @draft, roll = copy @roll

@@ -54,6 +54,8 @@ pub fn Rhythm.silent() -> Rhythm {
 
 // The same rhythm, played by the cards that have its names on this roll.
 pub fn Rhythm.under(self, roll: Roll) -> Rhythm {
+  claim result.score == @score and result.timing == @timing
+
   Rhythm { ..self, cards: roll.ids_of(@score.actions) }
 }
 

@@ -36,8 +36,8 @@ pub fn Saved.of(desk: Desk, recipe: Recipe?) -> Saved {
 spec fn Saved.spells(self, desk: Desk) -> Bool {
   @draft == notation.spelling(desk.draft)
     and @last_valid == notation.spelling(desk.rhythm.score)
-    and @roll == desk.roll
-    and @last_valid_roll == desk.last_valid_roll
+    and identical(@roll, desk.roll)
+    and identical(@last_valid_roll, desk.last_valid_roll)
 }
 
 pub fn Saved.first_visit() -> Saved { Saved.of(Desk(Recipe.classic.score()), :classic) }

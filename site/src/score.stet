@@ -114,18 +114,26 @@ pub fn Score.change_kind(edit self, position: Size, kind: Kind) {
     is_first_free(old @actions, @actions[position])
   }
 
+  claim never panics
+
   if @actions[position].kind == kind { return }
   @actions[position] = @first_free(kind) else panic("15 other cards can't take 16 numbers")
 }
 
 fn Score.first_free(self, kind: Kind) -> Action? {
   claim if result is some(free) { free.kind == kind and is_first_free(@actions, free) }
+  claim if result is none {
+    every action in @actions { action.kind == kind }
+  }
 
   for number in 1..=max_actions {
     action = Action { kind, number: Number(number) }
     if not @actions.has(action) { return action }
   }
 
+  // The kind's 16 names fill the score.
+  spec names = List.filled_by(max_actions, at => Action { kind, number: Number(at + 1) })
+  proof pigeonhole(names, name => name, @actions)
   none
 }
 
