@@ -20,9 +20,8 @@ label { font-weight: inherit; }
 .stepper { display: flex; gap: 2px; }
 .stepper input { width: 2.6rem; padding-inline: 0; font-weight: 700; text-align: center; }
 
-.kinds { display: flex; gap: 4px; }
 .kinds :global(svg) { color: var(--kind); }
-.kinds [aria-pressed="true"] { border-color: var(--kind); background: var(--kind); color: var(--night); }
+.kinds [aria-pressed="true"] { background: var(--kind); color: var(--night); }
 .kinds [aria-pressed="true"] :global(svg) { color: inherit; }
 
 /* The description's length depends on the kind, so it comes last, where it can't move the kinds. */

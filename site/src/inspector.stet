@@ -28,7 +28,7 @@ view ActionDetails(action: Action) {
   <p class="hint description">{action.kind.description()}</p>
 
   // These aren't radio buttons, since an arrow key would make an edit of each kind that it passed.
-  <div class="kinds" role="group" aria-label="Kind of {action.name()}">
+  <div class="segmented kinds" role="group" aria-label="Kind of {action.name()}">
     for kind in Kind.all {
       <button
         class="kind-{kind.name}"
