@@ -1,4 +1,4 @@
-import test_tabs { BrowserTab, becomes_true, css, role }
+import test_tabs { BoundingBox, BrowserTab, becomes_true, css, role }
 import ./actions { Kind }
 import ./notation
 import ./rhythm { Rhythm, solve }
@@ -79,6 +79,24 @@ pub fn set_minimum(tab: BrowserTab, arc: Str, ticks: Int) {
   tab.click("Wait {arc}")
   tab.type("The minimum in ticks", "{ticks}")
   tab.press("enter")
+}
+
+pub fn tab_to(tab: BrowserTab, control: Str) {
+  for _ in 0..100 {
+    if not tab.is_focused(control) { tab.press("tab") }
+  }
+
+  expect tab.is_focused(control)
+}
+
+pub fn window_box(width: Int, height: Int) -> BoundingBox {
+  BoundingBox { x: 0.0, y: 0.0, width: F64(width), height: F64(height) }
+}
+
+// A page scrolls by whole pixels, so a box may be out by a part of one.
+pub fn lies_within(box: BoundingBox, frame: BoundingBox) -> Bool {
+  frame.x - 1.0 < box.x < frame.x + frame.width - box.width + 1.0
+    and frame.y - 1.0 < box.y < frame.y + frame.height - box.height + 1.0
 }
 
 pub fn read_score(written: Str) -> Score { notation.read(written) else panic("that isn't a score") }

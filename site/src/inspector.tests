@@ -1,5 +1,7 @@
-import test_tabs { BrowserTab, css, open_tab, wait }
-import ./helpers { cards, pick_kind, choose, pinned_cards, set_minimum }
+import test_tabs { BoundingBox, BrowserTab, css, open_tab, wait }
+import ./helpers {
+  cards, pick_kind, choose, lies_within, pinned_cards, set_minimum, tab_to, window_box,
+}
 
 with test_tabs
 
@@ -176,14 +178,6 @@ test "a change of kind can make a contradiction, and mend it" {
 
 const full = "s1.s2.s3.s4.k1.k2.k3.k4.p1.p2.p3.p4.p5.p6.p7.p8_"
 
-fn tab_to(tab: BrowserTab, control: Str) {
-  for _ in 0..100 {
-    if not tab.is_focused(control) { tab.press("tab") }
-  }
-
-  expect tab.is_focused(control)
-}
-
 test "a card of a full score is given another kind by the keys alone" {
   key = each("enter", "space")
   tab = open_tab("/?score={full}&tempo=12")
@@ -243,4 +237,41 @@ test "a puzzle doesn't count while one of its cards has another kind" {
   tab.click("Pat")
   expect cards(tab)[5] == "Pat 2 tick 18"
   expect tab.texts(css(".progress p")) == ["Reach 12 ticks, only by moving the cards."]
+}
+
+// All of a card, or of a wait's number, can be seen.
+fn is_in_sight(tab: BrowserTab, target: Str, window: BoundingBox) -> Bool {
+  box = tab.bounding_box(target)
+  lies_within(box, window)
+    and lies_within(box, tab.bounding_box(css(".board-scroll")))
+    and not box.overlaps(tab.bounding_box(css(".inspector")))
+}
+
+fn shows_controls(tab: BrowserTab, window: BoundingBox) -> Bool {
+  tab.bounding_boxes(css(".inspector button, .inspector input"))
+    .all(box => lies_within(box, window))
+}
+
+test "in a short window, the strip covers no card at first, nor one that's added" {
+  (width, height) = each((1366, 650), (1280, 600), (1024, 650), (844, 390))
+  (tab, window) = (open_tab("/"), window_box(width, height))
+  tab.resize(width, height)
+  strip = tab.bounding_box(css(".inspector"))
+  expect not tab.bounding_boxes(css(".action")).any(card => card.overlaps(strip))
+  tab.click("Add Pat")
+  expect is_in_sight(tab, "Pat 2", window) and shows_controls(tab, window)
+}
+
+test "in a short window, what's reached by the keys or selected is in sight" {
+  (tab, window) = (open_tab("/"), window_box(1366, 650))
+  tab.resize(1366, 650)
+  tab_to(tab, "Strike 2")
+  expect is_in_sight(tab, "Strike 2", window)
+  tab.press("enter")
+  expect is_in_sight(tab, "Strike 2", window) and shows_controls(tab, window)
+  tab.click("Counter")
+  expect is_in_sight(tab, "Counter 1", window) and shows_controls(tab, window)
+  number = "Wait Splash 1 → Strike 1, next cycle: 5+"
+  tab.click(number)
+  expect is_in_sight(tab, number, window) and shows_controls(tab, window)
 }
