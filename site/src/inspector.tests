@@ -1,7 +1,10 @@
 import test_tabs { BoundingBox, BrowserTab, css, open_tab, wait }
+import ./actions { Kind }
 import ./helpers {
-  cards, pick_kind, choose, lies_within, pinned_cards, set_minimum, tab_to, window_box,
+  Sketch, cards, pick_kind, choose, lies_within, pinned_cards, set_minimum, tab_to, window_box,
 }
+import ./notation
+import ./score { Wait }
 
 with test_tabs
 
@@ -274,4 +277,76 @@ test "in a short window, what's reached by the keys or selected is in sight" {
   number = "Wait Splash 1 → Strike 1, next cycle: 5+"
   tab.click(number)
   expect is_in_sight(tab, number, window) and shows_controls(tab, window)
+}
+
+type Width = Int where 760 <= it <= 1500
+type Height = Int where 390 <= it <= 900
+type Pile = Int where 1 <= it <= 12
+
+// A card, a number or a control is picked by its place among those that there are.
+type Thing = card(u8) | number_above(u8) | number_below(u8)
+type Deed = add(Kind) | select(Thing) | reach(Thing) | begin_wait(u8) | use_strip(u8) | scroll_away
+
+fn card_name(tab: BrowserTab, at: u8) -> Text {
+  names = tab.texts(css(".action strong"))
+  names[at % names.size]
+}
+
+fn target_of(tab: BrowserTab, thing: Thing) -> Text {
+  (side, at) = match thing {
+    :card(at) => return card_name(tab, at)
+    :number_above(at) => (".above", at)
+    :number_below(at) => (".below", at)
+  }
+
+  count = tab.count(css("{side} button"))
+  if count == 0 { return card_name(tab, at) }
+  css("{side} .arc:nth-child({at % count + 1} of :has(button)) button")
+}
+
+test "whatever was just added, selected, changed or reached is in sight, in any wide window" (
+  width: Width,
+  height: Height,
+  sketch: Sketch,
+  piled: (Pile, Pile),
+  deeds: [Deed; 4],
+) {
+  set_time_limit(240s)
+
+  // The piles of waits, above and below the cards, can make the board taller than the window.
+  var score = sketch.score(max_actions: 7)
+  for at in 0..piled.0 + piled.1 {
+    score.add_wait(Wait { from: 0, to: 0, least: 0, reaches_next_cycle: at >= piled.0 })
+  }
+
+  (tab, window) = (open_tab("/?score={notation.write(score)}&tempo=12"), window_box(width, height))
+  tab.click("Dismiss")
+  tab.resize(width, height)
+  for deed in deeds {
+    match deed {
+      :add(kind) => tab.click("Add {kind.label}")
+      :select(thing) => tab.click(target_of(tab, thing))
+      :begin_wait(at) => tab.press_in("Add a wait after {card_name(tab, at)}", "enter")
+      :use_strip(at) => {
+        controls = ["Counter", "Splash", "Call", "Next cycle", "At most", "Raise the minimum"]
+        shown = controls.filter(control => tab.is_visible(control) and tab.count(control) == 1)
+        if shown.is_empty() { continue }
+        tab.click(shown[at % shown.size])
+      }
+      :reach(thing) => {
+        target = target_of(tab, thing)
+        tab.press_in(target, "shift+tab")
+        tab.press("tab")
+        expect tab.is_focused(target) and is_in_sight(tab, target, window)
+        continue
+      }
+      :scroll_away => {
+        tab.hover(css("h1"))
+        continue
+      }
+    }
+
+    expect is_in_sight(tab, css(".action[aria-pressed=true], .selected button"), window)
+    expect shows_controls(tab, window)
+  }
 }
