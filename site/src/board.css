@@ -1,4 +1,7 @@
-.board-scroll { overflow-x: auto; display: grid; align-content: center; }
+.board-scroll { overflow: auto; display: grid; align-content: safe center; }
+
+/* This leaves room for the ring round what's selected. */
+.action, .arc-label { scroll-margin: 5px; }
 
 /* Every card has a column of the same width, so an arc's ends follow from the cards' positions. */
 .board {

@@ -20,12 +20,6 @@ live link_drag = dragging.drag<Action>(
 
 live is_linking = editor.selection is :link_from(_)
 
-live selected_card = if editor.selection is :action(action) {
-  some(editor.desk.roll.id_of(action))
-} else {
-  none
-}
-
 live settled_arcs = arcs.of_desk(editor.desk)
 
 live all_arcs = if sketched_arc() is some(sketch) {
@@ -50,6 +44,7 @@ fn card_under_pointer() -> Action? {
   (board, frame) = (try page.rect(".board"), try page.rect(".board-scroll"))
   pointer = @link_drag.pointer
   if not (frame.x <= pointer.x <= frame.x + frame.width) { return none }
+  if not (frame.y <= pointer.y <= frame.y + frame.height) { return none }
   if not (board.y <= pointer.y <= board.y + board.height) { return none }
   column = (pointer.x - board.x) / board.width * F64(editor.score.actions.size)
   editor.score.actions.get(try column.floor().to_int())
@@ -61,20 +56,39 @@ fn drop_link() {
     some(target) => if editor.selection != :link_from(target) { editor.link_to(target) }
     none => editor.select(:nothing)
   }
+
+  show_selection()
+}
+
+fn card_id(action: Action) -> HtmlName { "card-{action.kind.name}-{action.number}" }
+
+// In a wide window, the board and the strip together are never taller than it (workbench.css).
+pub fn is_window_wide() -> Bool { Window.matches_media("(width >= 760px)") }
+
+// Scrolls to what's selected, and in a wide window to its controls too.
+pub action show_selection() {
+  restart if running
+
+  await next_draw()
+  id = match editor.selection {
+    :nothing => return
+    :action(action) | :link_from(action) => card_id(action)
+    :wait(at) => "wait-{at}"
+  }
+
+  if is_window_wide() { Window.scroll_into_view("strip") }
+  Window.scroll_into_view(id)
+}
+
+// The browser may show only a part of the card or the number that the keyboard has reached. A press
+// of the pointer mustn't scroll, or its click would miss.
+fn show_focus() {
+  reached = ".sortable-row:has(:focus-visible) .action, .arc-label:focus-visible"
+  for (id, _) in Window.find(reached, "id") { Window.scroll_into_view(id) }
 }
 
 pub view Board() {
-  // A new card may be past the edge of a board that scrolls. A new kind doesn't make a new card, so
-  // the page stays on the kinds.
-  task show_selected_card {
-    restart on @selected_card
-
-    :action(selected) = editor.selection else return
-    await next_draw()
-    Window.scroll_into_view("card-{selected.kind.name}-{selected.number}")
-  }
-
-  <div class="board-scroll">
+  <div class="board-scroll" on.focusin={show_focus()}>
     <div class="board" class.is-linking={@is_linking} style.--count={editor.score.actions.size}>
       <Arcs is_below={false}/>
       <Sortable
@@ -103,14 +117,17 @@ view Card(action: Action) {
   is_pinned = editor.score.is_pinned(action)
 
   <button
-    id="card-{action.kind.name}-{action.number}"
+    id={card_id(action)}
     class="plain action kind-{action.kind.name}"
     class.sounding={playback.sounding.has(editor.desk.roll.id_of(action))}
     class.pinned={is_pinned}
     aria-label={action.name()}
     aria-description={tick}
     aria-pressed={editor.selection == :action(action) or editor.selection == :link_from(action)}
-    on.click={if @is_linking { editor.link_to(action) } else { editor.select(:action(action)) }}
+    on.click={
+      if @is_linking { editor.link_to(action) } else { editor.select(:action(action)) }
+      show_selection()
+    }
     on.pointerenter={if not @link_drag.is_lifted { @aim = action }}
     on.focus={@aim = action}
   >
@@ -131,7 +148,10 @@ view Card(action: Action) {
   <button
     class="plain knob"
     aria-label="Add a wait after {action.name()}"
-    on.click={begin_link(action)}
+    on.click={
+      begin_link(action)
+      show_selection()
+    }
     on.pointerdown={
       event.stop_propagation()
       @link_drag.begin(action, event.handle, on_handle: true)
@@ -184,10 +204,14 @@ view ArcLabel(arc: Arc) {
 
   match arc.subject {
     :wait(at) => <button
+      id="wait-{at}"
       class="plain arc-label"
       aria-label="Wait {editor.score.route(arc.from, arc.to)}{cycle}: {arc.label}"
       aria-pressed={editor.selection == :wait(at)}
-      on.click={editor.select(:wait(at))}
+      on.click={
+        editor.select(:wait(at))
+        show_selection()
+      }
     >
       {arc.label}
     </button>

@@ -109,6 +109,17 @@ test "a drag that's dropped on the panel beside a wide board draws nothing" {
   expect wait_count(tab) == 0
 }
 
+test "a drag that's dropped on the strip under a tall board draws nothing" {
+  tab = open_tab("/?score=s1.p1_0-0-1n{".0-0-1n".repeat(19)}&tempo=12")
+  tab.resize(1280, 500)
+  tab.click("Strike 1")
+  tab.hover("Add a wait after Strike 1")
+  tab.pointer_down()
+  for x in [470.0, 480.0] { tab.point_at(css(".inspector"), x, 20.0) }
+  tab.pointer_up()
+  expect wait_count(tab) == 20
+}
+
 test "a drop counts just inside each edge of the visible board, and not just outside it" {
   tab = open_tab("/?score={wide_score}&tempo=12")
   scroller = css(".board-scroll")

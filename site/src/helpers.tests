@@ -83,7 +83,8 @@ pub fn set_minimum(tab: BrowserTab, arc: Str, ticks: Int) {
 
 pub fn tab_to(tab: BrowserTab, control: Str) {
   for _ in 0..100 {
-    if not tab.is_focused(control) { tab.press("tab") }
+    if tab.is_focused(control) { break }
+    tab.press("tab")
   }
 
   expect tab.is_focused(control)

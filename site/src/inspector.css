@@ -8,6 +8,7 @@
   border-radius: 12px;
   outline: none;
   background: var(--night);
+  scroll-margin: 8px;
 }
 
 h3 { font-size: 1.05rem; }
@@ -36,8 +37,4 @@ label { font-weight: inherit; }
   .kinds button { flex: 1; flex-direction: column; gap: 2px; min-width: 0; height: auto; padding: 6px 0; font-size: 0.8rem; }
   .kinds + .remove { margin-left: auto; }
   .description { order: 2; }
-}
-
-@media (width >= 760px) {
-  .inspector { position: sticky; z-index: 3; bottom: 8px; }
 }

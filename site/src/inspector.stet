@@ -1,5 +1,6 @@
 // The strip under the board, which describes and edits whatever is selected.
 import icons { Icon }
+import page
 import unicode
 import widgets/toasts
 import ./actions { Action, Kind }
@@ -8,7 +9,15 @@ import ./editor
 import ./score { Ticks, Wait, longest_wait }
 
 pub view Inspector() {
-  <div class="inspector" tabindex="-1">
+  // An edit in the strip can move what's selected, or give the strip another row. A narrow window
+  // may not have room for both, so it stays on the strip.
+  task follow_edits {
+    restart on editor.score
+
+    if board.is_window_wide() and page.exists("#strip:focus-within") { board.show_selection() }
+  }
+
+  <div id="strip" class="inspector" tabindex="-1">
     match editor.selection {
       :nothing => <p class="hint">
         "Click a number to change that wait, or a card's arrow to add one. Drag cards to reorder them."

@@ -279,6 +279,28 @@ test "in a short window, what's reached by the keys or selected is in sight" {
   expect is_in_sight(tab, number, window) and shows_controls(tab, window)
 }
 
+test "the strip stays in sight when an edit gives it another row" {
+  (tab, window) = (open_tab("/"), window_box(760, 390))
+  tab.resize(760, 390)
+  tab.click("Wait Splash 1 → Strike 1, next cycle: 5+")
+  height = tab.bounding_box(css(".inspector")).height
+  tab.click("At most")
+  expect tab.bounding_box(css(".inspector")).height > height
+  expect is_in_sight(tab, css(".selected button"), window) and shows_controls(tab, window)
+}
+
+test "all of a card is in sight whichever of its buttons the keys have reached" {
+  set_time_limit(120s)
+  (tab, window) = (open_tab("/?score={full}&tempo=12"), window_box(844, 390))
+  tab.resize(844, 390)
+  for card in tab.texts(css(".action strong")) {
+    for control in ["Move {card}", card, "Pin {card}", "Add a wait after {card}"] {
+      tab_to(tab, control)
+      expect is_in_sight(tab, card, window)
+    }
+  }
+}
+
 type Width = Int where 760 <= it <= 1500
 type Height = Int where 390 <= it <= 900
 type Pile = Int where 1 <= it <= 12

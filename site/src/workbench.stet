@@ -16,7 +16,10 @@ pub view Workbench() {
           class="add kind-{kind.name}"
           aria-label="Add {kind.label}"
           disabled={not editor.has_room_for_action}
-          on.click={editor.add_action(kind)}
+          on.click={
+            editor.add_action(kind)
+            board.show_selection()
+          }
         >
           <KindIcon kind={kind}/>
           {kind.label}
@@ -42,8 +45,7 @@ pub view Workbench() {
     if editor.score.actions.is_empty() {
       <p class="bare">"The mortar is waiting. Add a strike, and then a pat to turn the dough."</p>
     } else {
-      <Board/>
-      <Inspector/>
+      <div class="bench"><Board/><Inspector/></div>
     }
   </section>
 }
