@@ -10,6 +10,12 @@ import ./sounds
 import ./speaker { Speaker }
 import ./tempo { Tempo }
 
+// How far the audio clock may drift from the page's, in milliseconds, before they're lined up
+// again.
+const allowed_drift = 40.0
+
+var clock_offset = 0.0
+
 live saved_tempo = storage.slot("tempo", Tempo(12))
 
 pub live ticks_a_second = @saved_tempo.value
@@ -46,12 +52,19 @@ pub fn toggle_mute() { @is_muted = not @is_muted }
 
 pub fn set_tempo(tempo: Tempo) { @saved_tempo.set(tempo) }
 
+// Waits for a frame, and gives the time in milliseconds. The frame's own time won't do, since on a
+// busy page that can be long past.
+fn next_frame() -> F64 {
+  _ = await Window.next_frame()
+  F64(Clock.monotonic_micros()) / 1000.0
+}
+
 task perform {
   run while @is_playing
 
-  var last_frame = await Window.next_frame()
+  var last_frame = await next_frame()
   loop {
-    now = await Window.next_frame()
+    now = await next_frame()
     last_tick = @tick
     nearly_due = @metronome.advance(now - last_frame, @ticks_a_second)
     last_frame = now
@@ -91,6 +104,9 @@ fn report_overruns() {
 fn sound(beat: Beat, now: F64) {
   if @is_muted { return }
   for cue in @cues {
-    if cue.tick == beat.tick { Speaker.play(sounds.sound_of(cue.action), now + beat.delay) }
+    if cue.tick != beat.tick { continue }
+    offset = Speaker.lead(now) else return
+    if (offset - @clock_offset).abs() > allowed_drift { @clock_offset = offset }
+    Speaker.play(sounds.sound_of(cue.action), now + beat.delay + @clock_offset)
   }
 }

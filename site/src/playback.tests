@@ -9,6 +9,8 @@ type FakeSpeaker {}
 FakeSpeaker is Speaker {
   fn wake(self) {}
 
+  fn lead(self, _now: F64) -> F64? { 0.0 }
+
   fn play(self, _sound: Sound, _time: F64) {}
 }
 

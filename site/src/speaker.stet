@@ -6,22 +6,23 @@ pub port Speaker {
   // A browser allows sound only after a click or a key press, so call this from one.
   wake()
 
-  // The time is in milliseconds, on the clock of `Window.next_frame`.
+  // How far the audio's own clock is ahead of the page's, which says `now`. It's none while the audio
+  // is suspended. Times are in milliseconds.
+  lead(now: F64) -> F64?
+
+  // The time is on the audio's clock. A sound whose time has gone by is played at once.
   play(sound: Sound, time: F64)
 }
 
-// How far the audio clock may drift from the page's, in seconds, before they're lined up again.
-// The audio clock moves in small jumps, so following it exactly would make the rhythm uneven.
-const allowed_drift = 0.04
-
 var audio: AudioContext? = none
 var buffers = Map<Sound, AudioBuffer>()
-var clock_offset = 0.0
 
 pub data BrowserSpeaker {}
 
 pub BrowserSpeaker is Speaker {
   fn wake(self) { start_audio() }
+
+  fn lead(self, now: F64) -> F64? { (try read_clock()) - now }
 
   fn play(self, sound: Sound, time: F64) { schedule(sound, time) }
 }
@@ -36,17 +37,17 @@ action start_audio() {
   await context.resume() catch _ { return }
 }
 
+fn read_clock() -> F64? {
+  context = try @audio
+  if context.state == :running { context.current_time * 1000.0 } else { none }
+}
+
 fn schedule(sound: Sound, time: F64) {
   context = @audio else return
-
-  // A suspended clock stands still, so its sounds would pile up and then play all at once.
-  if context.state != :running { return }
-  offset = context.current_time - window.performance.now() / 1000.0
-  if (offset - @clock_offset).abs() > allowed_drift { @clock_offset = offset }
   if not @buffers.has(sound) { @buffers[sound] = buffer_of(sound) }
   source = AudioBufferSourceNode(context, buffer: @buffers[sound])
   source.connect(StereoPannerNode(context, pan: side_of(sound))).connect(context.destination)
-  source.start(max(time / 1000.0 + @clock_offset, 0.0))
+  source.start(max(time / 1000.0, 0.0))
 }
 
 fn buffer_of(sound: Sound) -> AudioBuffer {
