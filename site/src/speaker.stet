@@ -6,8 +6,8 @@ pub port Speaker {
   // A browser allows sound only after a click or a key press, so call this from one.
   wake()
 
-  // How far the audio's own clock is ahead of the page's, which says `now`. It's none while the audio
-  // is suspended. Times are in milliseconds.
+  // How far the audio's own clock is ahead of the page's, which says `now`. It's none while the
+  // audio is suspended. Times are in milliseconds.
   lead(now: F64) -> F64?
 
   // The time is on the audio's clock. A sound whose time has gone by is played at once.

@@ -1,0 +1,110 @@
+import test_tabs { BrowserTab, open_tab, wait }
+import ./actions { Kind }
+
+// All times are in milliseconds, and a stall's are on the page's clock.
+data Stall { from: F64, length: F64 }
+
+fn Stall.end(self) -> F64 { @from + @length }
+
+// A device whose clock moves in steps, as a real one does, and stands still in each stall.
+data Device { stalls: List<Stall> = [], step: F64 = 10.0, speed: F64 = 1.0 }
+
+Device is Speaker {
+  fn wake(self) {}
+
+  fn lead(self, now: F64) -> F64? {
+    var played = now
+    for stall in @stalls { played -= (now - stall.from).clamp(0.0, stall.length) }
+    (played * @speed / @step).ceil() * @step - now
+  }
+
+  fn play(self, _sound: Sound, _time: F64) {}
+}
+
+// A sound's start on the audio's clock, and when that's heard, on the page's.
+data Heard { kind: Kind, start: F64, time: F64 }
+
+fn Device.heard(self) -> List<Heard> {
+  Speaker.play.calls.map(call => {
+    var time = call.args.time / @speed
+    for stall in @stalls {
+      if time > stall.from { time += stall.length }
+    }
+
+    Heard { kind: kind_of(call.args.sound), start: call.args.time, time }
+  })
+}
+
+table kind_of(sound: Sound) -> Kind {
+  :strike   => :strike
+  :counter  => :counter
+  :pat      => :pat
+  :splash   => :splash
+  :shout(_) => :call
+}
+
+fn start(written: Str, tempo: Int, after: Duration = 0s) -> BrowserTab {
+  tab = open_tab("/?score={written}&tempo={tempo}")
+  wait(after)
+  tab.click("Start pounding")
+  tab
+}
+
+fn gaps(sounds: [Heard]) -> List<F64> {
+  List.filled_by(sounds.size - 1, at => sounds[at + 1].start - sounds[at].start)
+}
+
+const three_stalls = Device {
+  stalls: [
+    Stall { from: 2000.0, length: 100.0 },
+    Stall { from: 5000.0, length: 500.0 },
+    Stall { from: 8000.0, length: 2000.0 },
+  ],
+}
+
+test "after a stall no two sounds are too close, and a second later they're even again"
+    with test_tabs, Speaker = three_stalls {
+  tab = start("s1.p1.k1.p2_", 12, after: each(0ms, 55ms, 110ms))
+  wait(13s)
+  heard = three_stalls.heard()
+  expect gaps(heard).all(gap => gap >= 146.0) and tab.is_visible("Stop")
+  for stall in three_stalls.stalls {
+    back = heard.filter(sound => 1000.0 <= sound.time - stall.end() < 2400.0)
+    expect back.size >= 8 and gaps(back).all(gap => 166.0 <= gap <= 167.5)
+  }
+}
+
+const six = "s1.c1.w1.k1.c2.p1_"
+const six_kinds = [Kind.strike, :call, :splash, :counter, :call, :pat]
+
+test "with no stall all six are heard in every cycle, the calls with the blows"
+    with test_tabs, Speaker = Device {} {
+  tab = start(six, 24)
+  for tempo in [4, 24] {
+    wait(2100ms)
+    tab.type("Ticks a second", "{tempo}")
+  }
+
+  wait(2s)
+  heard = Device {}.heard()
+  expect heard.size > 60
+  for at, sound in heard {
+    expect sound.kind == six_kinds[at % 6]
+    if sound.kind == :call { expect sound.start == heard[at - 1].start }
+  }
+}
+
+const long_stall = Device { stalls: [Stall { from: 1500.0, length: 2000.0 }] }
+
+test "after a long stall, the mortar and the caller still take one thing at a time"
+    with test_tabs, Speaker = long_stall {
+  _ = start(six, 24, after: 42ms * each(0..9))
+  wait(5s)
+  heard = long_stall.heard().sorted_by(sound => sound.start)
+  in_mortar = heard.filter(sound => sound.kind != :call)
+  for at, gap in gaps(in_mortar) {
+    expect gap >= if in_mortar[at].kind == :splash { 105.0 } else { 63.0 }
+  }
+
+  expect gaps(heard.filter(sound => sound.kind == :call)).all(gap => gap >= 146.0)
+}
