@@ -1,5 +1,8 @@
 import test_tabs { BrowserTab, open_tab, wait }
-import ./actions { Kind }
+import ./actions { Kind, spacing }
+import ./helpers { rhythm_of, score_of }
+import ./notation
+import ./tempo { Tempo }
 
 // All times are in milliseconds, and a stall's are on the page's clock.
 data Stall { from: F64, length: F64 }
@@ -107,4 +110,93 @@ test "after a long stall, the mortar and the caller still take one thing at a ti
   }
 
   expect gaps(heard.filter(sound => sound.kind == :call)).all(gap => gap >= 146.0)
+}
+
+type Count = Int where 1 <= it <= 5
+type Pause = Int where 0 <= it <= 1500
+type Length = Int where 0 <= it <= 2500
+type Step = Int where 3 <= it <= 90
+
+// Each stall comes some time after the one before, and the first after the first sound.
+fn stalling(drawn: [(Pause, Length)]) -> Device {
+  var stalls = List<Stall>()
+  for (pause, length) in drawn {
+    from = (stalls.last()?.end() else 1500.0) + F64(pause)
+    stalls.push(Stall { from, length: F64(length) })
+  }
+
+  Device { stalls }
+}
+
+// With no waits, every card lands as soon as the team's limits let it.
+fn tightest(kinds: [Kind], count: Count) -> Text { notation.write(score_of(kinds[..count], [])) }
+
+test "whatever the stalls, what's heard keeps the limits, and is soon on its tick again" (
+  kinds: [Kind; 5],
+  count: Count,
+  tempo: Tempo,
+  stalls: [(Pause, Length); 2],
+) with test_tabs, Speaker = stalling(stalls) {
+  (device, tick) = (stalling(stalls), 1000.0 / F64(tempo))
+  back = device.stalls[1].end() + 1000.0
+  _ = start(tightest(kinds, count), tempo)
+  wait(1ms * (1500 + stalls.sum(((pause, length)) => pause + length) + 3500))
+  heard = device.heard()
+  for at, later in heard {
+    for earlier in heard[..at] {
+      limit = F64(spacing(earlier.kind, later.kind)) * tick
+      expect limit == 0.0 or later.time - earlier.time >= limit - 20.0
+    }
+  }
+
+  // From then on each card is heard on its tick, unless that's too soon after one that was late.
+  timing = rhythm_of(tightest(kinds, count)).timing
+  var due = List<(Kind, F64)>()
+  for cycle in 0..200 {
+    for at, lands in timing.starts {
+      due.push((kinds[at], heard[0].time + F64(cycle * timing.period + lands) * tick))
+    }
+  }
+
+  late = heard.filter(sound => not due.any(((kind, time)) => sound.is_near(kind, time, 20.0)))
+  for sound in heard.filter(sound => sound.time >= back) {
+    expect due.any(((kind, time)) => sound.is_near(kind, time, 50.0))
+  }
+
+  for (kind, time) in due.filter(((_, time)) => back <= time < back + 2000.0) {
+    expect heard.any(sound => sound.is_near(kind, time, 50.0))
+      or late.any(sound => time < sound.time + F64(spacing(sound.kind, kind)) * tick)
+  }
+}
+
+fn Heard.is_near(self, kind: Kind, time: F64, within: F64) -> Bool {
+  @kind == kind and (@time - time).abs() <= within
+}
+
+// In thousandths. No real clock is out by more.
+type Drift = Int where -1 <= it <= 1
+
+fn smooth(step: Step, drift: Drift) -> Device {
+  Device { step: F64(step), speed: 1.0 + F64(drift) / 1000.0 }
+}
+
+test "while the audio runs, no sound is left out, whatever its clock, the frames and the tempo" (
+  kinds: [Kind; 5],
+  count: Count,
+  step: Step,
+  drift: Drift,
+  changes: [(Pause, Tempo, Bool); 3],
+) with test_tabs, Speaker = smooth(step, drift) {
+  tab = start(tightest(kinds, count), 24)
+  for (pause, tempo, is_jerky) in changes {
+    wait(1ms * pause)
+    tab.type("Ticks a second", "{tempo}")
+    tab.set_frame_rate(if is_jerky { 20 } else { 60 })
+  }
+
+  wait(3s)
+  heard = smooth(step, drift).heard()
+  expect heard.size >= 2
+  for at, sound in heard { expect sound.kind == kinds[at % count] }
+  expect gaps(heard).all(gap => gap < 1600.0)
 }
