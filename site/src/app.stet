@@ -7,6 +7,7 @@ import ./desk { Desk }
 import ./editor
 import ./help { Help }
 import ./library { RecipeMenu, RecipeNote }
+import ./mixer
 import ./overrun_notice { OverrunNotice }
 import ./performance { Performance }
 import ./playback
@@ -28,6 +29,9 @@ claim before playback.book_ahead(desk) { desk == editor.desk }
 
 // An edit can't start a new desk, which would lose that rhythm. Only loading a save does.
 claim never uses Desk.new except [Saved.desk, Saved.first_visit]
+
+// No sound goes round the gate that keeps them apart.
+claim never uses Speaker.play except [mixer.play_tick]
 
 // An offer is used only if it's an allowed order of the score that's on the page.
 claim before editor.reorder(offered) { editor.score.allows(offered) }

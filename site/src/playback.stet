@@ -3,18 +3,12 @@ import storage
 import ./desk { Desk }
 import ./editor
 import ./metronome { Beat, Metronome }
+import ./mixer
 import ./overrun_notice
 import ./overruns { Overrun }
 import ./performance { Performance, lead_in }
-import ./sounds
 import ./speaker { Speaker }
 import ./tempo { Tempo }
-
-// How far the audio clock may drift from the page's, in milliseconds, before they're lined up
-// again.
-const allowed_drift = 40.0
-
-var clock_offset = 0.0
 
 live saved_tempo = storage.slot("tempo", Tempo(12))
 
@@ -45,7 +39,7 @@ pub fn toggle() {
   @metronome = Metronome(-lead_in, @ticks_a_second)
   @coming_overruns = []
   @overruns_shown = 0
-  if @is_playing { Speaker.wake() }
+  if @is_playing { Speaker.wake() } else { mixer.stop() }
 }
 
 pub fn toggle_mute() { @is_muted = not @is_muted }
@@ -72,6 +66,7 @@ task perform {
       cue => cue.action.kind.tool == :mallet and last_tick < cue.tick <= @tick
     )
     book_ahead(editor.desk)
+    mixer.listen(now)
     for beat in nearly_due { sound(beat, now) }
     report_overruns()
   }
@@ -102,11 +97,6 @@ fn report_overruns() {
 }
 
 fn sound(beat: Beat, now: F64) {
-  if @is_muted { return }
-  for cue in @cues {
-    if cue.tick != beat.tick { continue }
-    offset = Speaker.lead(now) else return
-    if (offset - @clock_offset).abs() > allowed_drift { @clock_offset = offset }
-    Speaker.play(sounds.sound_of(cue.action), now + beat.delay + @clock_offset)
-  }
+  heard = @cues.filter(cue => cue.tick == beat.tick and not @is_muted)
+  mixer.play_tick(heard.map(cue => cue.action), now + beat.delay, @ticks_a_second)
 }

@@ -112,6 +112,25 @@ test "after a long stall, the mortar and the caller still take one thing at a ti
   expect gaps(heard.filter(sound => sound.kind == :call)).all(gap => gap >= 146.0)
 }
 
+const early_stall = Device { stalls: [Stall { from: 1300.0, length: 300.0 }] }
+
+test "a blow that was heard before a stall doesn't keep out the next, even at the slowest tempo"
+    with test_tabs, Speaker = early_stall {
+  _ = start("s1_", 4)
+  wait(6s)
+  heard = early_stall.heard()
+  expect heard.map(sound => ((sound.time - heard[0].time) / 100.0).round())
+    == [0.0, 15.0, 30.0, 45.0]
+}
+
+test "a quick stop and start doesn't cost the first blow" with test_tabs, Speaker = Device {} {
+  tab = start("s1_", 4)
+  while Speaker.play.calls.is_empty() { wait(10ms) }
+  for _ in 0..2 { tab.press("p") }
+  wait(1500ms)
+  expect Speaker.play.calls.size == 2
+}
+
 type Count = Int where 1 <= it <= 5
 type Pause = Int where 0 <= it <= 1500
 type Length = Int where 0 <= it <= 2500
@@ -158,7 +177,7 @@ test "whatever the stalls, what's heard keeps the limits, and is soon on its tic
     }
   }
 
-  late = heard.filter(sound => not due.any(((kind, time)) => sound.is_near(kind, time, 20.0)))
+  late = heard.filter(sound => not due.any(((kind, time)) => sound.is_near(kind, time, 10.0)))
   for sound in heard.filter(sound => sound.time >= back) {
     expect due.any(((kind, time)) => sound.is_near(kind, time, 50.0))
   }
