@@ -193,3 +193,53 @@ test "pins are kept by a reload, another tab and an earlier score" {
   choose(tab, "Rhythms", "Earlier score 1: 5 cards, 5 waits")
   expect pinned_cards(tab) == ["Call 1"]
 }
+
+// A key of the browser's storage, and what was written there.
+type Write = (Text, Text)
+
+fn storage_of(tab: BrowserTab) -> List<Write> {
+  tab.stored_keys(:local).map(key => (key, tab.stored(:local, key) else panic("a key has gone")))
+}
+
+// A tab hears of another's writes a moment late. This opens a link in one that has heard just
+// these, by giving it a browser of its own, and returns what it writes.
+fn open_unaware(heard: [Write], written: Str, browser: Str) -> List<Write> {
+  tab = open_blank_tab(browser: browser)
+  for (key, text) in heard { tab.store(:local, key, text) }
+  before = storage_of(tab)
+  tab.visit("/?score={written}&tempo=12")
+  after = storage_of(tab)
+  tab.close()
+  after.filter(write => not before.has(write))
+}
+
+// The names of the cards on the board, and then those of each earlier score, which this opens.
+fn every_score(tab: BrowserTab) -> List<Text> {
+  var scores = List.filled(1, tab.texts(css(".action strong")).join(", "))
+  tab.click("Rhythms")
+  choices = tab.texts(role(:menuitem))[5..]
+  tab.press("escape")
+  for choice in choices {
+    choose(tab, "Rhythms", choice)
+    scores.push(tab.texts(css(".action strong")).join(", "))
+  }
+
+  scores
+}
+
+test "three links that are opened at the same moment are all kept, with the player's own score" {
+  tab = open_tab("/")
+  tab.click("Add Pat")
+  heard = storage_of(tab)
+  for written in ["s1.k1_", "p1.w1_", "c1.s1_"] {
+    for (key, text) in open_unaware(heard, written, written) { tab.store(:local, key, text) }
+  }
+
+  if each(false, true) { tab.reload() }
+  expect every_score(tab).sorted() == [
+    "Call 1, Strike 1",
+    "Pat 1, Splash 1",
+    "Strike 1, Counter 1",
+    "Strike 1, Pat 1, Call 1, Strike 2, Splash 1, Pat 2",
+  ]
+}
