@@ -243,3 +243,64 @@ test "three links that are opened at the same moment are all kept, with the play
     "Strike 1, Pat 1, Call 1, Strike 2, Splash 1, Pat 2",
   ]
 }
+
+// The last of these is an untouched recipe, which a menu has already.
+table Shared | written: Str | names: Str {
+  first      | "k1_"        | "Counter 1"
+  second     | "k2_"        | "Counter 2"
+  third      | "k3_"        | "Counter 3"
+  empty      | "_"          | ""
+}
+
+// How many of the latest writes a tab hasn't heard yet.
+type Lag = Int where 0 <= it <= 6
+type Sequel = nothing | reload | add_call
+
+test "however little the tabs have heard of each other, each link's score is kept once" (
+  openings: [(Shared, Lag); 3],
+  sequel: Sequel,
+) {
+  set_time_limit(120s)
+  tab = open_tab("/?score=s1_&tempo=12")
+  tab.click("Add Pat")
+  var writes = storage_of(tab)
+  settled = writes.size
+  for at, (shared, lag) in openings {
+    heard = copy writes[..max(writes.size - lag, settled)]
+    writes += open_unaware(heard, shared.written, "{at}")
+  }
+
+  for (key, text) in writes[settled..] { tab.store(:local, key, text) }
+  board = tab.texts(css(".action strong")).join(", ")
+  expect openings.any(((shared, _)) => shared.names == board)
+  match sequel {
+    :nothing => {}
+    :reload => tab.reload()
+    :add_call => tab.click("Add Call")
+  }
+
+  // The one on the board may be an earlier score too, but only if it was opened more than once.
+  earlier = every_score(tab)[1..]
+  for shared in Shared.all {
+    (opened, kept) =
+      (openings.count(((it, _)) => it == shared), earlier.count(names => names == shared.names))
+    if shared.names == board {
+      expect kept <= min(opened - 1, 1)
+    } else {
+      expect kept == if shared == :empty { 0 } else { min(opened, 1) }
+    }
+  }
+
+  expect earlier.filter(names => not Shared.all.any(it => it.names == names)) == ["Strike 1, Pat 1"]
+}
+
+test "a link's score is kept when a tab that hasn't heard of it makes an edit" {
+  tab = open_tab("/")
+  for (key, text) in open_unaware([], "k1_", "link") {
+    tab.store(:local, key, text, is_heard: false)
+  }
+
+  tab.click("Add Call")
+  tab.reload()
+  expect every_score(tab)[1..] == ["Counter 1"]
+}
