@@ -1,5 +1,9 @@
 """Drives a real Chromium over its DevTools pipe, for what Stet's page tests can't set up."""
-import fcntl, functools, http.server, json, os, shutil, subprocess, sys, tempfile, threading, time
+import contextlib, fcntl, functools, http.server, json, os, shutil, subprocess, sys, tempfile, threading, time
+
+
+class Refused(Exception):
+    pass
 
 
 class Files(http.server.SimpleHTTPRequestHandler):
@@ -49,15 +53,16 @@ class Browser:
         while True:
             answer = json.loads(b"".join(iter(lambda: self.answers.read(1) or b"\0", b"\0")))
             if answer.get("id") == self.sent:
-                assert "error" not in answer, answer
+                if "error" in answer:
+                    raise Refused(answer)
                 return answer["result"]
 
 
 class Tab:
     def __init__(self, browser, width=1280, height=800, font=16):
         self.browser = browser
-        self.target = browser.call("Target.createTarget", url="about:blank")["targetId"]
-        self.session = browser.call("Target.attachToTarget", targetId=self.target, flatten=True)["sessionId"]
+        target = browser.call("Target.createTarget", url="about:blank")["targetId"]
+        self.session = browser.call("Target.attachToTarget", targetId=target, flatten=True)["sessionId"]
         self.call("Page.enable")
         self.set_window(width, height, font)
 
@@ -82,9 +87,13 @@ class Tab:
     def wait_until_open(self):
         """The page takes a link out of its address once it has opened it."""
         deadline = time.time() + 60
-        while not self.run("!location.search && !!document.querySelector('.workbench')"):
-            assert time.time() < deadline, "the page didn't open"
+        while time.time() < deadline:
+            # A tab that's between two pages refuses to run anything.
+            with contextlib.suppress(Refused):
+                if self.run("!location.search && !!document.querySelector('.workbench')"):
+                    return
             time.sleep(0.02)
+        sys.exit("the page didn't open")
 
     def click(self, label):
         self.run(f"""[...document.querySelectorAll('button')]
@@ -92,6 +101,3 @@ class Tab:
 
     def settle(self):
         self.run("new Promise(done => requestAnimationFrame(() => requestAnimationFrame(done)))")
-
-    def close(self):
-        self.browser.call("Target.closeTarget", targetId=self.target)

@@ -4,6 +4,8 @@ import extra/undo { History }
 import widgets/toasts
 import ./actions { Action, Kind, max_actions }
 import ./desk { Desk }
+import ./link_log
+import ./notation
 import ./recipes { Recipe }
 import ./saved { Saved }
 import ./score { Score, Ticks, Wait, longest_wait, max_waits }
@@ -30,7 +32,7 @@ var history = History<Version>.new()
 pub live can_undo = @history.can_undo()
 pub live can_redo = @history.can_redo()
 pub live score = @desk.draft
-pub live earlier_scores = @store.value.earlier
+pub live earlier_scores = @store.value.earlier_with(link_log.links)
 live version = Version { desk: @desk, recipe: @recipe }
 pub live counts_as_puzzle = @recipe?.progress(@desk) is some(:unsolved | :solved)
 pub live has_room_for_action = @score.actions.size < max_actions
@@ -40,9 +42,21 @@ fn revise(revised: Score) { record(revised, @recipe) }
 // Replaces the whole score, as one step that can be undone. Undo doesn't outlast its tab, so the
 // old score is also set aside in the save.
 pub fn open(opened: Score, source: Recipe?) {
-  @store.change(it => it.set_aside())
+  links = copy link_log.links
+  @store.change(it => {
+    it.take_in(links)
+    it.set_aside()
+  })
+
   record(opened, source)
   @selection = :nothing
+}
+
+// The log is read only once the link's score is the draft, or it would count as written over.
+pub fn open_link(opened: Score) {
+  link_log.note(notation.write(opened))
+  open(opened, none)
+  link_log.read_again()
 }
 
 fn record(draft: Score, source: Recipe?) {
@@ -58,8 +72,16 @@ fn step_to(next: Version) {
 }
 
 fn show(next: Version) {
-  // This comes first, since it may find another tab's save and follow that.
-  @store.change(it => it.update(next.desk, next.recipe))
+  (links, known) = (copy link_log.links, copy @store.value.draft)
+
+  // This comes first, since it may find another tab's save and follow that. The edit wasn't made to
+  // that save's score, so that's kept.
+  @store.change(it => {
+    it.take_in(links)
+    if it.draft != known { it.set_aside() }
+    it.update(next.desk, next.recipe)
+  })
+
   @desk = next.desk
   @recipe = next.recipe
 }

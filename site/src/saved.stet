@@ -13,6 +13,8 @@ pub data Saved {
   earlier: List<Earlier> = [],
   roll: Roll = Roll(),
   last_valid_roll: Roll = Roll(),
+  // The ids of the links that this save has taken in.
+  links: List<Text> = [],
 }
 
 pub Saved is Json
@@ -20,6 +22,9 @@ pub Saved is Json
 // A draft that was set aside when a link or a recipe took its place.
 pub data Earlier { draft: Text, recipe: Text? = none }
 pub Earlier is Json
+
+// One opening of a link, in any tab.
+pub data Link { id: Text, draft: Text }
 
 pub fn Saved.of(desk: Desk, recipe: Recipe?) -> Saved {
   claim result.spells(desk)
@@ -43,9 +48,9 @@ spec fn Saved.spells(self, desk: Desk) -> Bool {
 pub fn Saved.first_visit() -> Saved { Saved.of(Desk(Recipe.classic.score()), :classic) }
 
 pub fn Saved.update(edit self, desk: Desk, recipe: Recipe?) {
-  claim @spells(desk) and @earlier == old @earlier
+  claim @spells(desk) and @earlier == old @earlier and @links == old @links
 
-  self = Saved { ..Saved.of(desk, recipe), earlier: @earlier }
+  self = Saved { ..Saved.of(desk, recipe), earlier: @earlier, links: @links }
 }
 
 // Keeps the draft, unless a menu has it already. Nothing that's been set aside is ever dropped.
@@ -54,8 +59,39 @@ pub fn Saved.set_aside(edit self) {
   claim every kept in old @earlier { @earlier.has(kept) }
   claim identical(self, Saved { ..old self, earlier: @earlier })
 
-  if is_a_recipe(@draft) or @earlier.any(kept => kept.draft == @draft) { return }
-  @earlier.push(Earlier { draft: @draft, recipe: @recipe })
+  @keep(Earlier { draft: @draft, recipe: @recipe })
+}
+
+// A link that this save hasn't taken in is either its draft, or else was written over by another
+// tab, and then it becomes an earlier score.
+pub fn Saved.take_in(edit self, links: [Link]) {
+  claim every link in links {
+    (old @links).has(link.id)
+      or link.draft == @draft
+      or is_a_recipe(link.draft)
+      or any kept in @earlier { kept.draft == link.draft }
+  }
+
+  claim every kept in old @earlier { @earlier.has(kept) }
+  claim identical(self, Saved { ..old self, earlier: @earlier, links: @links })
+
+  taken = Set.of(@links)
+  for link in links {
+    if taken.has(link.id) { continue }
+    if link.draft != @draft { @keep(Earlier { draft: link.draft }) }
+    @links.push(link.id)
+  }
+}
+
+fn Saved.keep(edit self, score: Earlier) {
+  if is_a_recipe(score.draft) or @earlier.any(kept => kept.draft == score.draft) { return }
+  @earlier.push(score)
+}
+
+pub fn Saved.earlier_with(self, links: [Link]) -> List<Earlier> {
+  var whole = copy self
+  whole.take_in(links)
+  whole.earlier
 }
 
 fn is_a_recipe(written: Str) -> Bool {

@@ -304,3 +304,28 @@ test "a link's score is kept when a tab that hasn't heard of it makes an edit" {
   tab.reload()
   expect every_score(tab)[1..] == ["Counter 1"]
 }
+
+test "a link's score isn't an earlier one just because it was edited or undone, in any tab" {
+  (first, second) = (open_tab("/"), open_tab("/?score=k1_&tempo=12"))
+  match each("edit", "edit in the other tab", "undo") {
+    "edit" => second.click("Add Call")
+    "undo" => second.click("Undo")
+    else => first.click("Add Call")
+  }
+
+  if each(false, true) { first.reload() }
+  expect every_score(first).size == 1
+}
+
+test "an old save keeps its earlier scores when links are opened at once" {
+  old_save = `{"draft":"s1_","last_valid":"s1_","earlier":[{"draft":"w1_"}]}`
+  tab = open_blank_tab()
+  for written in ["k1_", "k2_"] {
+    for (key, text) in open_unaware([("score", old_save)], written, written) {
+      tab.store(:local, key, text)
+    }
+  }
+
+  tab.visit("/")
+  expect every_score(tab) == ["Counter 2", "Counter 1", "Strike 1", "Splash 1"]
+}

@@ -32,7 +32,7 @@ task open_link {
   // The tempo comes last, so a link that still has one hasn't lost any of its score.
   if notation.read(written) is some(score) and shared_tempo() is some(shared) {
     if score != editor.score {
-      editor.open(score, none)
+      editor.open_link(score)
       toasts.show("Opened a shared score. Your own are kept under Rhythms.")
     }
 
