@@ -102,11 +102,6 @@ class Tab:
     def settle(self):
         self.run("new Promise(done => requestAnimationFrame(() => requestAnimationFrame(done)))")
 
-    def box(self, selector):
-        """The left, top, right and bottom of the last element that matches."""
-        return self.run(f"""(it => [it.left, it.top, it.right, it.bottom])(
-            [...document.querySelectorAll({json.dumps(selector)})].at(-1).getBoundingClientRect())""")
-
     def press_pointer(self, x, y, count=1):
         for step in ["mousePressed", "mouseReleased"]:
             self.call("Input.dispatchMouseEvent", type=step, x=x, y=y, button="left", clickCount=count)

@@ -1,6 +1,6 @@
 #!/usr/bin/env python3
 """Presses Copy link with the clipboard blocked, which Stet's page tests can't do."""
-import sys, time
+import itertools, sys, time
 
 sys.dont_write_bytecode = True
 from chromium import Browser, Tab
@@ -14,17 +14,32 @@ NOTICES = """[...document.querySelectorAll('[aria-label^=Dismiss]')].map(it => i
 
 def refuse_copy(tab):
     tab.click("Copy link")
-    time.sleep(0.3)
+    time.sleep(0.1)
     tab.settle()
 
 
-def check(tab, width, height):
+def select_link(tab):
+    """Selects it with a triple click on its first letter, and returns what's then selected."""
+    x, y = tab.run(f"""(() => {{
+        const texts = document.createTreeWalker({NOTICES}.at(-1), NodeFilter.SHOW_TEXT), letter = new Range();
+        while (!texts.nextNode().data.includes("http"));
+        letter.setStart(texts.currentNode, texts.currentNode.data.indexOf("http"));
+        letter.setEnd(letter.startContainer, letter.startOffset + 1);
+        return (it => [it.x + it.width / 2, it.y + it.height / 2])(letter.getBoundingClientRect());
+    }})()""")
+    for count in [1, 2, 3]:
+        tab.press_pointer(x, y, count)
+    return tab.run("getSelection().toString()")
+
+
+def check(tab, width, height, link):
     boxes = tab.run(NOTICES + """.flatMap(it => [it, it.querySelector('button')])
         .map(it => it.getBoundingClientRect().toJSON())""")
     assert boxes, "there's no notice"
     for box in boxes:
         assert 0 <= box["left"] and box["right"] <= width, (width, height, box)
         assert 0 <= box["top"] and box["bottom"] <= height, (width, height, box)
+    assert select_link(tab) == link, (width, height, select_link(tab))
     tab.press_pointer(boxes[-1]["x"] + 10, boxes[-1]["y"] + 10)
     assert tab.run(NOTICES + ".length") == 0, "the × didn't close it"
 
@@ -32,9 +47,17 @@ def check(tab, width, height):
 with Browser() as browser:
     browser.call("Browser.setPermission", permission={"name": "clipboard-write"}, setting="denied")
     tab = Tab(browser)
-    for score in [CARDS + "_", LARGEST]:
-        for width in [390, 1280]:
-            tab.set_window(width, 800, font=16)
-            tab.visit(f"?score={score}&tempo=17")
+    windows = [(320, 480), (390, 800), (844, 390), (1280, 800)]
+    for score, (width, height), font in itertools.product(["s1_", CARDS + "_", LARGEST], windows, [16, 24]):
+        query = f"?score={score}&tempo=17"
+        tab.set_window(width, height, font)
+        tab.visit(query)
+
+        # Someone who's refused is likely to try again.
+        for _ in range(3):
             refuse_copy(tab)
-            check(tab, width, 800)
+        check(tab, width, height, browser.url + query)
+
+    refuse_copy(tab)
+    time.sleep(6)
+    check(tab, width, height, browser.url + query)
