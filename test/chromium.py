@@ -86,14 +86,17 @@ class Tab:
 
     def wait_until_open(self):
         """The page takes a link out of its address once it has opened it."""
+        self.wait_until("!location.search && !!document.querySelector('.workbench')")
+
+    def wait_until(self, condition):
         deadline = time.time() + 60
         while time.time() < deadline:
             # A tab that's between two pages refuses to run anything.
             with contextlib.suppress(Refused):
-                if self.run("!location.search && !!document.querySelector('.workbench')"):
+                if self.run(condition):
                     return
             time.sleep(0.02)
-        sys.exit("the page didn't open")
+        sys.exit(f"this never came true: {condition}")
 
     def click(self, label):
         self.run(f"""[...document.querySelectorAll('button')]

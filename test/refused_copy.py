@@ -14,7 +14,7 @@ NOTICES = """[...document.querySelectorAll('[aria-label^=Dismiss]')].map(it => i
 
 def refuse_copy(tab):
     tab.click("Copy link")
-    time.sleep(0.1)
+    tab.wait_until(NOTICES + ".length")
     tab.settle()
 
 
@@ -35,7 +35,7 @@ def select_link(tab):
 def check(tab, width, height, link):
     boxes = tab.run(NOTICES + """.flatMap(it => [it, it.querySelector('button')])
         .map(it => it.getBoundingClientRect().toJSON())""")
-    assert boxes, "there's no notice"
+    assert boxes, "the notice has gone"
     for box in boxes:
         assert 0 <= box["left"] and box["right"] <= width, (width, height, box)
         assert 0 <= box["top"] and box["bottom"] <= height, (width, height, box)

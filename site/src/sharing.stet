@@ -8,10 +8,43 @@ import ./notation
 import ./playback
 import ./tempo { Tempo }
 
+// The latest link that the browser wouldn't copy, until its notice is closed.
+var refused: Text? = none
+
 pub view ShareButton() {
   <button class="ghost" aria-label="Copy link" on.click={copy_link()}>
     <Icon name={icons.link}/><span class="wordy">"Copy link"</span>
   </button>
+  <div class="announcer" aria-live="polite">
+    if @refused is some(link) { <RefusedLink link={link}/> }
+  </div>
+}
+
+view RefusedLink(link: Str) {
+  <div class="notice">
+    <p>"This browser wouldn't copy the link, so here it is:"</p>
+    <button class="ghost icon small" aria-label="Dismiss the link" on.click={@refused = none}>
+      "×"
+    </button>
+    <p
+      id="link"
+      class="address"
+      role="group"
+      aria-label="Link"
+      tabindex="0"
+      on.focus={select_link()}
+    >
+      {link}
+    </p>
+  </div>
+}
+
+// The keyboard has no other way to select it.
+fn select_link() {
+  if document.get_element_by_id("link") is some(link)
+      and document.get_selection() is some(selection) {
+    selection.select_all_children(link)
+  }
 }
 
 action copy_link() {
@@ -22,7 +55,7 @@ action copy_link() {
   if await Clipboard.write(link) {
     toasts.show("Copied a link to this score.", kind: :success)
   } else {
-    toasts.show("This browser wouldn't copy the link, so here it is: {link}", duration: 0s)
+    @refused = link
   }
 }
 
