@@ -1,6 +1,6 @@
 #!/usr/bin/env python3
 """Looks at the board in the browser's larger fonts, which Stet's page tests can't choose."""
-import itertools, sys
+import itertools, random, sys
 
 sys.dont_write_bytecode = True
 from chromium import Browser, Tab
@@ -45,9 +45,46 @@ def check(tab, width, font):
     return [text["font"] for text in texts]
 
 
+def draw_score(rng):
+    """Half of the waits have the widest numbers, and many are between neighbors or loop."""
+    names = rng.sample([kind + str(number) for kind in "skpwc" for number in range(1, 17)], rng.randint(1, 16))
+    waits = []
+    for _ in range(rng.randint(0, 32)):
+        start = rng.randrange(len(names))
+        end = rng.choice([start, (start + 1) % len(names), rng.randrange(len(names))])
+        waits.append(f"{start}-{end}-{rng.choice(['4', '88-99'])}{'n' * (end <= start)}")
+    return ".".join(names) + "_" + ".".join(waits)
+
+
+def check_selection(tab, selector, width, font):
+    """In the shortest window, what's selected is in sight with its controls, and those fit."""
+    tab.set_window(width, 390, font)
+    tab.run(f"[...document.querySelectorAll('{selector}')].at(-1).click()")
+    tab.settle()
+    [board], [strip] = boxes(tab, ".board-scroll"), boxes(tab, ".inspector")
+    assert lies_within(boxes(tab, selector)[-1], board), (width, font, selector)
+    assert width < 760 or 0 <= board["top"] and strip["bottom"] <= 390, (width, font, selector)
+    assert tab.run("""[...document.querySelectorAll('html, .inspector, .inspector button')]
+        .every(it => it.scrollWidth <= it.clientWidth)"""), (width, font, selector)
+
+
 with Browser() as browser:
     tab = Tab(browser)
     for score, width in itertools.product([FOURTEEN, COUNTERS, FIVE_WAITS], [1280, 390]):
         tab.visit(f"?score={score}&tempo=12")
         large, usual = check(tab, width, 24), check(tab, width, 16)
         assert all(a > b for a, b in zip(large, usual)), (width, large, usual)
+
+    # The first two give the longest ticks, as in "was tick 1485".
+    slowest = COUNTERS + ".".join(f"{at}-{at + 1}-99" for at in range(15))
+    rng = random.Random(1)
+    for score in [slowest, slowest + ".14-15-98-0", *(draw_score(rng) for _ in range(16))]:
+        tab.visit(f"?score={score}&tempo=12")
+        width = rng.choice([320, 390, 760, 1100, rng.randint(320, 1920)])
+        sizes = [check(tab, width, font) for font in range(16, 25)]
+        assert all(a > b for a, b in zip(sizes[8], sizes[4])), (width, sizes)
+        assert all(a > b for a, b in zip(sizes[4], sizes[0])), (width, sizes)
+
+    tab.visit(f"?score={COUNTERS}14-15-10-12n&tempo=12")
+    for case in itertools.product([".action", "button.arc-label"], [320, 390, 760, 1100], [16, 20, 24]):
+        check_selection(tab, *case)
