@@ -62,8 +62,9 @@ def check_selection(tab, selector, width, font):
     tab.run(f"[...document.querySelectorAll('{selector}')].at(-1).click()")
     tab.settle()
     [board], [strip] = boxes(tab, ".board-scroll"), boxes(tab, ".inspector")
-    assert lies_within(boxes(tab, selector)[-1], board), (width, font, selector)
-    assert width < 760 or 0 <= board["top"] and strip["bottom"] <= 390, (width, font, selector)
+    selected = boxes(tab, selector)[-1]
+    assert lies_within(selected, board), (width, font, selector)
+    assert width < 760 or 0 <= selected["top"] and strip["bottom"] <= 390, (width, font, selector)
     assert tab.run("""[...document.querySelectorAll('html, .inspector, .inspector button')]
         .every(it => it.scrollWidth <= it.clientWidth)"""), (width, font, selector)
 

@@ -3,14 +3,15 @@
 /* This leaves room for the ring round what's selected. */
 .action, .arc-label { scroll-margin: 5px; }
 
-/* Every card has a column of the same width, so an arc's ends follow from the cards' positions. */
+/* Every card has a column of the same width, so an arc's ends follow from the cards' positions.
+   Whatever holds text is measured in rems, so that it grows with the browser's font. */
 .board {
   --column: calc(100% / var(--count));
-  --rise: 28px;
+  --rise: 1.75rem;
   position: relative;
   width: 100%;
-  min-width: calc(var(--count) * 66px);
-  max-width: calc(var(--count) * 160px);
+  min-width: calc(var(--count) * 4.125rem);
+  max-width: calc(var(--count) * 10rem);
   margin-inline: auto;
 }
 
@@ -26,7 +27,7 @@
 .board :global(.sortable-row) {
   position: relative;
   display: block;
-  width: min(100% - 5px, 96px);
+  width: min(100% - 5px, 6rem);
   container-type: inline-size;
   margin-inline: auto;
   padding: 0;
@@ -68,7 +69,9 @@
 .action.pinned { background: linear-gradient(transparent 55%, rgb(18 20 43 / 0.3)), var(--kind); }
 .action :global(svg) { width: 22px; height: 22px; }
 
-/* A long tick, such as "was tick 103", shrinks to fit a narrow card. */
+/* A long name or tick, such as "Counter 16" or "was tick 103", shrinks to fit a narrow card. */
+.action strong { font-size: min(1em, 175cqi / var(--letters)); line-height: 1lh; }
+
 .action small {
   color: inherit;
   font-size: min(0.75rem, 195cqi / var(--letters));
@@ -110,7 +113,7 @@
 .pin[aria-pressed="true"] :global(svg) { fill: currentColor; }
 
 /* A narrow card has its handle and its knob along the bottom, and its pin at the top. */
-@container (width < 84px) {
+@container (width < 5.25rem) {
   .action { padding-block: 8px 30px; font-size: 0.72rem; }
   .action :global(svg) { margin: 0 22px 2px 0; }
   .knob { top: auto; bottom: 4px; }
@@ -122,7 +125,7 @@
 .is-linking .action { cursor: crosshair; }
 .is-linking .knob, .is-linking .pin, .is-linking :global(.sortable-handle) { opacity: 0.2; pointer-events: none; }
 
-.arcs { position: relative; height: calc(var(--levels) * var(--rise) + 22px); }
+.arcs { position: relative; height: calc(var(--levels) * var(--rise) + 1.375rem); }
 
 /* A higher arc stands nearer the middle of its cards, so that the arcs nest without crossing. */
 .arc {
@@ -136,7 +139,7 @@
   pointer-events: none;
 }
 
-.arc.loop { left: calc((var(--left) + 0.5) * var(--column) - 28px); width: 56px; }
+.arc.loop { left: calc((var(--left) + 0.5) * var(--column) - 1.75rem); width: 3.5rem; }
 .arc.in-chain { --line: var(--chain); border-width: 3px; }
 .arc.spacing { border-style: dotted; }
 .arc.sketch { --line: var(--rice); height: calc(var(--level) * var(--rise) + 17px); border-style: dashed; }
@@ -162,24 +165,24 @@
   z-index: 1;
   left: 50%;
   translate: -50%;
-  height: 23px;
+  height: 1.4375rem;
   min-height: 0;
   width: auto;
-  min-width: 32px;
+  min-width: 2rem;
   padding: 0 7px;
   border: 2px solid var(--line);
-  border-radius: 12px;
+  border-radius: 0.75rem;
   background: var(--panel);
   font-size: 0.8rem;
   font-weight: 700;
-  line-height: 19px;
+  line-height: calc(1.4375rem - 4px);
   text-align: center;
   white-space: nowrap;
   pointer-events: auto;
 }
 
 .selected .arc-label { z-index: 2; box-shadow: 0 0 0 2px var(--panel), 0 0 0 4px var(--rice); }
-.above .arc-label { top: -13px; }
-.below .arc-label { bottom: -13px; }
+.above .arc-label { top: -0.8125rem; }
+.below .arc-label { bottom: -0.8125rem; }
 .in-chain .arc-label { background: var(--chain); color: var(--night); }
 .spacing .arc-label { border-style: dotted; background: var(--panel); color: var(--chain); }

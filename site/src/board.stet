@@ -132,7 +132,7 @@ view Card(action: Action) {
     on.focus={@aim = action}
   >
     <KindIcon kind={action.kind}/>
-    <strong>{action.name()}</strong>
+    <strong style.--letters={action.name().size}>{action.name()}</strong>
     <small style.--letters={tick.size}>{tick}</small>
   </button>
   <button

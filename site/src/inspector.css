@@ -17,6 +17,7 @@ h3 { font-size: 1.05rem; }
 
 .setting, label { display: flex; align-items: center; gap: 7px; white-space: nowrap; }
 label { font-weight: inherit; }
+.setting { flex-wrap: wrap; }
 
 .stepper { display: flex; gap: 2px; }
 .stepper input { width: 2.6rem; padding-inline: 0; font-weight: 700; text-align: center; }
@@ -33,8 +34,8 @@ label { font-weight: inherit; }
 }
 
 @media (width < 760px) {
-  .kinds { order: 1; flex-basis: 100%; }
-  .kinds button { flex: 1; flex-direction: column; gap: 2px; min-width: 0; height: auto; padding: 6px 0; font-size: 0.8rem; }
+  .kinds { order: 1; flex-basis: 100%; flex-wrap: wrap; }
+  .kinds button { flex: 1; flex-direction: column; gap: 2px; min-width: min-content; height: auto; padding: 6px 0; font-size: 0.8rem; }
   .kinds + .remove { margin-left: auto; }
   .description { order: 2; }
 }

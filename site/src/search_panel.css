@@ -1,5 +1,5 @@
 .search { display: flex; flex-direction: column; padding-block: 12px; outline: none; }
-.search > button { align-self: start; }
+.search > button { align-self: start; max-width: 100%; white-space: normal; }
 .search .row { --gap: 6px; margin-top: 10px; }
 
 .report > * { margin-top: 8px; }
