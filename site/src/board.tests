@@ -1,5 +1,5 @@
 import test_tabs { BrowserTab, css, open_tab }
-import ./helpers { cards, pinned_cards, set_minimum }
+import ./helpers { cards, pinned_cards, set_minimum, wide_score }
 
 with test_tabs
 
@@ -85,9 +85,6 @@ test "a score that's full of waits says so" {
   expect tab.is_visible("A score has room for 32 waits. Remove one first.")
     and wait_count(tab) == 32
 }
-
-// These cards don't all fit, so the board scrolls.
-const wide_score = "s1.p1.k1.w1.s2.p2.k2.w2.s3.p3.k3.w3.s4.p4.k4.w4_"
 
 test "the longest last valid ticks fit the narrowest cards, which keep their size" {
   waits = List.filled_by(14, i => "{i + 1}-{i + 2}-99").join(".")

@@ -1,5 +1,5 @@
 import test_tabs { BrowserTab, css, open_tab }
-import ./helpers { cards, pick_kind, choose, set_minimum }
+import ./helpers { cards, choose, pick_kind, set_minimum }
 
 with test_tabs
 

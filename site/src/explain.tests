@@ -1,10 +1,8 @@
-import ./helpers { Sketch }
-import ./notation
+import ./helpers { Sketch, read_score }
 import ./rhythm { solve }
 
 fn told(written: Str) -> List<Text> {
-  score = notation.read(written) else panic("that isn't a score")
-  passages(Desk(score)).flat_map(
+  passages(Desk(read_score(written))).flat_map(
     passage => passage.steps.map(step => "{step.route} {step.amount}: {step.reason}")
       + [passage.conclusion]
   )

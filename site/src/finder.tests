@@ -3,7 +3,7 @@ import ./helpers { Sketch }
 
 test "the first round of a large search has tried every drag" (kinds: [Kind; 16], sketch: Sketch) {
   set_time_limit(120s)
-  begun = Search(Sketch { ..sketch, first: kinds[0], rest: kinds[1..] }.score())
+  begun = Search(sketch.with_kinds(kinds).score())
   first = after_round(begun, 0)
   var again = copy first
   again.try_every_drag()

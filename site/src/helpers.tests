@@ -4,6 +4,19 @@ import ./notation
 import ./rhythm { Rhythm, solve }
 import ./score { Score, Ticks, Wait }
 
+// Sixteen cards in a slow order, a cycle of 56. No search of it is over within a few rounds.
+pub const full_score = "s1.s2.s3.s4.k1.k2.k3.k4.p1.p2.p3.p4.p5.p6.p7.p8_"
+
+// Sixteen cards that take turns in the mortar. They don't all fit, so the board scrolls.
+pub const wide_score = "s1.p1.k1.w1.s2.p2.k2.w2.s3.p3.k3.w3.s4.p4.k4.w4_"
+
+// A cycle of 22, with the strike on 0, and the pat and call on 20. The next pat waits 20 ticks
+// after the call.
+pub const slow_pat = "s1.p1.c1_0-1-20.1-0-2n.2-1-20n"
+
+// A cycle of 12, with the pat on 5. The next pat has to be exactly 12 ticks later.
+pub const steady_pat = "s1.p1_0-1-5.1-1-12-12n"
+
 pub fn score_of(kinds: [Kind], waits: [Wait]) -> Score {
   var score = Score()
   for kind in kinds { score.add_action(kind) }
@@ -22,6 +35,11 @@ pub data Sketch { first: Kind, rest: List<Kind>, waits: List<WaitSketch> }
 pub fn Sketch.score(self, max_actions: Int = 16) -> Score {
   kinds = [@first] + @rest[..min(@rest.size, max_actions - 1)]
   score_of(kinds, @waits[..min(@waits.size, kinds.size + 1)].map(wait => wait.among(kinds.size)))
+}
+
+// A generated list is mostly short, so a test that needs many cards draws their kinds by itself.
+pub fn Sketch.with_kinds(self, kinds: [Kind]) -> Sketch {
+  Sketch { ..self, first: kinds[0], rest: kinds[1..] }
 }
 
 fn WaitSketch.among(self, count: Size) -> Wait {

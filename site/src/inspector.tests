@@ -1,7 +1,8 @@
 import test_tabs { BoundingBox, BrowserTab, css, open_tab, wait }
 import ./actions { Kind }
 import ./helpers {
-  Sketch, cards, pick_kind, choose, lies_within, pinned_cards, set_minimum, tab_to, window_box,
+  Sketch, cards, choose, full_score, lies_within, pick_kind, pinned_cards, set_minimum, tab_to,
+  window_box,
 }
 import ./notation
 import ./score { Wait }
@@ -179,11 +180,9 @@ test "a change of kind can make a contradiction, and mend it" {
   expect cards(tab) == ["Strike 1 tick 0", "Counter 1 tick 2", "Pat 1 tick 4"]
 }
 
-const full = "s1.s2.s3.s4.k1.k2.k3.k4.p1.p2.p3.p4.p5.p6.p7.p8_"
-
 test "a card of a full score is given another kind by the keys alone" {
   key = each("enter", "space")
-  tab = open_tab("/?score={full}&tempo=12")
+  tab = open_tab("/?score={full_score}&tempo=12")
   expect tab.texts(css(".period")) == ["56"]
   for control in ["Pat 8", "Call"] {
     tab_to(tab, control)
@@ -198,7 +197,7 @@ test "a card of a full score is given another kind by the keys alone" {
 
 test "the kinds and Remove are all in view at once, and the page doesn't scroll sideways" {
   width = each(390, 1280)
-  tab = open_tab("/?score={full}&tempo=12")
+  tab = open_tab("/?score={full_score}&tempo=12")
   tab.resize(width, 800)
   tab.click("Dismiss")
   tab.click("Pat 8")
@@ -291,7 +290,7 @@ test "the strip stays in sight when an edit gives it another row" {
 
 test "all of a card is in sight whichever of its buttons the keys have reached" {
   set_time_limit(120s)
-  (tab, window) = (open_tab("/?score={full}&tempo=12"), window_box(844, 390))
+  (tab, window) = (open_tab("/?score={full_score}&tempo=12"), window_box(844, 390))
   tab.resize(844, 390)
   for card in tab.texts(css(".action strong")) {
     for control in ["Move {card}", card, "Pin {card}", "Add a wait after {card}"] {

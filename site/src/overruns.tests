@@ -1,4 +1,4 @@
-import ./helpers { Sketch, rhythm_of }
+import ./helpers { Sketch, rhythm_of, steady_pat }
 import ./performance { Performance }
 import ./rhythm { solve }
 
@@ -9,9 +9,6 @@ fn after_change(before: Str, after: Str) -> List<Text> {
   between(performance.cycles[0], performance.cycles[1])
     .map(over => "{over.first.action.name()} → {over.second.action.name()}: {over.ticks}")
 }
-
-// The pat is on tick 5, and the next has to be exactly 12 ticks later.
-const steady_pat = "s1.p1_0-1-5.1-1-12-12n"
 
 test "a wait is listed only once it's past its maximum" {
   expect after_change(steady_pat, "s1.p1_0-1-2.1-1-12-12n") == []

@@ -1,5 +1,5 @@
 import ./actions { Kind }
-import ./helpers { Sketch, read_score, rhythm_of }
+import ./helpers { Sketch, read_score, rhythm_of, slow_pat, steady_pat }
 import ./rhythm { solve }
 
 fn heard(performance: Performance) -> List<Text> {
@@ -83,7 +83,7 @@ test "forgetting changes nothing that's booked later" (sketches: List<Sketch>) {
 }
 
 test "an unchanged rhythm keeps its beat, however far the clock jumps" {
-  desk = Desk(rhythm_of("s1.p1_0-1-5.1-1-12-12n").score)
+  desk = Desk(read_score(steady_pat))
   var performance = Performance()
   expect performance.advance(desk, -5) == 1 and performance.advance(desk, 6) == 0
   expect performance.advance(desk, 40) == 3
@@ -91,17 +91,16 @@ test "an unchanged rhythm keeps its beat, however far the clock jumps" {
 }
 
 // The slow rhythm ends on tick 22, and holds the quick one back until 38.
-const slow = "s1.p1.c1_0-1-20.1-0-2n.2-1-20n"
-const quick = "s1.p1.c1_0-1-2.1-0-2n.2-1-20n"
+const quick_pat = "s1.p1.c1_0-1-2.1-0-2n.2-1-20n"
 
 // The tick that the slow rhythm comes round on, if the change to the quick one is undone on this
 // one.
 fn origin_after_undo(tick: Int) -> Int {
-  var desk = Desk(rhythm_of(slow).score), performance = Performance()
+  var desk = Desk(read_score(slow_pat)), performance = Performance()
   _ = performance.advance(desk, 0)
-  desk.revise(rhythm_of(quick).score)
+  desk.revise(read_score(quick_pat))
   _ = performance.advance(desk, tick)
-  desk.revise(rhythm_of(slow).score)
+  desk.revise(read_score(slow_pat))
   _ = performance.advance(desk, 40)
   performance.cycles[1].origin
 }

@@ -1,5 +1,7 @@
 import test_tabs { BrowserTab, css, open_tab, wait }
-import ./helpers { pick_kind, report, run_search, set_minimum }
+import ./helpers {
+  full_score, pick_kind, report, run_search, set_minimum, slow_pat, steady_pat, wide_score,
+}
 import ./notation
 import ./recipes { Recipe }
 import ./sounds { Sound }
@@ -90,10 +92,6 @@ test "a hidden tab pauses, and doesn't catch up in a burst" {
   wait(150ms)
   expect heard().map(((sound, _)) => sound) == [:strike, :pat]
 }
-
-// A cycle of 22, with the strike on 0, and the pat and call on 20. The next pat waits 20 ticks
-// after the call.
-const slow_pat = "s1.p1.c1_0-1-20.1-0-2n.2-1-20n"
 
 // Starts a score at ten ticks a second, and plays it up to its first tick.
 fn start_score(written: Str) -> BrowserTab {
@@ -212,9 +210,6 @@ test "whenever an edit or an undo comes, what the wheel says is what's then hear
     }
   }
 }
-
-// A cycle of 12, with the pat on 5. The next pat has to be exactly 12 ticks later.
-const steady_pat = "s1.p1_0-1-5.1-1-12-12n"
 
 // The warnings that are showing, without their buttons.
 fn warnings(tab: BrowserTab) -> List<Text> {
@@ -376,9 +371,8 @@ test "the fullest notice keeps clear of the cards and the chain, however the pag
   )
 
   // Each card but the first has two waits for its own next turn, and the pat has three.
-  cards = "s1.p1.k1.w1.s2.p2.k2.w2.s3.p3.k3.w3.s4.p4.k4.w4"
   loops = List.filled_by(15, i => "{i + 1}-{i + 1}-48-48n.{i + 1}-{i + 1}-0-49n").join(".")
-  tab = start_score("{cards}_0-1-6.{loops}.1-1-0-50n")
+  tab = start_score("{wide_score}0-1-6.{loops}.1-1-0-50n")
   tab.resize(width, height)
   tab.set_frame_rate(20)
   set_minimum(tab, "Strike 1 → Pat 1: 6+", 9)
@@ -527,7 +521,7 @@ test "pins and a search around them leave the sounds and the wheel as they were"
 
 test "the largest search ends in time, with every sound on its tick meanwhile" {
   set_time_limit(240s)
-  tab = open_tab("/?score=s1.s2.s3.s4.k1.k2.k3.k4.p1.p2.p3.p4.p5.p6.p7.p8_&tempo=24")
+  tab = open_tab("/?score={full_score}&tempo=24")
   tab.set_frame_rate(20)
   tab.click("Start pounding")
   answer = run_search(tab)

@@ -1,4 +1,4 @@
-import ./helpers { read_score }
+import ./helpers { full_score, read_score }
 
 fn after_walks(written: Str, count: Int) -> Search {
   var search = Search(read_score(written))
@@ -7,7 +7,7 @@ fn after_walks(written: Str, count: Int) -> Search {
 }
 
 test "a few walks find an order of sixteen cards that never leaves the mortar idle" {
-  expect after_walks("s1.s2.s3.s4.k1.k2.k3.k4.p1.p2.p3.p4.p5.p6.p7.p8_", 10).shortest() == 32
+  expect after_walks(full_score, 10).shortest() == 32
 }
 
 test "walks go round the pinned cards" {

@@ -1,3 +1,5 @@
+import ./helpers { read_score }
+
 test "each recipe opens at the length that was worked out for it" {
   periods = Recipe.all.map(recipe => {
     desk = Desk(recipe.score())
@@ -43,6 +45,5 @@ test "a puzzle doesn't count once its cards or waits are changed" {
     "c1.w1.s2.p1.k1.p2_1-2-9.2-3-6.4-5-5",
     "w1.s2.p1.k1.p2_0-1-9.1-2-6.3-4-5",
   )
-  score = notation.read(changed) else panic("that isn't a score")
-  expect Recipe.let_it_soak.progress(Desk(score)) == :altered
+  expect Recipe.let_it_soak.progress(Desk(read_score(changed))) == :altered
 }

@@ -1,8 +1,7 @@
-import ./helpers { Sketch }
-import ./notation
+import ./helpers { Sketch, read_score }
 
 fn suggested(written: Str, cause: Cause) -> Ticks? {
-  score = notation.read(written) else panic("that isn't a score")
+  score = read_score(written)
   suggest(score, solve(score), cause)?.ticks
 }
 

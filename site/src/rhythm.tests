@@ -121,12 +121,12 @@ test "the solver agrees with trying every timing" (sketch: Sketch) {
 
 test "and so it does for four to seven cards" (kinds: [Kind; 7], sketch: Sketch) {
   set_time_limit(120s)
-  score = Sketch { ..sketch, first: kinds[0], rest: kinds[1..] }.score(max_actions: each(4..=7))
+  score = sketch.with_kinds(kinds).score(max_actions: each(4..=7))
   expect agrees_with_every_timing(score, 30)
 }
 
 test "the rhythm of a full score plays well" (kinds: [Kind; 16], sketch: Sketch) {
-  score = Sketch { ..sketch, first: kinds[0], rest: kinds[1..] }.score()
+  score = sketch.with_kinds(kinds).score()
   timing = timing_of(score) else return
   expect plays_well(score, timing.starts, timing.period)
 }

@@ -109,7 +109,7 @@ test "a finished search offers what trying every order does" (
   look_back: List<Bool>,
 ) {
   set_time_limit(120s)
-  drawn = Sketch { ..sketch, first: kinds[0], rest: kinds[1..] }.score(max_actions: each(2..=6))
+  drawn = sketch.with_kinds(kinds).score(max_actions: each(2..=6))
   score = with_pins(looking_back(drawn, look_back), pins)
   expect finished(score).best == model_offer(score)
 }
@@ -120,7 +120,7 @@ test "and so it does for five loose cards among eleven pinned ones" (
   loose: [u8; 5],
 ) {
   set_time_limit(120s)
-  drawn = Sketch { ..sketch, first: kinds[0], rest: kinds[1..] }.score()
+  drawn = sketch.with_kinds(kinds).score()
   places = List.filled_by(16, at => Size(at)).filter(at => loose.any(it => it % 16 == at))
   score = with_pins(drawn, List.filled_by(16, at => not places.has(at)))
   var periods = List<Int>()
@@ -145,7 +145,7 @@ test "trying every drag does as well as any one allowed drag" (
   pins: List<Bool>,
 ) {
   set_time_limit(120s)
-  score = with_pins(Sketch { ..sketch, first: kinds[0], rest: kinds[1..] }.score(), pins)
+  score = with_pins(sketch.with_kinds(kinds).score(), pins)
   shortest = after_one_drag(score)
   for from in 0..10 {
     for to in 0..10 {
@@ -170,7 +170,7 @@ test "the drags that are counted do get there, by hand" (
   look_back: List<Bool>,
 ) {
   set_time_limit(120s)
-  score = looking_back(Sketch { ..sketch, first: kinds[0], rest: kinds[1..] }.score(), look_back)
+  score = looking_back(sketch.with_kinds(kinds).score(), look_back)
   best = finished(score).best else return
   var reached: List<Score> = [score]
   for _ in 0..best.drags() {

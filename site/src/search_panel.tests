@@ -1,13 +1,12 @@
 import test_tabs { BrowserTab, css, open_tab, wait }
-import ./helpers { cards, pick_kind, choose, pinned_cards, report, run_search, set_minimum }
+import ./helpers {
+  cards, choose, full_score, pick_kind, pinned_cards, report, run_search, set_minimum,
+}
 
 with test_tabs
 
 const none_is_faster = "No allowed order is faster"
 const none_beats_offer = "No allowed order is faster than that"
-
-// No search of this score is over within a few rounds.
-const large = "s1.s2.s3.s4.k1.k2.k3.k4.p1.p2.p3.p4.p5.p6.p7.p8_"
 
 fn open_score(written: Str) -> BrowserTab { open_tab("/?score={written}&tempo=12") }
 
@@ -129,7 +128,7 @@ test "there's nothing to search with fewer than two cards" {
 }
 
 test "a running search shows its best so far, and offers that when it's stopped" {
-  tab = open_score(large)
+  tab = open_score(full_score)
   tab.click("Find a faster order")
   expect report(tab) == ["Best so far: 56 ticks"]
   wait(100ms)
@@ -144,7 +143,7 @@ test "a running search shows its best so far, and offers that when it's stopped"
 }
 
 test "an offer of sixteen cards is all in view at once, with its button" {
-  tab = open_score(large)
+  tab = open_score(full_score)
   tab.resize(1280, 800)
   tab.click("Find a faster order")
   wait(50ms)
@@ -163,7 +162,7 @@ test "a search that's stopped with nothing doesn't say that there's nothing" {
     ("", "Find a faster order", "56 ticks", "a faster order"),
     ("0-8-2-3", "Find an order that works", "none yet", "an order that works"),
   )
-  tab = open_score(large + waits)
+  tab = open_score(full_score + waits)
   tab.click(button)
   expect report(tab) == ["Best so far: {progress}"]
   tab.click("Stop searching")
@@ -172,7 +171,7 @@ test "a search that's stopped with nothing doesn't say that there's nothing" {
 
 // Starts a search, and leaves it either running or with an offer.
 fn searching(is_over: Bool) -> BrowserTab {
-  tab = open_score("{large}0-1-6")
+  tab = open_score("{full_score}0-1-6")
   tab.click("Pin Pat 1")
   tab.click("Find a faster order")
   wait(20ms)

@@ -1,4 +1,5 @@
 import test_tabs { becomes_true, css, open_tab }
+import ./helpers { wide_score }
 
 with test_tabs
 
@@ -66,7 +67,7 @@ test "both chains of a contradiction are lit and listed, and the wait outside th
 }
 
 test "the keyboard can scroll a long chain to its sum, though it has no buttons" {
-  tab = open_tab("/?score=s1.p1.k1.w1.s2.p2.k2.w2.s3.p3.k3.w3.s4.p4.k4.w4_&tempo=12")
+  tab = open_tab("/?score={wide_score}&tempo=12")
   tab.press_in("Find a faster order", "tab")
   tab.press("end")
   expect becomes_true(
