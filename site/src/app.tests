@@ -1,4 +1,5 @@
 import test_tabs { css, open_tab }
+import ./helpers { link_of }
 
 with test_tabs
 
@@ -33,7 +34,7 @@ test "a card that's added past the edge is scrolled into view" {
 
 test "clicking about at random breaks nothing" {
   set_time_limit(120s)
-  tab = open_tab(each("/", "/?score=s1.c1.p1.k1_0-2-7.1-3-2-3.3-0-6-7n.2-2-0-9n&tempo=12"))
+  tab = open_tab(each("/", link_of("s1.c1.p1.k1_0-2-7.1-3-2-3.3-0-6-7n.2-2-0-9n")))
   tab.set_frame_rate(5)
   tab.run_random_steps(80)
 }

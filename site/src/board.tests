@@ -1,5 +1,5 @@
 import test_tabs { BrowserTab, css, open_tab }
-import ./helpers { cards, pinned_cards, set_minimum, wide_score }
+import ./helpers { cards, open_score, pinned_cards, set_minimum, wide_score }
 
 with test_tabs
 
@@ -16,7 +16,7 @@ test "a new wait begins at its present length, so the rhythm stays as it was" {
 }
 
 test "a new wait that's longer than a minimum can be begins at 99" {
-  tab = open_tab("/?score=s1.p1.s2_0-1-60.1-2-60&tempo=12")
+  tab = open_score("s1.p1.s2_0-1-60.1-2-60")
   before = cards(tab)
   tab.click("Add a wait after Strike 1")
   tab.click("Strike 2")
@@ -79,7 +79,7 @@ test "each arc runs from its first card to its second" {
 }
 
 test "a score that's full of waits says so" {
-  tab = open_tab("/?score=s1.p1_0-1-2" + ".0-1-2".repeat(31) + "&tempo=12")
+  tab = open_score("s1.p1_0-1-2" + ".0-1-2".repeat(31))
   tab.click("Add a wait after Pat 1")
   tab.click("Strike 1")
   expect tab.is_visible("A score has room for 32 waits. Remove one first.")
@@ -88,7 +88,7 @@ test "a score that's full of waits says so" {
 
 test "the longest last valid ticks fit the narrowest cards, which keep their size" {
   waits = List.filled_by(14, i => "{i + 1}-{i + 2}-99").join(".")
-  tab = open_tab("/?score={wide_score}0-1-4-6.{waits}&tempo=12")
+  tab = open_score("{wide_score}0-1-4-6.{waits}")
   height = tab.bounding_box("Pat 1").height
   set_minimum(tab, "Strike 1 → Pat 1: 4–6", 7)
   expect cards(tab).last() == "Splash 4 was tick 1390"
@@ -98,7 +98,7 @@ test "the longest last valid ticks fit the narrowest cards, which keep their siz
 }
 
 test "a drag that's dropped on the panel beside a wide board draws nothing" {
-  tab = open_tab("/?score={wide_score}&tempo=12")
+  tab = open_score(wide_score)
   tab.hover("Add a wait after Pat 1")
   tab.pointer_down()
   for x in [60.0, 100.0] { tab.point_at(css(".verdict"), x, 500.0) }
@@ -107,7 +107,7 @@ test "a drag that's dropped on the panel beside a wide board draws nothing" {
 }
 
 test "a drag that's dropped on the strip under a tall board draws nothing" {
-  tab = open_tab("/?score=s1.p1_0-0-1n{".0-0-1n".repeat(19)}&tempo=12")
+  tab = open_score("s1.p1_0-0-1n{".0-0-1n".repeat(19)}")
   tab.resize(1280, 500)
   tab.click("Strike 1")
   tab.hover("Add a wait after Strike 1")
@@ -118,7 +118,7 @@ test "a drag that's dropped on the strip under a tall board draws nothing" {
 }
 
 test "a drop counts just inside each edge of the visible board, and not just outside it" {
-  tab = open_tab("/?score={wide_score}&tempo=12")
+  tab = open_score(wide_score)
   scroller = css(".board-scroll")
   tab.scroll_by(scroller, each(0.0, 100.0, 1000.0), 0.0)
   (frame, board) = (tab.bounding_box(scroller), tab.bounding_box(css(".board")))
@@ -137,7 +137,7 @@ test "a drop counts just inside each edge of the visible board, and not just out
 }
 
 test "a card is pinned and unpinned by pointer or keyboard, and each is a step for Undo" {
-  tab = open_tab("/?score={each("s1.p1.c1_0-1-4", wide_score)}&tempo=12")
+  tab = open_score(each("s1.p1.c1_0-1-4", wide_score))
   before = cards(tab)
   key = each("", "space", "enter")
   for card in ["Pat 1", "Strike 1", "Pat 1"] {

@@ -1,11 +1,11 @@
 import test_tabs { BrowserTab, css, open_tab }
-import ./helpers { cards, choose, pick_kind, set_minimum }
+import ./helpers { cards, choose, enter_ticks, open_score, pick_kind, set_minimum }
 
 with test_tabs
 
 // The last valid rhythm behind this contradiction is a cycle of 9.
 fn open_contradiction() -> BrowserTab {
-  tab = open_tab("/?score=s1.p1_0-1-4-6.1-0-5n&tempo=12")
+  tab = open_score("s1.p1_0-1-4-6.1-0-5n")
   set_minimum(tab, "Strike 1 → Pat 1: 4–6", 7)
   tab
 }
@@ -30,7 +30,7 @@ test "during a contradiction, the cards of the last valid rhythm say where they 
 }
 
 test "a card of a new kind says where it was, and one that takes its old name doesn't" {
-  tab = open_tab("/?score=s1.k1.p1_0-1-2-3&tempo=12")
+  tab = open_score("s1.k1.p1_0-1-2-3")
   other = open_tab("/")
   pick_kind(tab, "Counter 1", "Strike")
   expect cards(tab) == ["Strike 1 was tick 0", "Strike 2 was tick 2", "Pat 1 was tick 4"]
@@ -72,8 +72,7 @@ test "undo and redo give back exactly what was there, whatever came between" (de
     match deed {
       :set(least) => if tab.count(first_wait) > 0 {
         tab.click(first_wait)
-        tab.type("The minimum in ticks", "{least}")
-        tab.press("enter")
+        enter_ticks(tab, "minimum", least)
       }
       :add_call => tab.click("Add Call")
       :open_empty => choose(tab, "Rhythms", "An empty mortar")

@@ -1,8 +1,9 @@
-import test_tabs { BoundingBox, BrowserTab, becomes_true, css, role }
+import test_tabs { BoundingBox, BrowserTab, becomes_true, css, open_tab, role }
 import ./actions { Kind }
 import ./notation
 import ./rhythm { Rhythm, solve }
 import ./score { Score, Ticks, Wait }
+import ./tempo { Tempo }
 
 // Sixteen cards in a slow order, a cycle of 56. No search of it is over within a few rounds.
 pub const full_score = "s1.s2.s3.s4.k1.k2.k3.k4.p1.p2.p3.p4.p5.p6.p7.p8_"
@@ -16,6 +17,13 @@ pub const slow_pat = "s1.p1.c1_0-1-20.1-0-2n.2-1-20n"
 
 // A cycle of 12, with the pat on 5. The next pat has to be exactly 12 ticks later.
 pub const steady_pat = "s1.p1_0-1-5.1-1-12-12n"
+
+pub fn read_score(written: Str) -> Score { notation.read(written) else panic("that isn't a score") }
+
+pub fn rhythm_of(written: Str) -> Rhythm {
+  :solved(rhythm, _) = solve(read_score(written)) else panic("that's a contradiction")
+  rhythm
+}
 
 pub fn score_of(kinds: [Kind], waits: [Wait]) -> Score {
   var score = Score()
@@ -63,6 +71,18 @@ pub fn with_pins(score: Score, pins: [Bool]) -> Score {
   pinned
 }
 
+pub fn link_of(written: Str, tempo: Tempo = 12) -> Text { "/?score={written}&tempo={tempo}" }
+
+pub fn open_score(written: Str, tempo: Tempo = 12) -> BrowserTab {
+  open_tab(link_of(written, tempo: tempo))
+}
+
+// Presses Copy link, and returns what the link has after its "?".
+pub fn copy_query(tab: BrowserTab) -> Text {
+  tab.click("Copy link")
+  (tab.copied() else "").cut('?').1 else panic("no link was copied")
+}
+
 // The cards on the board, in order, as in "Pat 1 tick 4".
 pub fn cards(tab: BrowserTab) -> List<Text> {
   ticks = tab.texts(css(".action small"))
@@ -95,8 +115,23 @@ pub fn pick_kind(tab: BrowserTab, card: Str, kind: Str) {
 
 pub fn set_minimum(tab: BrowserTab, arc: Str, ticks: Int) {
   tab.click("Wait {arc}")
-  tab.type("The minimum in ticks", "{ticks}")
+  enter_ticks(tab, "minimum", ticks)
+}
+
+// Enters the "minimum" or the "maximum" of the wait that's selected.
+pub fn enter_ticks(tab: BrowserTab, field: Str, ticks: Int) {
+  tab.type("The {field} in ticks", "{ticks}")
   tab.press("enter")
+}
+
+// Moves a card by the keys, to the right if `places` is positive.
+pub fn move(tab: BrowserTab, card: Str, places: Int) {
+  tab.press_in("Move {card}", "space")
+  for _ in 0..places.abs() {
+    tab.press(if places > 0 { "right" } else { "left" })
+  }
+
+  tab.press("space")
 }
 
 pub fn tab_to(tab: BrowserTab, control: Str) {
@@ -112,15 +147,8 @@ pub fn window_box(width: Int, height: Int) -> BoundingBox {
   BoundingBox { x: 0.0, y: 0.0, width: F64(width), height: F64(height) }
 }
 
-// A page scrolls by whole pixels, so a box may be out by a part of one.
-pub fn lies_within(box: BoundingBox, frame: BoundingBox) -> Bool {
-  frame.x - 1.0 < box.x < frame.x + frame.width - box.width + 1.0
-    and frame.y - 1.0 < box.y < frame.y + frame.height - box.height + 1.0
-}
-
-pub fn read_score(written: Str) -> Score { notation.read(written) else panic("that isn't a score") }
-
-pub fn rhythm_of(written: Str) -> Rhythm {
-  :solved(rhythm, _) = solve(read_score(written)) else panic("that's a contradiction")
-  rhythm
+// The box may stick out by `slack` pixels on each side.
+pub fn lies_within(box: BoundingBox, frame: BoundingBox, slack: F64 = 0.0) -> Bool {
+  frame.x - slack <= box.x <= frame.x + frame.width - box.width + slack
+    and frame.y - slack <= box.y <= frame.y + frame.height - box.height + slack
 }

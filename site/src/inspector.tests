@@ -1,8 +1,8 @@
 import test_tabs { BoundingBox, BrowserTab, css, open_tab, wait }
 import ./actions { Kind }
 import ./helpers {
-  Sketch, cards, choose, full_score, lies_within, pick_kind, pinned_cards, set_minimum, tab_to,
-  window_box,
+  Sketch, cards, choose, enter_ticks, full_score, lies_within, open_score, pick_kind, pinned_cards,
+  set_minimum, tab_to, window_box,
 }
 import ./notation
 import ./score { Wait }
@@ -14,8 +14,7 @@ test "raising a minimum moves what waits for it" {
   tab.click("Wait Strike 1 → Pat 1: 4+")
   tab.click("Raise the minimum")
   expect tab.texts(css(".action small")) == ["tick 0", "tick 5", "tick 6", "tick 9", "tick 12"]
-  tab.type("The minimum in ticks", "0")
-  tab.press("enter")
+  enter_ticks(tab, "minimum", 0)
   expect cards(tab)[1] == "Pat 1 tick 2" and tab.is_disabled("Lower the minimum")
 }
 
@@ -29,10 +28,9 @@ test "what isn't a whole number of ticks is turned down" {
 }
 
 test "a maximum of 100 is refused with the range" {
-  tab = open_tab("/?score=s1.p1.s2_0-1-60.1-2-39.0-2-0-99&tempo=12")
+  tab = open_score("s1.p1.s2_0-1-60.1-2-39.0-2-0-99")
   tab.click("Wait Strike 1 → Strike 2: 0–99")
-  tab.type("The maximum in ticks", "100")
-  tab.press("enter")
+  enter_ticks(tab, "maximum", 100)
   expect tab.has_text(css("body"), "from 0 to 99")
     and tab.is_visible("Wait Strike 1 → Strike 2: 0–99")
 }
@@ -51,7 +49,7 @@ test "whatever is typed in either field is taken, or else told the range" {
     ("", none),
     ("soon", none),
   )
-  tab = open_tab("/?score=s1.p1_0-1-5-5&tempo=12")
+  tab = open_score("s1.p1_0-1-5-5")
   tab.click("Wait Strike 1 → Pat 1: =5")
   tab.type("The {name} in ticks", typed)
   if each(true, false) { tab.press("enter") } else { tab.click("Pat 1") }
@@ -82,7 +80,7 @@ test "a new maximum changes nothing until it's lowered" {
 }
 
 test "a wait that lasts longer than any maximum can't be given one, and the page says why" {
-  tab = open_tab("/?score=s1.p1.s2_0-1-60.1-2-60.0-2-0&tempo=12")
+  tab = open_score("s1.p1.s2_0-1-60.1-2-60.0-2-0")
   tab.reload()
   tab.click("Wait Strike 1 → Strike 2: 0+")
   tab.click("At most")
@@ -153,7 +151,7 @@ test "a card that's given another kind keeps its place, its pin and its waits" {
 }
 
 test "a card takes the lowest free number of its new kind, and its own kind does nothing" {
-  tab = open_tab("/?score=s1.p1.p3.w1_&tempo=12")
+  tab = open_score("s1.p1.p3.w1_")
   tab.reload()
   pick_kind(tab, "Pat 3", "Pat")
   expect tab.texts(css(".period")) == ["9"] and tab.is_disabled("Undo")
@@ -170,7 +168,7 @@ test "a card takes the lowest free number of its new kind, and its own kind does
 }
 
 test "a change of kind can make a contradiction, and mend it" {
-  tab = open_tab("/?score=s1.k1.p1_0-1-2-3&tempo=12")
+  tab = open_score("s1.k1.p1_0-1-2-3")
   pick_kind(tab, "Counter 1", "Strike")
   expect tab.texts(css(".action strong")) == ["Strike 1", "Strike 2", "Pat 1"]
   expect tab.texts(css(".conclusion"))
@@ -182,7 +180,7 @@ test "a change of kind can make a contradiction, and mend it" {
 
 test "a card of a full score is given another kind by the keys alone" {
   key = each("enter", "space")
-  tab = open_tab("/?score={full_score}&tempo=12")
+  tab = open_score(full_score)
   expect tab.texts(css(".period")) == ["56"]
   for control in ["Pat 8", "Call"] {
     tab_to(tab, control)
@@ -197,7 +195,7 @@ test "a card of a full score is given another kind by the keys alone" {
 
 test "the kinds and Remove are all in view at once, and the page doesn't scroll sideways" {
   width = each(390, 1280)
-  tab = open_tab("/?score={full_score}&tempo=12")
+  tab = open_score(full_score)
   tab.resize(width, 800)
   tab.click("Dismiss")
   tab.click("Pat 8")
@@ -241,17 +239,20 @@ test "a puzzle doesn't count while one of its cards has another kind" {
   expect tab.texts(css(".progress p")) == ["Reach 12 ticks, only by moving the cards."]
 }
 
+// A page scrolls by whole pixels, so a box may be out by a part of one.
+const part_of_a_pixel = 0.99
+
 // All of a card, or of a wait's number, can be seen.
 fn is_in_sight(tab: BrowserTab, target: Str, window: BoundingBox) -> Bool {
   box = tab.bounding_box(target)
-  lies_within(box, window)
-    and lies_within(box, tab.bounding_box(css(".board-scroll")))
+  lies_within(box, window, slack: part_of_a_pixel)
+    and lies_within(box, tab.bounding_box(css(".board-scroll")), slack: part_of_a_pixel)
     and not box.overlaps(tab.bounding_box(css(".inspector")))
 }
 
 fn shows_controls(tab: BrowserTab, window: BoundingBox) -> Bool {
   tab.bounding_boxes(css(".inspector button, .inspector input"))
-    .all(box => lies_within(box, window))
+    .all(box => lies_within(box, window, slack: part_of_a_pixel))
 }
 
 test "in a short window, the strip covers no card at first, nor one that's added" {
@@ -290,7 +291,7 @@ test "the strip stays in sight when an edit gives it another row" {
 
 test "all of a card is in sight whichever of its buttons the keys have reached" {
   set_time_limit(120s)
-  (tab, window) = (open_tab("/?score={full_score}&tempo=12"), window_box(844, 390))
+  (tab, window) = (open_score(full_score), window_box(844, 390))
   tab.resize(844, 390)
   for card in tab.texts(css(".action strong")) {
     for control in ["Move {card}", card, "Pin {card}", "Add a wait after {card}"] {
@@ -340,7 +341,7 @@ test "whatever was just added, selected, changed or reached is in sight, in any 
     score.add_wait(Wait { from: 0, to: 0, least: 0, reaches_next_cycle: at >= piled.0 })
   }
 
-  (tab, window) = (open_tab("/?score={notation.write(score)}&tempo=12"), window_box(width, height))
+  (tab, window) = (open_score(notation.write(score)), window_box(width, height))
   tab.click("Dismiss")
   tab.resize(width, height)
   for deed in deeds {

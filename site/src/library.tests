@@ -1,20 +1,13 @@
-import test_tabs { BrowserTab, css, open_tab, role }
-import ./helpers { cards }
+import test_tabs { css, open_tab }
+import ./helpers { cards, choose, enter_ticks, move }
 
 with test_tabs
-
-fn move_left(tab: BrowserTab, card: Str, places: Int) {
-  tab.press_in("Move {card}", "space")
-  for _ in 0..places { tab.press("left") }
-  tab.press("space")
-}
 
 test "a recipe brings its tempo, and undo brings back the work that it replaced" {
   tab = open_tab("/")
   tab.click("Add Counter")
   before = cards(tab)
-  tab.click("Rhythms")
-  tab.click(role(:menuitem, "Nara express"))
+  choose(tab, "Rhythms", "Nara express")
   expect tab.texts(css(".pace")) == ["270 blows a minute"]
   expect tab.texts(css(".note h2")) == ["Nara express"]
   tab.click("Undo")
@@ -23,11 +16,10 @@ test "a recipe brings its tempo, and undo brings back the work that it replaced"
 
 test "a puzzle is solved by moving cards, and leads to the next" {
   tab = open_tab("/")
-  tab.click("Puzzles")
-  tab.click(role(:menuitem, "Take turns"))
-  move_left(tab, "Counter 1", 1)
+  choose(tab, "Puzzles", "Take turns")
+  move(tab, "Counter 1", -1)
   expect tab.is_visible("Reach 12 ticks, only by moving the cards.")
-  move_left(tab, "Pat 1", 2)
+  move(tab, "Pat 1", -2)
   expect tab.is_visible("Solved! No order beats 12 ticks.")
   tab.click("Next puzzle")
   expect tab.texts(css(".note h2")) == ["Let it soak"]
@@ -35,19 +27,17 @@ test "a puzzle is solved by moving cards, and leads to the next" {
 
 test "a pin doesn't alter a puzzle" {
   tab = open_tab("/")
-  tab.click("Puzzles")
-  tab.click(role(:menuitem, "Take turns"))
+  choose(tab, "Puzzles", "Take turns")
   tab.click("Pin Pat 1")
-  move_left(tab, "Counter 1", 1)
+  move(tab, "Counter 1", -1)
   expect tab.is_visible("Reach 12 ticks, only by moving the cards.")
-  move_left(tab, "Pat 1", 2)
+  move(tab, "Pat 1", -2)
   expect tab.is_visible("Solved! No order beats 12 ticks.")
 }
 
 test "a puzzle can't be won by loosening its waits" {
   tab = open_tab("/")
-  tab.click("Puzzles")
-  tab.click(role(:menuitem, "Let it soak"))
+  choose(tab, "Puzzles", "Let it soak")
   tab.click("Try 8 for Splash 1 → Strike 2")
   expect tab.is_visible("It only counts with its own cards and waits.")
   tab.click("Start over")
@@ -56,13 +46,11 @@ test "a puzzle can't be won by loosening its waits" {
 
 test "a puzzle counts again once a wait that was removed is drawn back" {
   tab = open_tab("/")
-  tab.click("Puzzles")
-  tab.click(role(:menuitem, "Let it soak"))
+  choose(tab, "Puzzles", "Let it soak")
   tab.click("Wait Splash 1 → Strike 2: 9+")
   tab.click("Remove")
   tab.click("Add a wait after Splash 1")
   tab.click("Strike 2")
-  tab.type("The minimum in ticks", "9")
-  tab.press("enter")
+  enter_ticks(tab, "minimum", 9)
   expect tab.texts(css(".progress p")) == ["Reach 13 ticks, only by moving the cards."]
 }

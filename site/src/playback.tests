@@ -1,6 +1,7 @@
 import test_tabs { BrowserTab, css, open_tab, wait }
 import ./helpers {
-  full_score, pick_kind, report, run_search, set_minimum, slow_pat, steady_pat, wide_score,
+  enter_ticks, full_score, lies_within, open_score, pick_kind, report, run_search, set_minimum,
+  slow_pat, steady_pat, wide_score, window_box,
 }
 import ./notation
 import ./recipes { Recipe }
@@ -52,9 +53,7 @@ test "each action is heard once, exactly on its tick, whatever the frame rate" {
 
 test "the last valid rhythm plays on through a contradiction, and the mended one follows" {
   tab = start()
-  tab.click("Wait Call 1 → Strike 2: 2–3")
-  tab.type("The minimum in ticks", "7")
-  tab.press("enter")
+  set_minimum(tab, "Call 1 → Strike 2: 2–3", 7)
   wait(4s)
   expect tab.texts(css(".verdict h2")) == ["These waits can't all hold"]
   tab.click("Make it 7 for Call 1 → Strike 2")
@@ -95,7 +94,7 @@ test "a hidden tab pauses, and doesn't catch up in a burst" {
 
 // Starts a score at ten ticks a second, and plays it up to its first tick.
 fn start_score(written: Str) -> BrowserTab {
-  tab = open_tab("/?score={written}&tempo=10")
+  tab = open_score(written, tempo: 10)
   tab.click("Start pounding")
   wait(550ms)
   tab
@@ -183,7 +182,7 @@ test "the wheel says that an edit in a cycle's last 5 ticks starts after the nex
 
 test "whenever an edit or an undo comes, what the wheel says is what's then heard" {
   (edited, is_undo) = (each(-4..9), each(false, true))
-  tab = open_tab("/?score=s1.p1_0-1-4.1-0-5n&tempo=10")
+  tab = open_score("s1.p1_0-1-4.1-0-5n", tempo: 10)
   tab.click("Start pounding")
   wait(50ms)
   var said = List<(F64, Text)>()
@@ -244,8 +243,7 @@ test "a wait whose maximum was changed too is named for the ticks past the large
   tab = start_score(steady_pat)
   set_minimum(tab, "Strike 1 → Pat 1: 5+", 8)
   set_minimum(tab, "Pat 1 → Pat 1, next cycle: =12", least)
-  tab.type("The maximum in ticks", "{most}")
-  tab.press("enter")
+  enter_ticks(tab, "maximum", most)
   wait_ticks(33)
   expect times_of(:pat) == [5.0, 20.0, F64(20 + least)]
   notice = "Pat 1 → Pat 1 ran {over} ticks over its maximum as the rhythm changed."
@@ -313,8 +311,7 @@ fn one_tick_over(routes: [Str]) -> Text {
 // The warning is wholly inside a window of this size, and clear of the cards and the chain.
 fn is_well_placed(tab: BrowserTab, width: Int, height: Int) -> Bool {
   box = tab.bounding_box(css("[data-kind=warning]"))
-  0.0 <= box.x <= F64(width) - box.width
-    and 0.0 <= box.y <= F64(height) - box.height
+  lies_within(box, window_box(width, height))
     and not tab.bounding_boxes(css(".action, .verdict")).any(other => other.overlaps(box))
 }
 
@@ -422,7 +419,7 @@ test "a wait that runs over because a change was undone too late is named too" {
 }
 
 test "frames that skip ticks don't lengthen a cycle or a hold" {
-  tab = open_tab("/?score={slow_pat}&tempo=20")
+  tab = open_score(slow_pat, tempo: 20)
   tab.set_frame_rate(each(11, 13, 17))
   tab.click("Start pounding")
   wait(500ms)
@@ -434,7 +431,7 @@ test "frames that skip ticks don't lengthen a cycle or a hold" {
 }
 
 test "a jump in tempo doesn't bring the mallet down before the hand" {
-  tab = open_tab("/?score=p1.s1_&tempo=4")
+  tab = open_score("p1.s1_", tempo: 4)
   tab.click("Start pounding")
   while Speaker.play.calls.is_empty() { wait(5ms) }
   tab.type("Ticks a second", "24")
@@ -454,7 +451,7 @@ test "however the tempo changes, each wait is heard for its ticks at the tempos 
 ) {
   // Each of these lands two ticks after the one before.
   order = [Sound.pat, :strike, :pat, :counter]
-  tab = open_tab("/?score=p1.s1.p2.k1_&tempo={first}")
+  tab = open_score("p1.s1.p2.k1_", tempo: first)
   tab.set_frame_rate(if is_jerky { 11 } else { 30 })
   tab.click("Start pounding")
   while Speaker.play.calls.is_empty() { wait(30ms) }
@@ -521,7 +518,7 @@ test "pins and a search around them leave the sounds and the wheel as they were"
 
 test "the largest search ends in time, with every sound on its tick meanwhile" {
   set_time_limit(240s)
-  tab = open_tab("/?score={full_score}&tempo=24")
+  tab = open_score(full_score, tempo: 24)
   tab.set_frame_rate(20)
   tab.click("Start pounding")
   answer = run_search(tab)
@@ -565,7 +562,7 @@ test "a wait that has begun holds when its card is given another kind, in this t
 test "a change of kind alone cuts no wait short, and nor does undoing it" {
   // The second card is on tick 2 as a pat, and on 0 as a call. Its next turn is 20 ticks later.
   is_undo = each(false, true)
-  tab = open_tab("/?score={if is_undo { "s1.c1" } else { "s1.p1" }}_1-1-20n&tempo=10")
+  tab = open_score("{if is_undo { "s1.c1" } else { "s1.p1" }}_1-1-20n", tempo: 10)
   if is_undo { pick_kind(tab, "Call 1", "Pat") }
   tab.click("Start pounding")
   wait(550ms)

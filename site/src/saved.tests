@@ -1,6 +1,6 @@
 import test_tabs { BrowserTab, css, open_blank_tab, open_tab, role }
 import ./actions { Kind }
-import ./helpers { cards, choose, pinned_cards }
+import ./helpers { cards, choose, link_of, open_score, pinned_cards, set_minimum }
 
 with test_tabs
 
@@ -8,9 +8,7 @@ test "a reload keeps the tempo, a contradiction, and the last valid rhythm behin
   tab = open_tab("/")
   tab.type("Ticks a second", "20")
   tab.click("Try 4 for Splash 1 → Strike 1")
-  tab.click("Wait Call 1 → Strike 2: 2–3")
-  tab.type("The minimum in ticks", "7")
-  tab.press("enter")
+  set_minimum(tab, "Call 1 → Strike 2: 2–3", 7)
   tab.reload()
   expect tab.is_visible("Wait Call 1 → Strike 2: 7–3")
   expect tab.texts(css(".period")) == ["15"]
@@ -91,12 +89,12 @@ test "a look at a friend's link in another tab doesn't cost the player their sco
   tab = open_tab("/")
   tab.click("Add Counter")
   own = own_cards(tab)
-  open_tab("/?score=s1.p1_0-1-9&tempo=12").close()
+  open_score("s1.p1_0-1-9").close()
   expect out_of_reach(tab, [own]) == []
 }
 
 test "a contradiction that was replaced can be got back, though another rhythm is behind it" {
-  tab = open_tab("/?score=s1.p1_0-1-7-6&tempo=12")
+  tab = open_score("s1.p1_0-1-7-6")
   own = own_cards(tab)
   choose(tab, "Rhythms", "Two mallets")
   tab.reload()
@@ -124,8 +122,8 @@ test "every score that was replaced can be got back, whatever came after" (deeds
       :replace(replacement) => {
         replaced.push(own_cards(tab))
         match replacement {
-          :link => tab.visit("/?score=k{at + 1}_&tempo=12")
-          :link_in_new_tab => open_tab("/?score=k{at + 1}_0-0-1&tempo=12").close()
+          :link => tab.visit(link_of("k{at + 1}_"))
+          :link_in_new_tab => open_score("k{at + 1}_0-0-1").close()
           :rhythm => choose(tab, "Rhythms", "Two mallets")
           :puzzle => choose(tab, "Puzzles", "The quarrel")
         }
@@ -172,7 +170,7 @@ test "a save loads if it has no earlier scores, or a damaged one" {
 }
 
 test "what shows is what's saved, even if a change crosses another tab's save" {
-  tab = open_tab("/?score=k1_&tempo=12")
+  tab = open_score("k1_")
   tab.store(:local, "score", `{"draft":"s1_","last_valid":"s1_"}`, is_heard: false)
   for control in each(["Add Call"][..], ["Undo"][..], ["Rhythms", "Two mallets"][..]) {
     tab.click(control)
@@ -207,7 +205,7 @@ fn open_unaware(heard: [Write], written: Str, browser: Str) -> List<Write> {
   tab = open_blank_tab(browser: browser)
   for (key, text) in heard { tab.store(:local, key, text) }
   before = storage_of(tab)
-  tab.visit("/?score={written}&tempo=12")
+  tab.visit(link_of(written))
   after = storage_of(tab)
   tab.close()
   after.filter(write => not before.has(write))
@@ -261,7 +259,7 @@ test "however little the tabs have heard of each other, each link's score is kep
   sequel: Sequel,
 ) {
   set_time_limit(120s)
-  tab = open_tab("/?score=s1_&tempo=12")
+  tab = open_score("s1_")
   tab.click("Add Pat")
   var writes = storage_of(tab)
   settled = writes.size
@@ -306,7 +304,7 @@ test "a link's score is kept when a tab that hasn't heard of it makes an edit" {
 }
 
 test "a link's score isn't an earlier one just because it was edited or undone, in any tab" {
-  (first, second) = (open_tab("/"), open_tab("/?score=k1_&tempo=12"))
+  (first, second) = (open_tab("/"), open_score("k1_"))
   match each("edit", "edit in the other tab", "undo") {
     "edit" => second.click("Add Call")
     "undo" => second.click("Undo")

@@ -1,14 +1,13 @@
 import test_tabs { BrowserTab, css, open_tab, wait }
 import ./helpers {
-  cards, choose, full_score, pick_kind, pinned_cards, report, run_search, set_minimum,
+  cards, choose, copy_query, full_score, lies_within, open_score, pick_kind, pinned_cards, report,
+  run_search, set_minimum,
 }
 
 with test_tabs
 
 const none_is_faster = "No allowed order is faster"
 const none_beats_offer = "No allowed order is faster than that"
-
-fn open_score(written: Str) -> BrowserTab { open_tab("/?score={written}&tempo=12") }
 
 test "the first rhythm is offered its fastest order, which is one step for Undo" {
   tab = open_tab("/")
@@ -72,8 +71,7 @@ test "the search goes round the pins, which a reload and a link keep" {
   tab.click("Undo")
   tab.reload()
   expect pinned_cards(tab) == ["Strike 1", "Pat 1"]
-  tab.click("Copy link")
-  (_, some(query)) = (tab.copied() else "").cut('?') else panic("no link was copied")
+  query = copy_query(tab)
   friend = open_tab("/?{query}", browser: "friend")
   _ = run_search(friend)
   friend.click("Use it")
@@ -152,8 +150,7 @@ test "an offer of sixteen cards is all in view at once, with its button" {
   panel = tab.bounding_box(css(".search"))
   expect panel.y >= 0.0 and panel.y + panel.height <= 800.0 and panel.x + panel.width <= 1280.0
   for box in tab.bounding_boxes(css(".offered li")) + [tab.bounding_box("Use it")] {
-    expect panel.x <= box.x <= panel.x + panel.width - box.width
-    expect panel.y <= box.y <= panel.y + panel.height - box.height
+    expect lies_within(box, panel)
   }
 }
 

@@ -1,5 +1,5 @@
 import test_tabs { css, open_tab, role }
-import ./helpers { cards }
+import ./helpers { cards, copy_query, link_of, open_score }
 
 with test_tabs
 
@@ -7,8 +7,7 @@ test "a friend who opens the link gets the same score and tempo" {
   tab = open_tab("/")
   tab.click("Add Counter")
   tab.type("Ticks a second", "20")
-  tab.click("Copy link")
-  (_, some(query)) = (tab.copied() else "").cut('?') else panic("no link was copied")
+  query = copy_query(tab)
   friend = open_tab("/?{query}", browser: "friend")
   expect cards(friend) == cards(tab) and friend.texts(css(".pace")) == ["225 blows a minute"]
 }
@@ -17,7 +16,7 @@ test "a link can be undone, and a reload doesn't open it again" {
   tab = open_tab("/")
   tab.click("Add Counter")
   own = cards(tab)
-  tab.visit("/?score=s1.p1_0-1-9&tempo=15")
+  tab.visit(link_of("s1.p1_0-1-9", tempo: 15))
   expect cards(tab) == ["Strike 1 tick 0", "Pat 1 tick 9"] and tab.value("Ticks a second") == "15"
   tab.click("Undo")
   tab.reload()
@@ -41,7 +40,7 @@ test "a link that's cut where it still spells a score is refused too" {
   expect cards(tab) == own and tab.value("Ticks a second") == "20"
   tab.click("Rhythms")
   expect tab.count(role(:menuitem)) == 5
-  tab.visit("/?score=s1.p1_0-1-4-6.1-0-25n&tempo=12")
+  tab.visit(link_of("s1.p1_0-1-4-6.1-0-25n"))
   expect tab.texts(css(".period")) == ["29"] and tab.value("Ticks a second") == "12"
 }
 
@@ -49,9 +48,8 @@ test "a copied link opens whole or not at all, wherever it's cut" {
   set_time_limit(120s)
 
   // This has every part of the notation, and numbers that can be cut in two.
-  tab = open_tab("/?score=s12f.p10_0-1-14-16.1-0-25n.0-0-10-99n&tempo={each(4, 12, 24)}")
-  tab.click("Copy link")
-  (_, some(query)) = (tab.copied() else "").cut('?') else panic("no link was copied")
+  tab = open_score("s12f.p10_0-1-14-16.1-0-25n.0-0-10-99n", tempo: each(4, 12, 24))
+  query = copy_query(tab)
 
   friend = open_tab("/?score=k9_&tempo=7", browser: "friend")
   own = (friend.stored(:local, "score"), friend.stored(:local, "tempo"))
@@ -62,14 +60,13 @@ test "a copied link opens whole or not at all, wherever it's cut" {
   }
 
   friend.visit("/?{query}")
-  friend.click("Copy link")
-  expect (friend.copied() else "").cut('?').1 == query
+  expect copy_query(friend) == query
 }
 
 test "the largest score goes through a link, with its longest and its contradictory waits" {
   actions = List.filled_by(16, i => "{"skpwc"[i % 5..i % 5 + 1]}{16 - i}").join(".")
   waits = List.filled_by(16, i => "{i}-{15 - i}-99-0.15-{i}-0-99n").join(".")
-  tab = open_tab("/?score={actions}_{waits}&tempo=12")
+  tab = open_score("{actions}_{waits}")
   expect tab.count(css(".action")) == 16 and tab.count(css("button.arc-label")) == 32
   tab.click("Copy link")
   expect (tab.copied() else "").ends_with("?score={actions}_{waits}&tempo=12")

@@ -1,6 +1,6 @@
-import test_tabs { BrowserTab, open_tab, wait }
+import test_tabs { BrowserTab, wait }
 import ./actions { Kind, spacing }
-import ./helpers { rhythm_of, score_of }
+import ./helpers { open_score, rhythm_of, score_of }
 import ./notation
 import ./tempo { Tempo }
 
@@ -46,8 +46,8 @@ table kind_of(sound: Sound) -> Kind {
   :shout(_) => :call
 }
 
-fn start(written: Str, tempo: Int, after: Duration = 0s) -> BrowserTab {
-  tab = open_tab("/?score={written}&tempo={tempo}")
+fn start(written: Str, tempo: Tempo, after: Duration = 0s) -> BrowserTab {
+  tab = open_score(written, tempo: tempo)
   wait(after)
   tab.click("Start pounding")
   tab

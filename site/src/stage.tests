@@ -1,4 +1,5 @@
 import test_tabs { BrowserTab, css, open_tab, wait }
+import ./helpers { open_score }
 
 with test_tabs
 
@@ -44,7 +45,7 @@ test "every twelfth blow makes a cake, and the cakes outlast a rest" {
 }
 
 test "a counter is struck by the second pounder alone" {
-  tab = open_tab("/?score=k1.s1_0-1-4&tempo=5")
+  tab = open_score("k1.s1_0-1-4", tempo: 5)
   tab.click("Start pounding")
   wait(1100ms)
   expect touches_dough(tab, ".kind-counter .mallet")

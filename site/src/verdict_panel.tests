@@ -1,5 +1,5 @@
 import test_tabs { becomes_true, css, open_tab }
-import ./helpers { wide_score }
+import ./helpers { open_score, set_minimum, wide_score }
 
 with test_tabs
 
@@ -40,16 +40,14 @@ test "loosening the chain speeds the team up, until another chain takes over" {
 
 test "a contradiction is mended with one click" {
   tab = open_tab("/")
-  tab.click("Wait Call 1 → Strike 2: 2–3")
-  tab.type("The minimum in ticks", "7")
-  tab.press("enter")
+  set_minimum(tab, "Call 1 → Strike 2: 2–3", 7)
   expect tab.texts(css(".steps button")) == ["Make it 3", "Make it 7"]
   tab.click("Make it 7 for Call 1 → Strike 2")
   expect tab.texts(css(".verdict h2")) == ["Why 19 ticks, and no fewer?"]
 }
 
 test "a cycle that has to be both long and short is listed as two chains" {
-  tab = open_tab("/?score=s1_0-0-0-5n&tempo=12")
+  tab = open_score("s1_0-0-0-5n")
   expect tab.texts(css(".steps small"))
     == ["The mallet has to go up again (next cycle)", "Your maximum (next cycle)"]
   expect tab.texts(css(".conclusion"))
@@ -57,7 +55,7 @@ test "a cycle that has to be both long and short is listed as two chains" {
 }
 
 test "both chains of a contradiction are lit and listed, and the wait outside them isn't" {
-  tab = open_tab("/?score=s1.p1.c1_0-1-7.1-2-1.2-2-0-8n&tempo=12")
+  tab = open_score("s1.p1.c1_0-1-7.1-2-1.2-2-0-8n")
   expect tab.texts(css(".route")) == ["Strike 1 → Pat 1", "Pat 1 → Strike 1", "Call 1 → Call 1"]
   expect tab.texts(css(".amount")) == ["≥ 7", "≥ 2", "≤ 8"]
   expect tab.texts(css(".above .in-chain")) == ["7+"]
@@ -67,7 +65,7 @@ test "both chains of a contradiction are lit and listed, and the wait outside th
 }
 
 test "the keyboard can scroll a long chain to its sum, though it has no buttons" {
-  tab = open_tab("/?score={wide_score}&tempo=12")
+  tab = open_score(wide_score)
   tab.press_in("Find a faster order", "tab")
   tab.press("end")
   expect becomes_true(

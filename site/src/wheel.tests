@@ -1,4 +1,5 @@
 import test_tabs { BrowserTab, css, open_tab, wait }
+import ./helpers { open_score, set_minimum }
 
 with test_tabs
 
@@ -51,15 +52,13 @@ test "a change is drawn at once, and played from the next cycle" {
 
 test "during a contradiction the wheel keeps the last valid rhythm" {
   tab = open_tab("/")
-  tab.click("Wait Call 1 → Strike 2: 2–3")
-  tab.type("The minimum in ticks", "7")
-  tab.press("enter")
+  set_minimum(tab, "Call 1 → Strike 2: 2–3", 7)
   expect tab.texts(css(".period")) == ["16"] and tab.count(css(".chain-link")) == 0
   expect tab.texts(css(".pace")) == ["Last valid: 90 blows a minute"]
 }
 
 test "each link of the chain begins at its own action" {
-  tab = open_tab("/?score=s1.p1_0-1-3.1-0-9n&tempo=12")
+  tab = open_score("s1.p1_0-1-3.1-0-9n")
 
   // The pat lands a quarter of the way round, and a link begins a little after its action.
   expect tab.texts(css(`.chain-link:has([style*="rotate: 1.5deg"])`)) == ["3"]
@@ -67,7 +66,7 @@ test "each link of the chain begins at its own action" {
 }
 
 test "an empty score has no needle to spin" {
-  tab = open_tab("/?score=_&tempo=12")
+  tab = open_score("_")
   tab.click("Start pounding")
   wait(1s)
   expect tab.count(css(".needle")) == 0
@@ -77,7 +76,7 @@ test "an empty score has no needle to spin" {
 }
 
 test "the needle waits at the top through a hold, until a very short rhythm begins" {
-  tab = open_tab("/?score=c1.p1_0-1-20.0-1-42n&tempo=10")
+  tab = open_score("c1.p1_0-1-20.0-1-42n", tempo: 10)
   tab.click("Start pounding")
   wait(550ms)
   tab.click("Call 1")

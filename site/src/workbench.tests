@@ -1,5 +1,5 @@
 import test_tabs { BrowserTab, css, open_tab }
-import ./helpers { cards }
+import ./helpers { cards, move, open_score }
 
 with test_tabs
 
@@ -46,22 +46,12 @@ test "a card is moved by dragging it" {
   expect cards(tab)[..2] == ["Splash 1 tick 0", "Strike 1 tick 5"]
 }
 
-// Moves a card by the keys, to the right if `places` is positive.
-fn move(tab: BrowserTab, card: Str, places: Int) {
-  tab.press_in("Move {card}", "space")
-  for _ in 0..places.abs() {
-    tab.press(if places > 0 { "right" } else { "left" })
-  }
-
-  tab.press("space")
-}
-
 fn skip_notices(tab: BrowserTab) -> List<Text> {
   tab.texts(css(".toast", showing: "a turn")).map(text => text.replace(" ×", ""))
 }
 
 test "a move that stops a wait from skipping a turn says so, and can be undone" {
-  tab = open_tab("/?score=s1.p1_0-1-20n&tempo=12")
+  tab = open_score("s1.p1_0-1-20n")
   expect tab.texts(css(".period")) == ["11"]
   if each(true, false) { move(tab, "Pat 1", -1) } else { tab.drag("Pat 1", "Strike 1") }
   expect tab.texts(css(".period")) == ["22"]
@@ -85,7 +75,7 @@ test "every move names just the waits that skipped a turn and whose cards swappe
   // cycle.
   waits =
     skipping.map(((a, b)) => "{a}-{b}-1n").join(".") + ".0-1-2n.1-2-0.0-3-1.3-0-1n.2-2-1n.2-1-0"
-  tab = open_tab("/?score=s1.p1.c1.w1_{waits}&tempo=12")
+  tab = open_score("s1.p1.c1.w1_{waits}")
   move(tab, names[from], to - from)
 
   order = tab.texts(css(".action strong"))
