@@ -1,9 +1,13 @@
 import test_tabs { BoundingBox, BrowserTab, becomes_true, css, open_tab, role }
 import ./actions { Kind }
 import ./notation
+import ./recipes { Recipe }
 import ./rhythm { Rhythm, solve }
 import ./score { Score, Ticks, Wait }
 import ./tempo { Tempo }
+
+// The score of a first visit, a cycle of 16.
+pub const first_score = notation.write(Recipe.classic.score())
 
 // Sixteen cards in a slow order, a cycle of 56. No search of it is over within a few rounds.
 pub const full_score = "s1.s2.s3.s4.k1.k2.k3.k4.p1.p2.p3.p4.p5.p6.p7.p8_"

@@ -1,44 +1,16 @@
 import test_tabs { BrowserTab, css, open_tab, wait }
+import ./fake_speaker { FakeSpeaker, heard, start_team, test_tempo, times_of, wait_ticks }
 import ./helpers {
-  enter_ticks, full_score, lies_within, open_score, pick_kind, report, run_search, set_minimum,
-  slow_pat, steady_pat, wide_score, window_box,
+  enter_ticks, first_score, full_score, lies_within, open_score, pick_kind, report, run_search,
+  set_minimum, slow_pat, steady_pat, wide_score, window_box,
 }
-import ./notation
-import ./recipes { Recipe }
 import ./sounds { Sound }
-
-type FakeSpeaker {}
-
-FakeSpeaker is Speaker {
-  fn wake(self) {}
-
-  fn lead(self, _now: F64) -> F64? { 0.0 }
-
-  fn play(self, _sound: Sound, _time: F64) {}
-}
 
 with test_tabs, Speaker = FakeSpeaker {}
 
-// Starts the team at ten ticks a second.
-fn start() -> BrowserTab {
-  tab = open_tab("/")
-  tab.type("Ticks a second", "10")
-  tab.click("Start pounding")
-  tab
-}
-
-// Every sound so far, with its time in ticks from the first.
-fn heard() -> List<(Sound, F64)> {
-  calls = Speaker.play.calls
-  calls.map(call => (call.args.sound, (call.args.time - calls[0].args.time).round() / 100.0))
-}
-
-fn times_of(wanted: Sound) -> List<F64> {
-  heard().filter(((sound, _)) => sound == wanted).map(((_, time)) => time)
-}
-
 test "each action is heard once, exactly on its tick, whatever the frame rate" {
-  tab = start()
+  tab = open_score(first_score, tempo: test_tempo)
+  tab.click("Start pounding")
   tab.set_frame_rate(each(60, 11))
   wait(2250ms)
   expect heard() == [
@@ -52,7 +24,8 @@ test "each action is heard once, exactly on its tick, whatever the frame rate" {
 }
 
 test "the last valid rhythm plays on through a contradiction, and the mended one follows" {
-  tab = start()
+  tab = open_score(first_score, tempo: test_tempo)
+  tab.click("Start pounding")
   set_minimum(tab, "Call 1 → Strike 2: 2–3", 7)
   wait(4s)
   expect tab.texts(css(".verdict h2")) == ["These waits can't all hold"]
@@ -62,8 +35,8 @@ test "the last valid rhythm plays on through a contradiction, and the mended one
 }
 
 test "a muted team keeps time" {
-  tab = start()
-  wait(1s)
+  tab = start_team(first_score)
+  wait(450ms)
   tab.click("Mute")
   wait(2s)
   tab.click("Mute")
@@ -72,8 +45,8 @@ test "a muted team keeps time" {
 }
 
 test "a stopped team is silent, and starts again from the top" {
-  tab = start()
-  wait(850ms)
+  tab = start_team(first_score)
+  wait(300ms)
   tab.click("Stop")
   wait(3s)
   expect heard().size == 2
@@ -83,8 +56,8 @@ test "a stopped team is silent, and starts again from the top" {
 }
 
 test "a hidden tab pauses, and doesn't catch up in a burst" {
-  tab = start()
-  wait(600ms)
+  tab = start_team(first_score)
+  wait(50ms)
   tab.hide()
   wait(1m)
   tab.show()
@@ -92,18 +65,8 @@ test "a hidden tab pauses, and doesn't catch up in a burst" {
   expect heard().map(((sound, _)) => sound) == [:strike, :pat]
 }
 
-// Starts a score at ten ticks a second, and plays it up to its first tick.
-fn start_score(written: Str) -> BrowserTab {
-  tab = open_score(written, tempo: 10)
-  tab.click("Start pounding")
-  wait(550ms)
-  tab
-}
-
-fn wait_ticks(count: Int) { wait(100ms * count) }
-
 test "a wait into the next cycle holds when another wait is lowered" {
-  tab = start_score(slow_pat)
+  tab = start_team(slow_pat)
   set_minimum(tab, "Strike 1 → Pat 1: 20+", 2)
   wait_ticks(58)
   expect times_of(:pat) == [20.0, 40.0] and times_of(:shout(:yoisho)) == [20.0, 40.0]
@@ -111,7 +74,7 @@ test "a wait into the next cycle holds when another wait is lowered" {
 }
 
 test "a change that cuts no wait short holds nothing back" {
-  tab = start_score(slow_pat)
+  tab = start_team(slow_pat)
   set_minimum(tab, "Strike 1 → Pat 1: 20+", 19)
   wait_ticks(43)
   expect times_of(:pat) == [20.0, 41.0] and times_of(:shout(:yoisho)) == [20.0, 41.0]
@@ -119,7 +82,7 @@ test "a change that cuts no wait short holds nothing back" {
 }
 
 test "a wait that has begun holds even if it's removed" {
-  tab = start_score(slow_pat)
+  tab = start_team(slow_pat)
   set_minimum(tab, "Strike 1 → Pat 1: 20+", 2)
   tab.click("Wait Call 1 → Pat 1, next cycle: 20+")
   tab.click("Remove")
@@ -129,7 +92,7 @@ test "a wait that has begun holds even if it's removed" {
 }
 
 test "a wait lapses when the card that it ends on is gone" {
-  tab = start_score(slow_pat)
+  tab = start_team(slow_pat)
   tab.click("Pat 1")
   tab.click("Remove")
   wait_ticks(30)
@@ -138,14 +101,14 @@ test "a wait lapses when the card that it ends on is gone" {
 }
 
 test "a wait into the next cycle holds when another tab changes the score" {
-  _ = start_score(slow_pat)
+  _ = start_team(slow_pat)
   set_minimum(open_tab("/"), "Strike 1 → Pat 1: 20+", 2)
   wait_ticks(40)
   expect times_of(:strike) == [0.0, 38.0] and times_of(:pat) == [20.0, 40.0]
 }
 
 test "undoing into a contradiction changes the rhythm back, and cuts no wait short" {
-  tab = start_score("s1.p1_0-1-4-6.1-0-5n")
+  tab = start_team("s1.p1_0-1-4-6.1-0-5n")
   set_minimum(tab, "Strike 1 → Pat 1: 4–6", 7)
   set_minimum(tab, "Strike 1 → Pat 1: 7–6", 6)
   wait_ticks(10)
@@ -156,14 +119,14 @@ test "undoing into a contradiction changes the rhythm back, and cuts no wait sho
 }
 
 test "the first rhythm speeds up without a gap" {
-  tab = start_score(notation.write(Recipe.classic.score()))
+  tab = start_team(first_score)
   set_minimum(tab, "Strike 1 → Pat 1: 4+", 3)
   wait_ticks(31)
   expect times_of(:strike) == [0.0, 8.0, 16.0, 23.0, 31.0]
 }
 
 test "the wheel says that an edit in a cycle's last 5 ticks starts after the next cycle" {
-  tab = start_score(notation.write(Recipe.classic.score()))
+  tab = start_team(first_score)
   wait_ticks(13)
   set_minimum(tab, "Strike 1 → Pat 1: 4+", 3)
   for (ticks, pace) in [
@@ -182,7 +145,7 @@ test "the wheel says that an edit in a cycle's last 5 ticks starts after the nex
 
 test "whenever an edit or an undo comes, what the wheel says is what's then heard" {
   (edited, is_undo) = (each(-4..9), each(false, true))
-  tab = open_score("s1.p1_0-1-4.1-0-5n", tempo: 10)
+  tab = open_score("s1.p1_0-1-4.1-0-5n", tempo: test_tempo)
   tab.click("Start pounding")
   wait(50ms)
   var said = List<(F64, Text)>()
@@ -216,7 +179,7 @@ fn warnings(tab: BrowserTab) -> List<Text> {
 }
 
 test "an exact wait survives a change that leaves it room" {
-  tab = start_score(steady_pat)
+  tab = start_team(steady_pat)
   set_minimum(tab, "Strike 1 → Pat 1: 5+", 2)
   wait_ticks(29)
   expect times_of(:strike) == [0.0, 15.0, 27.0] and times_of(:pat) == [5.0, 17.0, 29.0]
@@ -224,7 +187,7 @@ test "an exact wait survives a change that leaves it room" {
 }
 
 test "a wait that runs over its maximum is named once, as it ends, and briefly" {
-  tab = start_score(steady_pat)
+  tab = start_team(steady_pat)
   set_minimum(tab, "Strike 1 → Pat 1: 5+", 8)
   wait_ticks(19)
   expect warnings(tab) == []
@@ -240,7 +203,7 @@ test "a wait that runs over its maximum is named once, as it ends, and briefly" 
 
 test "a wait whose maximum was changed too is named for the ticks past the larger one" {
   (least, most, over) = each((11, 11, 3), (12, 13, 2), (12, 15, 0))
-  tab = start_score(steady_pat)
+  tab = start_team(steady_pat)
   set_minimum(tab, "Strike 1 → Pat 1: 5+", 8)
   set_minimum(tab, "Pat 1 → Pat 1, next cycle: =12", least)
   enter_ticks(tab, "maximum", most)
@@ -251,7 +214,7 @@ test "a wait whose maximum was changed too is named for the ticks past the large
 }
 
 test "the notice stays while it's being read or the help hides it, and can be dismissed" {
-  tab = start_score(steady_pat)
+  tab = start_team(steady_pat)
   tab.set_frame_rate(11)
   set_minimum(tab, "Strike 1 → Pat 1: 5+", 8)
   wait_ticks(22)
@@ -270,7 +233,7 @@ test "the notice stays while it's being read or the help hides it, and can be di
 }
 
 test "no wait reaches across a stop" {
-  tab = start_score(steady_pat)
+  tab = start_team(steady_pat)
   wait_ticks(6)
   tab.click("Stop")
   set_minimum(tab, "Strike 1 → Pat 1: 5+", 8)
@@ -282,7 +245,7 @@ test "no wait reaches across a stop" {
 }
 
 test "a wait that a stop cuts off isn't said to have run over" {
-  tab = start_score(steady_pat)
+  tab = start_team(steady_pat)
   set_minimum(tab, "Strike 1 → Pat 1: 5+", 8)
   wait_ticks(15)
   tab.click("Stop")
@@ -292,7 +255,7 @@ test "a wait that a stop cuts off isn't said to have run over" {
 }
 
 test "every wait that runs over is named, however many there are" {
-  tab = start_score("{steady_pat}.1-1-0-13n.1-1-0-14n.1-1-0-15n")
+  tab = start_team("{steady_pat}.1-1-0-13n.1-1-0-14n.1-1-0-15n")
   set_minimum(tab, "Strike 1 → Pat 1: 5+", 9)
   wait_ticks(21)
   expect tab.count(css("[data-kind=warning] li")) == 4
@@ -317,7 +280,7 @@ fn is_well_placed(tab: BrowserTab, width: Int, height: Int) -> Bool {
 
 test "four changes in a row leave one notice, with the overruns of the last" {
   set_time_limit(120s)
-  tab = start_score(three_steady)
+  tab = start_team(three_steady)
   tab.set_frame_rate(20)
   tab.click("Wait Strike 1 → Pat 1: 5+")
   for _ in 0..4 {
@@ -332,7 +295,7 @@ test "four changes in a row leave one notice, with the overruns of the last" {
 test "on every tick, the notice has what has ended of the latest change that ran over" {
   set_time_limit(120s)
   raises = [each(true, false), each(true, false), each(true, false), false]
-  tab = start_score(three_steady)
+  tab = start_team(three_steady)
   tab.set_frame_rate(30)
   tab.click("Wait Strike 1 → Pat 1: 5+")
 
@@ -369,7 +332,7 @@ test "the fullest notice keeps clear of the cards and the chain, however the pag
 
   // Each card but the first has two waits for its own next turn, and the pat has three.
   loops = List.filled_by(15, i => "{i + 1}-{i + 1}-48-48n.{i + 1}-{i + 1}-0-49n").join(".")
-  tab = start_score("{wide_score}0-1-6.{loops}.1-1-0-50n")
+  tab = start_team("{wide_score}0-1-6.{loops}.1-1-0-50n")
   tab.resize(width, height)
   tab.set_frame_rate(20)
   set_minimum(tab, "Strike 1 → Pat 1: 6+", 9)
@@ -389,7 +352,7 @@ test "the fullest notice keeps clear of the cards and the chain, however the pag
 }
 
 test "an edit while the team is held back is heard in the cycle that it's waiting for" {
-  tab = start_score(slow_pat)
+  tab = start_team(slow_pat)
   set_minimum(tab, "Strike 1 → Pat 1: 20+", 2)
   edited = each(19, 32)
   wait_ticks(edited)
@@ -400,7 +363,7 @@ test "an edit while the team is held back is heard in the cycle that it's waitin
 }
 
 test "an edit that ends the need to hold back starts the team after its lead-in" {
-  tab = start_score(slow_pat)
+  tab = start_team(slow_pat)
   set_minimum(tab, "Strike 1 → Pat 1: 20+", 2)
   wait_ticks(25)
   tab.click("Undo")
@@ -409,7 +372,7 @@ test "an edit that ends the need to hold back starts the team after its lead-in"
 }
 
 test "a wait that runs over because a change was undone too late is named too" {
-  tab = start_score("s1.p1_0-1-20.1-1-22-22n")
+  tab = start_team("s1.p1_0-1-20.1-1-22-22n")
   set_minimum(tab, "Strike 1 → Pat 1: 20+", 2)
   wait_ticks(25)
   tab.click("Undo")
@@ -425,9 +388,7 @@ test "frames that skip ticks don't lengthen a cycle or a hold" {
   wait(500ms)
   set_minimum(tab, "Strike 1 → Pat 1: 20+", 2)
   wait(5s)
-
-  // At this tempo a tick is half as long as `heard` takes it to be.
-  expect times_of(:strike).map(time => time * 2.0) == [0.0, 38.0, 58.0, 78.0, 98.0]
+  expect times_of(:strike, tempo: 20) == [0.0, 38.0, 58.0, 78.0, 98.0]
 }
 
 test "a jump in tempo doesn't bring the mallet down before the hand" {
@@ -477,7 +438,7 @@ test "however the tempo changes, each wait is heard for its ticks at the tempos 
 }
 
 test "pinning and unpinning, on whichever ticks, is neither heard nor seen on the wheel" {
-  tab = start_score(steady_pat)
+  tab = start_team(steady_pat)
   for _ in 0..26 {
     tab.click("Pin Pat 1")
     expect tab.texts(css(".pace")) == ["50 blows a minute"]
@@ -489,7 +450,7 @@ test "pinning and unpinning, on whichever ticks, is neither heard nor seen on th
 }
 
 test "using an offer during play is a change of rhythm like any other" {
-  tab = start_score("k1.p1.s1_0-1-4.1-2-5")
+  tab = start_team("k1.p1.s1_0-1-4.1-2-5")
   expect run_search(tab)[..4]
     == ["From 11 ticks to 7, in 1 drag.", "Counter 1", "Strike 1", "Pat 1"]
   tab.click("Use it")
@@ -499,7 +460,7 @@ test "using an offer during play is a change of rhythm like any other" {
 }
 
 test "pins and a search around them leave the sounds and the wheel as they were" {
-  tab = start_score(notation.write(Recipe.classic.score()))
+  tab = start_team(first_score)
   always(
     () => tab.texts(css(".pace")) == ["75 blows a minute"],
     () => {
@@ -526,12 +487,9 @@ test "the largest search ends in time, with every sound on its tick meanwhile" {
     and answer[17..] == ["A better one may exist"]
 
   ticks = [0, 6, 12, 18, 20, 26, 32, 38, 40, 42, 44, 46, 48, 50, 52, 54]
-  calls = Speaker.play.calls
-  expect calls.size > 3 * 16
-  for at, call in calls {
-    expect ((call.args.time - calls[0].args.time) * 0.024).round_to(3)
-      == F64(at / 16 * 56 + ticks[at % 16])
-  }
+  sounds = heard(tempo: 24)
+  expect sounds.size > 3 * 16
+  for at, (_, tick) in sounds { expect tick == F64(at / 16 * 56 + ticks[at % 16]) }
 
   tab.type("Ticks a second", "10")
   expect report(tab) == answer
@@ -541,7 +499,7 @@ test "the largest search ends in time, with every sound on its tick meanwhile" {
 }
 
 test "a card's new kind is heard from the next cycle" {
-  tab = start_score("s1.s2.p1_")
+  tab = start_team("s1.s2.p1_")
   wait_ticks(1)
   pick_kind(tab, "Strike 2", "Counter")
   expect tab.texts(css(".pace")) == ["Starts with the next cycle"]
@@ -551,7 +509,8 @@ test "a card's new kind is heard from the next cycle" {
 }
 
 test "a wait that has begun holds when its card is given another kind, in this tab or another" {
-  tab = start_score(slow_pat)
+  set_time_limit(120s)
+  tab = start_team(slow_pat)
   editing = if each(false, true) { open_tab("/") } else { tab }
   pick_kind(editing, "Pat 1", "Splash")
   set_minimum(editing, "Strike 1 → Splash 1: 20+", 2)
@@ -562,7 +521,7 @@ test "a wait that has begun holds when its card is given another kind, in this t
 test "a change of kind alone cuts no wait short, and nor does undoing it" {
   // The second card is on tick 2 as a pat, and on 0 as a call. Its next turn is 20 ticks later.
   is_undo = each(false, true)
-  tab = open_score("{if is_undo { "s1.c1" } else { "s1.p1" }}_1-1-20n", tempo: 10)
+  tab = open_score("{if is_undo { "s1.c1" } else { "s1.p1" }}_1-1-20n", tempo: test_tempo)
   if is_undo { pick_kind(tab, "Call 1", "Pat") }
   tab.click("Start pounding")
   wait(550ms)
@@ -572,7 +531,7 @@ test "a change of kind alone cuts no wait short, and nor does undoing it" {
 }
 
 test "a wait that a change of kind makes run over is named" {
-  tab = start_score("s1.c1_1-1-12-12n")
+  tab = start_team("s1.c1_1-1-12-12n")
   pick_kind(tab, "Call 1", "Pat")
   wait_ticks(14)
   expect times_of(:shout(:yoisho)) == [0.0] and times_of(:pat) == [14.0]
@@ -580,7 +539,7 @@ test "a wait that a change of kind makes run over is named" {
 }
 
 test "a card lights up as its old turn is played, and not the one that has its old name" {
-  tab = start_score("s1.p1.c1_0-1-6.1-2-6")
+  tab = start_team("s1.p1.c1_0-1-6.1-2-6")
   pick_kind(tab, "Pat 1", "Splash")
   pick_kind(tab, "Call 1", "Pat")
   wait_ticks(6)

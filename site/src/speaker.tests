@@ -1,36 +1,22 @@
-import test_tabs { BrowserTab, wait }
+import test_tabs { wait }
 import ./actions { Kind, spacing }
+import ./fake_speaker { FakeSpeaker, Stall }
 import ./helpers { open_score, rhythm_of, score_of }
 import ./notation
 import ./tempo { Tempo }
 
-// All times are in milliseconds, and a stall's are on the page's clock.
-data Stall { from: F64, length: F64 }
+// A real audio clock moves in steps of about this many milliseconds.
+const usual_step = 10.0
 
-fn Stall.end(self) -> F64 { @from + @length }
-
-// A device whose clock moves in steps, as a real one does, and stands still in each stall.
-data Device { stalls: List<Stall> = [], step: F64 = 10.0, speed: F64 = 1.0 }
-
-Device is Speaker {
-  fn wake(self) {}
-
-  fn lead(self, now: F64) -> F64? {
-    var played = now
-    for stall in @stalls { played -= (now - stall.from).clamp(0.0, stall.length) }
-    (played * @speed / @step).ceil() * @step - now
-  }
-
-  fn play(self, _sound: Sound, _time: F64) {}
-}
+const unstalled = FakeSpeaker { step: usual_step }
 
 // A sound's start on the audio's clock, and when that's heard, on the page's.
 data Heard { kind: Kind, start: F64, time: F64 }
 
-fn Device.heard(self) -> List<Heard> {
+fn heard_from(speaker: FakeSpeaker) -> List<Heard> {
   Speaker.play.calls.map(call => {
-    var time = call.args.time / @speed
-    for stall in @stalls {
+    var time = call.args.time / speaker.speed
+    for stall in speaker.stalls {
       if time > stall.from { time += stall.length }
     }
 
@@ -46,18 +32,12 @@ table kind_of(sound: Sound) -> Kind {
   :shout(_) => :call
 }
 
-fn start(written: Str, tempo: Tempo, after: Duration = 0s) -> BrowserTab {
-  tab = open_score(written, tempo: tempo)
-  wait(after)
-  tab.click("Start pounding")
-  tab
-}
-
 fn gaps(sounds: [Heard]) -> List<F64> {
   List.filled_by(sounds.size - 1, at => sounds[at + 1].start - sounds[at].start)
 }
 
-const three_stalls = Device {
+const three_stalls = FakeSpeaker {
+  step: usual_step,
   stalls: [
     Stall { from: 2000.0, length: 100.0 },
     Stall { from: 5000.0, length: 500.0 },
@@ -67,9 +47,11 @@ const three_stalls = Device {
 
 test "after a stall no two sounds are too close, and a second later they're even again"
     with test_tabs, Speaker = three_stalls {
-  tab = start("s1.p1.k1.p2_", 12, after: each(0ms, 55ms, 110ms))
+  tab = open_score("s1.p1.k1.p2_")
+  wait(each(0ms, 55ms, 110ms))
+  tab.click("Start pounding")
   wait(13s)
-  heard = three_stalls.heard()
+  heard = heard_from(three_stalls)
   expect gaps(heard).all(gap => gap >= 146.0) and tab.is_visible("Stop")
   for stall in three_stalls.stalls {
     back = heard.filter(sound => 1000.0 <= sound.time - stall.end() < 2400.0)
@@ -81,15 +63,16 @@ const six = "s1.c1.w1.k1.c2.p1_"
 const six_kinds = [Kind.strike, :call, :splash, :counter, :call, :pat]
 
 test "with no stall all six are heard in every cycle, the calls with the blows"
-    with test_tabs, Speaker = Device {} {
-  tab = start(six, 24)
+    with test_tabs, Speaker = unstalled {
+  tab = open_score(six, tempo: 24)
+  tab.click("Start pounding")
   for tempo in [4, 24] {
     wait(2100ms)
     tab.type("Ticks a second", "{tempo}")
   }
 
   wait(2s)
-  heard = Device {}.heard()
+  heard = heard_from(unstalled)
   expect heard.size > 60
   for at, sound in heard {
     expect sound.kind == six_kinds[at % 6]
@@ -97,13 +80,18 @@ test "with no stall all six are heard in every cycle, the calls with the blows"
   }
 }
 
-const long_stall = Device { stalls: [Stall { from: 1500.0, length: 2000.0 }] }
+const long_stall = FakeSpeaker {
+  step: usual_step,
+  stalls: [Stall { from: 1500.0, length: 2000.0 }],
+}
 
 test "after a long stall, the mortar and the caller still take one thing at a time"
     with test_tabs, Speaker = long_stall {
-  _ = start(six, 24, after: 42ms * each(0..9))
+  tab = open_score(six, tempo: 24)
+  wait(42ms * each(0..9))
+  tab.click("Start pounding")
   wait(5s)
-  heard = long_stall.heard().sorted_by(sound => sound.start)
+  heard = heard_from(long_stall).sorted_by(sound => sound.start)
   in_mortar = heard.filter(sound => sound.kind != :call)
   for at, gap in gaps(in_mortar) {
     expect gap >= if in_mortar[at].kind == :splash { 105.0 } else { 63.0 }
@@ -112,19 +100,23 @@ test "after a long stall, the mortar and the caller still take one thing at a ti
   expect gaps(heard.filter(sound => sound.kind == :call)).all(gap => gap >= 146.0)
 }
 
-const early_stall = Device { stalls: [Stall { from: 1300.0, length: 300.0 }] }
+const early_stall = FakeSpeaker {
+  step: usual_step,
+  stalls: [Stall { from: 1300.0, length: 300.0 }],
+}
 
 test "a blow that was heard before a stall doesn't keep out the next, even at the slowest tempo"
     with test_tabs, Speaker = early_stall {
-  _ = start("s1_", 4)
+  open_score("s1_", tempo: 4).click("Start pounding")
   wait(6s)
-  heard = early_stall.heard()
+  heard = heard_from(early_stall)
   expect heard.map(sound => ((sound.time - heard[0].time) / 100.0).round())
     == [0.0, 15.0, 30.0, 45.0]
 }
 
-test "a quick stop and start doesn't cost the first blow" with test_tabs, Speaker = Device {} {
-  tab = start("s1_", 4)
+test "a quick stop and start doesn't cost the first blow" with test_tabs, Speaker = unstalled {
+  tab = open_score("s1_", tempo: 4)
+  tab.click("Start pounding")
   while Speaker.play.calls.is_empty() { wait(10ms) }
   for _ in 0..2 { tab.press("p") }
   wait(1500ms)
@@ -137,14 +129,14 @@ type Length = Int where 0 <= it <= 2500
 type Step = Int where 3 <= it <= 90
 
 // Each stall comes some time after the one before, and the first after the first sound.
-fn stalling(drawn: [(Pause, Length)]) -> Device {
+fn stalling(drawn: [(Pause, Length)]) -> FakeSpeaker {
   var stalls = List<Stall>()
   for (pause, length) in drawn {
     from = (stalls.last()?.end() else 1500.0) + F64(pause)
     stalls.push(Stall { from, length: F64(length) })
   }
 
-  Device { stalls }
+  FakeSpeaker { step: usual_step, stalls }
 }
 
 // With no waits, every card lands as soon as the team's limits let it.
@@ -156,11 +148,11 @@ test "whatever the stalls, what's heard keeps the limits, and is soon on its tic
   tempo: Tempo,
   stalls: [(Pause, Length); 2],
 ) with test_tabs, Speaker = stalling(stalls) {
-  (device, tick) = (stalling(stalls), 1000.0 / F64(tempo))
-  back = device.stalls[1].end() + 1000.0
-  _ = start(tightest(kinds, count), tempo)
+  (speaker, tick) = (stalling(stalls), 1000.0 / F64(tempo))
+  back = speaker.stalls[1].end() + 1000.0
+  open_score(tightest(kinds, count), tempo: tempo).click("Start pounding")
   wait(1ms * (1500 + stalls.sum(((pause, length)) => pause + length) + 3500))
-  heard = device.heard()
+  heard = heard_from(speaker)
   for at, later in heard {
     for earlier in heard[..at] {
       limit = F64(spacing(earlier.kind, later.kind)) * tick
@@ -195,8 +187,8 @@ fn Heard.is_near(self, kind: Kind, time: F64, within: F64) -> Bool {
 // In thousandths. No real clock is out by more.
 type Drift = Int where -1 <= it <= 1
 
-fn smooth(step: Step, drift: Drift) -> Device {
-  Device { step: F64(step), speed: 1.0 + F64(drift) / 1000.0 }
+fn smooth(step: Step, drift: Drift) -> FakeSpeaker {
+  FakeSpeaker { step: F64(step), speed: 1.0 + F64(drift) / 1000.0 }
 }
 
 test "while the audio runs, no sound is left out, whatever its clock, the frames and the tempo" (
@@ -206,7 +198,8 @@ test "while the audio runs, no sound is left out, whatever its clock, the frames
   drift: Drift,
   changes: [(Pause, Tempo, Bool); 3],
 ) with test_tabs, Speaker = smooth(step, drift) {
-  tab = start(tightest(kinds, count), 24)
+  tab = open_score(tightest(kinds, count), tempo: 24)
+  tab.click("Start pounding")
   for (pause, tempo, is_jerky) in changes {
     wait(1ms * pause)
     tab.type("Ticks a second", "{tempo}")
@@ -214,7 +207,7 @@ test "while the audio runs, no sound is left out, whatever its clock, the frames
   }
 
   wait(3s)
-  heard = smooth(step, drift).heard()
+  heard = heard_from(smooth(step, drift))
   expect heard.size >= 2
   for at, sound in heard { expect sound.kind == kinds[at % count] }
   expect gaps(heard).all(gap => gap < 1600.0)
