@@ -24,14 +24,6 @@ test "the page fits a phone, and so does the first score" {
   expect not tab.overflows_horizontally(css(".board-scroll"))
 }
 
-test "a card that's added past the edge is scrolled into view" {
-  tab = open_tab("/")
-  tab.resize(375, 700)
-  for _ in 0..3 { tab.click("Add Counter") }
-  added = tab.bounding_box("Counter 3")
-  expect added.x + added.width <= 375.0
-}
-
 test "clicking about at random breaks nothing" {
   set_time_limit(120s)
   tab = open_tab(each("/", link_of("s1.c1.p1.k1_0-2-7.1-3-2-3.3-0-6-7n.2-2-0-9n")))

@@ -107,6 +107,11 @@ pub fn run_search(tab: BrowserTab, button: Str = "Find a faster order") -> List<
   report(tab)
 }
 
+// The warnings that are showing, without their buttons.
+pub fn warnings(tab: BrowserTab) -> List<Text> {
+  tab.texts(css("[data-kind=warning]")).map(text => text.replace(" ×", ""))
+}
+
 pub fn choose(tab: BrowserTab, menu: Str, choice: Str) {
   tab.click(menu)
   tab.click(role(:menuitem, choice))

@@ -1,5 +1,7 @@
 import test_tabs { BrowserTab, css, open_tab, wait }
-import ./helpers { open_score, set_minimum }
+import ./fake_speaker { FakeSpeaker, start_team, test_tempo, times_of, wait_ticks }
+import ./helpers { first_score, open_score, set_minimum }
+import ./speaker { Speaker }
 
 with test_tabs
 
@@ -91,4 +93,54 @@ test "the needle waits at the top through a hold, until a very short rhythm begi
   }
 
   expect needle_angle(tab) < 180.0
+}
+
+test "the wheel says that an edit in a cycle's last 5 ticks starts after the next cycle"
+    with Speaker = FakeSpeaker {} {
+  tab = start_team(first_score)
+  wait_ticks(13)
+  set_minimum(tab, "Strike 1 → Pat 1: 4+", 3)
+  for (ticks, pace) in [
+    (3, "Starts after the next cycle"),
+    (16, "Starts with the next cycle"),
+    (15, "80 blows a minute"),
+  ] {
+    for _ in 0..ticks {
+      expect tab.texts(css(".pace")) == [pace]
+      wait_ticks(1)
+    }
+  }
+
+  expect times_of(:strike) == [0.0, 8.0, 16.0, 24.0, 32.0, 39.0, 47.0]
+}
+
+test "whenever an edit or an undo comes, what the wheel says is what's then heard"
+    with Speaker = FakeSpeaker {} {
+  (edited, is_undo) = (each(-4..9), each(false, true))
+  tab = open_score("s1.p1_0-1-4.1-0-5n", tempo: test_tempo)
+  tab.click("Start pounding")
+  wait(50ms)
+  var said = List<(F64, Text)>()
+  for now in -5..20 {
+    if now == if is_undo { -5 } else { edited } { set_minimum(tab, "Strike 1 → Pat 1: 4+", 3) }
+    if now == edited and is_undo { tab.click("Undo") }
+    if now >= edited { said.push((F64(now), tab.texts(css(".pace")).join(""))) }
+    wait_ticks(1)
+  }
+
+  wait_ticks(12)
+
+  // Each cycle's first tick, and whether its pat came when the score now has it.
+  (strikes, pats) = (times_of(:strike), times_of(:pat))
+  wanted = if is_undo { 4.0 } else { 3.0 }
+  cycles = List.filled_by(pats.size, at => (strikes[at], pats[at] - strikes[at] == wanted))
+  for (now, pace) in said {
+    if cycles.first_where(((origin, _)) => origin > now) is some((_, false)) {
+      expect pace == "Starts after the next cycle"
+    } else if cycles.last_where(((origin, _)) => origin <= now) is some((_, false)) {
+      expect pace == "Starts with the next cycle"
+    } else {
+      expect pace.ends_with("blows a minute")
+    }
+  }
 }

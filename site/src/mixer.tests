@@ -1,9 +1,11 @@
+// What the mixer and its gate let through, whether the audio stalls or runs smoothly. Times are in
+// milliseconds.
 import test_tabs { wait }
 import ./actions { Kind, spacing }
 import ./fake_speaker { FakeSpeaker, Stall }
 import ./helpers { open_score, rhythm_of, score_of }
 import ./notation
-import ./tempo { Tempo }
+import ./sounds { Sound }
 
 // A real audio clock moves in steps of about this many milliseconds.
 const usual_step = 10.0
