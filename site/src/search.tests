@@ -40,7 +40,8 @@ test "each puzzle's goal is found" {
   expect finished(puzzle.score()).shortest() == puzzle.goal
 }
 
-// The slow model is written from the ticket's words. It tries every order, one by one.
+// The slow model tries every order, one by one. It's written from README.md's rule for an allowed
+// order, and mustn't share the search's code for that.
 fn every_order(count: Int) -> List<List<Size>> {
   if count == 0 { return [[]] }
   var all = List<List<Size>>()
@@ -114,7 +115,7 @@ test "a finished search offers what trying every order does" (
   expect finished(score).best == model_offer(score)
 }
 
-test "and so it does for five loose cards among eleven pinned ones" (
+test "a search of five loose cards among eleven pinned ones finds the best of every order" (
   kinds: [Kind; 16],
   sketch: Sketch,
   loose: [u8; 5],

@@ -112,7 +112,7 @@ test "a search of eight cards finishes" {
     == "From 19 ticks to 17, in 2 drags., Strike 1, Pat 1, Counter 1, Splash 1, Strike 2, Counter 2, Pat 3, Pat 2, {none_beats_offer}"
 }
 
-test "and so does one that can rule out next to nothing, among eight pinned cards" {
+test "a search that can rule out next to nothing finishes, among eight pinned cards" {
   set_time_limit(240s)
   tab = open_score("p1.p2.p3.p4.p5.p6.p7.p8.p9f.p10f.p11f.p12f.p13f.p14f.p15f.p16f_")
   expect run_search(tab) == [none_is_faster]

@@ -77,19 +77,19 @@ test "an empty score has no needle to spin" {
   expect tab.count(css(".needle")) == 1
 }
 
-test "the needle waits at the top through a hold, until a very short rhythm begins" {
-  tab = open_score("c1.p1_0-1-20.0-1-42n", tempo: 10)
-  tab.click("Start pounding")
-  wait(550ms)
+test "the needle waits at the top through a hold, until a very short rhythm begins"
+    with Speaker = FakeSpeaker {} {
+  tab = start_team("c1.p1_0-1-20.0-1-42n")
+  expect tab.texts(css(".period")) == ["21"]
   tab.click("Call 1")
   tab.click("Remove")
 
-  // The old cycle ends on tick 22, and the pats are held back until 42.
-  wait(2200ms)
-  for _ in 22..42 {
+  // The old cycle ends on tick 21, and the pats are held back until 42.
+  wait_ticks(21)
+  for _ in 21..42 {
     expect tab.count(css(".needle")) == 1 and needle_angle(tab) == 360.0
     expect tab.texts(css(".pace")) == ["Starts with the next cycle"]
-    wait(100ms)
+    wait_ticks(1)
   }
 
   expect needle_angle(tab) < 180.0
