@@ -10,6 +10,7 @@ LARGEST = CARDS.replace(".", "f.") + "f_" + ".".join(["15-15-10-99n"] * 32)
 
 NOTICES = """[...document.querySelectorAll('[aria-label^=Dismiss]')].map(it => it.parentNode)
     .filter(it => it.textContent.includes("wouldn't copy"))"""
+LINKS = NOTICES + ".map(it => it.querySelector('[aria-label=Link]').textContent)"
 
 
 def refuse_copy(tab):
@@ -30,6 +31,12 @@ def select_link(tab):
     for count in [1, 2, 3]:
         tab.press_pointer(x, y, count)
     return tab.run("getSelection().toString()")
+
+
+def press_tab(tab):
+    for step in ["keyDown", "keyUp"]:
+        tab.call("Input.dispatchKeyEvent", type=step, key="Tab", code="Tab", windowsVirtualKeyCode=9)
+    tab.settle()
 
 
 def check(tab, width, height, link):
@@ -61,3 +68,17 @@ with Browser() as browser:
     refuse_copy(tab)
     time.sleep(6)
     check(tab, width, height, browser.url + query)
+
+    # The one notice keeps its link through an edit, until Copy link is pressed again.
+    first, second = (f"{browser.url}?score={score}&tempo=12" for score in ["s1.p1_", "s1.p1.c1_"])
+    tab.visit(first.removeprefix(browser.url))
+    refuse_copy(tab)
+    tab.click("Add Call")
+    tab.settle()
+    assert tab.run(LINKS) == [first]
+    tab.click("Copy link")
+    tab.wait_until(f"{LINKS}.join() == '{second}'")
+    tab.run("document.querySelector('[aria-label=\"Copy link\"]').focus()")
+    for _ in range(2):
+        press_tab(tab)
+    assert tab.run("getSelection().toString()") == second

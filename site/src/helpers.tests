@@ -117,6 +117,14 @@ pub fn choose(tab: BrowserTab, menu: Str, choice: Str) {
   tab.click(role(:menuitem, choice))
 }
 
+// The earlier scores that are listed under Rhythms, after its five recipes.
+pub fn earlier_scores(tab: BrowserTab) -> List<Text> {
+  tab.click("Rhythms")
+  choices = tab.texts(role(:menuitem))[5..].list()
+  tab.press("escape")
+  choices
+}
+
 pub fn pick_kind(tab: BrowserTab, card: Str, kind: Str) {
   tab.click(card)
   tab.click(kind)

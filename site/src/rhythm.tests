@@ -119,7 +119,10 @@ test "the solver agrees with trying every timing of up to three cards" (sketch: 
   expect agrees_with_every_timing(sketch.score(max_actions: 3), 60)
 }
 
-test "the solver agrees with trying every timing of four to seven cards" (kinds: [Kind; 7], sketch: Sketch) {
+test "the solver agrees with trying every timing of four to seven cards" (
+  kinds: [Kind; 7],
+  sketch: Sketch,
+) {
   set_time_limit(120s)
   score = sketch.with_kinds(kinds).score(max_actions: each(4..=7))
   expect agrees_with_every_timing(score, 30)

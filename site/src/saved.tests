@@ -1,6 +1,6 @@
 import test_tabs { BrowserTab, css, open_blank_tab, open_tab, role }
 import ./actions { Kind }
-import ./helpers { cards, choose, link_of, open_score, pinned_cards, set_minimum }
+import ./helpers { cards, choose, earlier_scores, link_of, open_score, pinned_cards, set_minimum }
 
 with test_tabs
 
@@ -31,6 +31,27 @@ test "a damaged save gives way to the first score" {
   tab.store(:local, "score", each("nonsense", `{"draft":"s1_0-9-1","last_valid":"_"}`))
   tab.visit("/")
   expect tab.texts(css(".period")) == ["16"]
+}
+
+// The page wrote these in January 2027, after a pat was added to the first score, a link was
+// opened, and its cards were pinned and given another kind.
+const stored_in_2027 = [
+  ("link/0/s1.k1.p1_0-1-2-3", ""),
+  ("tempo", "20"),
+  (
+    "score",
+    `{"draft":"s1.s2.p1f_0-1-2-3","last_valid":"s1.k1.p1_0-1-2-3","earlier":[{"draft":"s1.p1.c1.s2.w1.p2_0-1-4.1-3-4.2-3-2-3.3-4-3.4-0-5n","recipe":"classic"}],"roll":{"ids":[[{"kind":"strike","number":2},{"first_name":{"kind":"counter","number":1},"since":0}],[{"kind":"counter","number":1},{"first_name":{"kind":"counter","number":1},"since":1}]],"changes":1},"last_valid_roll":{"ids":[],"changes":0},"links":["0/s1.k1.p1_0-1-2-3"]}`,
+  ),
+]
+
+test "what an older page stored opens as it was left" {
+  tab = open_blank_tab()
+  for (key, text) in stored_in_2027 { tab.store(:local, key, text) }
+  tab.visit("/")
+  expect cards(tab) == ["Strike 1 was tick 0", "Strike 2 was tick 2", "Pat 1 was tick 4"]
+  expect pinned_cards(tab) == ["Pat 1"] and tab.value("Ticks a second") == "20"
+  expect tab.is_visible("Until they're mended, the team keeps its last rhythm, of 6 ticks.")
+  expect earlier_scores(tab) == ["Earlier score 1: 6 cards, 5 waits"]
 }
 
 test "a save counts as damaged just when its roll takes two names for the same card" {
@@ -155,8 +176,7 @@ test "earlier scores are listed once each and newest first, and a puzzle comes b
   choose(tab, "Rhythms", "Earlier score 1: 6 cards, 5 waits")
   choose(tab, "Rhythms", "Earlier score 2: 7 cards, 0 waits")
   expect tab.texts(css(".note h2")) == ["Take turns"]
-  tab.click("Rhythms")
-  expect tab.texts(role(:menuitem))[5..]
+  expect earlier_scores(tab)
     == ["Earlier score 2: 7 cards, 0 waits", "Earlier score 1: 6 cards, 5 waits"]
 }
 
@@ -214,10 +234,7 @@ fn open_unaware(heard: [Write], written: Str, browser: Str) -> List<Write> {
 // The names of the cards on the board, and then those of each earlier score, which this opens.
 fn every_score(tab: BrowserTab) -> List<Text> {
   var scores = List.filled(1, tab.texts(css(".action strong")).join(", "))
-  tab.click("Rhythms")
-  choices = tab.texts(role(:menuitem))[5..]
-  tab.press("escape")
-  for choice in choices {
+  for choice in earlier_scores(tab) {
     choose(tab, "Rhythms", choice)
     scores.push(tab.texts(css(".action strong")).join(", "))
   }

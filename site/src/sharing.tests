@@ -1,5 +1,5 @@
 import test_tabs { css, open_tab, role }
-import ./helpers { cards, copy_query, link_of, open_score }
+import ./helpers { cards, copy_query, earlier_scores, link_of, open_score }
 
 with test_tabs
 
@@ -10,6 +10,29 @@ test "a friend who opens the link gets the same score and tempo" {
   query = copy_query(tab)
   friend = open_tab("/?{query}", browser: "friend")
   expect cards(friend) == cards(tab) and friend.texts(css(".pace")) == ["225 blows a minute"]
+}
+
+// This is README.md's example.
+const example = "s1.p1_0-1-4.1-0-5n"
+
+test "a link opens its score, and the same score again changes only the tempo" {
+  tab = open_score(example)
+  expect cards(tab) == ["Strike 1 tick 0", "Pat 1 tick 4"]
+  expect tab.texts(css(".conclusion")) == ["4 + 5 = 9 ticks, so a cycle takes at least 9."]
+  expect tab.texts(css(".pace")) == ["80 blows a minute"]
+  expect tab.is_visible("Opened a shared score. Your own are kept under Rhythms.")
+  tab.visit(link_of(example, tempo: 20))
+  expect tab.texts(css(".pace")) == ["133 blows a minute"] and tab.count(css(".toast")) == 0
+  expect tab.is_disabled("Undo") and earlier_scores(tab) == []
+}
+
+test "undoing a link leaves its tempo, and the earlier score that it made" {
+  tab = open_score(example)
+  tab.visit(link_of(example, tempo: 20))
+  tab.visit(link_of("k1_", tempo: 7))
+  tab.click("Undo")
+  expect cards(tab) == ["Strike 1 tick 0", "Pat 1 tick 4"] and tab.value("Ticks a second") == "7"
+  expect earlier_scores(tab) == ["Earlier score 1: 2 cards, 2 waits"]
 }
 
 test "a link can be undone, and a reload doesn't open it again" {

@@ -21,6 +21,12 @@ test "the wheel draws each action at its tick, and as long as its stay" {
   expect tab.texts(css(".chain-link text")).sorted() == ["3", "4", "4", "5"]
 }
 
+test "the wheel marks each tick of a cycle of up to 72, and none of a longer one" {
+  (ticks, marks) = each((72, 72), (73, 0))
+  tab = open_score("s1_0-0-{ticks}n")
+  expect tab.texts(css(".period")) == ["{ticks}"] and tab.count(css(".mark")) == marks
+}
+
 test "the pace counts both mallets, and follows the tempo" {
   tab = open_tab("/")
   expect tab.texts(css(".pace")) == ["90 blows a minute"]

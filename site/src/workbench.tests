@@ -60,6 +60,15 @@ test "a move that stops a wait from skipping a turn says so, and can be undone" 
   expect tab.texts(css(".period")) == ["11"]
 }
 
+test "one notice names all the waits that a move stops from skipping a turn" {
+  tab = open_score("s1.p1.c1_0-1-20n.0-2-20n")
+  expect tab.texts(css(".period")) == ["11"]
+  move(tab, "Strike 1", 2)
+  expect tab.texts(css(".period")) == ["22"]
+  expect skip_notices(tab)
+    == ["Strike 1 → Pat 1, Strike 1 → Call 1 no longer skip a turn. Undo takes the move back."]
+}
+
 test "a move that only changes where the loop is cut names no wait" {
   tab = open_tab("/")
   move(tab, "Splash 1", -4)
