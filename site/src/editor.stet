@@ -1,13 +1,10 @@
-// The score that's on the page, and everything that changes it.
-import storage
+// The score that's on the page, and everything that changes it. keeping.stet stores it.
 import extra/undo { History }
 import widgets/toasts
 import ./actions { Action, Kind, max_actions }
 import ./desk { Desk }
-import ./link_log
-import ./notation
+import ./keeping
 import ./recipes { Recipe }
-import ./saved { Saved }
 import ./score { Score, Ticks, Wait, longest_wait, max_waits }
 
 // `link_from` is a wait that has its first action, while the player picks its second.
@@ -16,15 +13,10 @@ pub type Selection = nothing | action(Action) | wait(position: Size) | link_from
 // What Undo goes back to: a score with its last valid rhythm, and the recipe that it began as.
 data Version { desk: Desk, recipe: Recipe? }
 
-live store = storage.slot(
-  "score",
-  Saved.first_visit(),
-  from_text: saved.read,
-  on.outside_change: follow_other_tab(),
-)
+live keeper = keeping.keeper(on.other_tab_saved: follow_other_tab())
 
-pub var desk = @store.value.desk()
-pub var recipe = @store.value.source()
+pub var desk = @keeper.saved_desk()
+pub var recipe = @keeper.saved_recipe()
 pub var selection = Selection.nothing
 
 var history = History<Version>.new()
@@ -32,67 +24,50 @@ var history = History<Version>.new()
 pub live can_undo = @history.can_undo()
 pub live can_redo = @history.can_redo()
 pub live score = @desk.draft
-pub live earlier_scores = @store.value.earlier_with(link_log.links)
+pub live earlier_scores = @keeper.earlier_scores
 live version = Version { desk: @desk, recipe: @recipe }
 pub live counts_as_puzzle = @recipe?.progress(@desk) is some(:unsolved | :solved)
 pub live has_room_for_action = @score.actions.size < max_actions
 
-fn revise(revised: Score) { record(revised, @recipe) }
+// Most edits end here. The revised score is solved, and is one step for Undo.
+fn revise(revised: Score) { add_undo_step(solved_version(revised, @recipe)) }
 
-// Replaces the whole score, as one step that can be undone. Undo doesn't outlast its tab, so the
-// old score is also set aside in the save.
-pub fn open(opened: Score, source: Recipe?) {
-  links = copy link_log.links
-  @store.change(it => {
-    it.take_in(links)
-    it.set_aside()
-  })
-
-  record(opened, source)
-  @selection = :nothing
-}
-
-// The log is read only once the link's score is the draft, or it would count as written over.
-pub fn open_link(opened: Score) {
-  link_log.note(notation.write(opened))
-  open(opened, none)
-  link_log.read_again()
-}
-
-fn record(draft: Score, source: Recipe?) {
+fn solved_version(draft: Score, source: Recipe?) -> Version {
   var next = Version { desk: @desk, recipe: source }
   next.desk.revise(draft)
-  step_to(next)
+  next
 }
 
-fn step_to(next: Version) {
+fn add_undo_step(next: Version) {
   if next == @version { return }
   @history.record(@version)
-  show(next)
+  save_and_show(next)
 }
 
-fn show(next: Version) {
-  (links, known) = (copy link_log.links, copy @store.value.draft)
-
-  // This comes first, since it may find another tab's save and follow that. The edit wasn't made to
-  // that save's score, so that's kept.
-  @store.change(it => {
-    it.take_in(links)
-    if it.draft != known { it.set_aside() }
-    it.update(next.desk, next.recipe)
-  })
-
+// Saving comes first, since it may find another tab's save and follow that.
+fn save_and_show(next: Version) {
+  @keeper.save(next.desk, next.recipe)
   @desk = next.desk
   @recipe = next.recipe
 }
 
 // The history is cleared, so that Undo can't erase what the other tab did.
 fn follow_other_tab() {
-  @desk = @store.value.desk()
-  @recipe = @store.value.source()
+  @desk = @keeper.saved_desk()
+  @recipe = @keeper.saved_recipe()
   @selection = :nothing
   @history.clear()
 }
+
+// Replaces the whole score, as one step that can be undone. Undo doesn't outlast its tab, so the
+// old score is also set aside.
+pub fn open(opened: Score, source: Recipe?) {
+  @keeper.set_aside()
+  add_undo_step(solved_version(opened, source))
+  @selection = :nothing
+}
+
+pub fn open_link(opened: Score) { @keeper.open_link(opened, () => open(opened, none)) }
 
 pub fn undo() {
   var restored = copy @version
@@ -105,7 +80,7 @@ pub fn redo() {
 }
 
 fn restore(restored: Version) {
-  show(restored)
+  save_and_show(restored)
   @selection = :nothing
 }
 
@@ -139,14 +114,15 @@ pub fn move_action(from: Size, to: Size) {
   toasts.show("{routes.join(", ")} no longer {skips} a turn. Undo takes the move back.")
 }
 
-// Takes up an order that the search has offered, as one edit.
+// Takes up an order that the search has offered. It's an edit like any other, and has a function of
+// its own so that a claim in app.stet can say that every such order is an allowed one.
 pub fn reorder(reordered: Score) { revise(reordered) }
 
 pub fn change_kind(action: Action, kind: Kind) {
   at = @score.actions.find(action) else return
   var next = copy @version
   next.desk.change_kind(at, kind)
-  step_to(next)
+  add_undo_step(next)
   @selection = :action(next.desk.draft.actions[at])
 }
 

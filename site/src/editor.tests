@@ -1,4 +1,5 @@
 import test_tabs { BrowserTab, css, open_tab }
+import ./saved
 import ./helpers { cards, choose, enter_ticks, open_score, pick_kind, set_minimum }
 
 with test_tabs

@@ -1,5 +1,6 @@
-// What's kept in the browser between visits. The scores are in their notation, and are solved again
-// when they're read, so a stored rhythm is never trusted.
+// What's in the save, and the rules for changing it. keeping.stet says when and how it's stored.
+// The scores are in their notation, and are solved again when they're read, so a stored rhythm is
+// never trusted.
 import json { Json }
 import ./desk { Desk }
 import ./notation
@@ -23,8 +24,8 @@ pub Saved is Json
 pub data Earlier { draft: Text, recipe: Text? = none }
 pub Earlier is Json
 
-// One opening of a link, in any tab.
-pub data Link { id: Text, draft: Text }
+// The note of one opening of a link, in any tab.
+pub data LinkNote { id: Text, draft: Text }
 
 pub fn Saved.of(desk: Desk, recipe: Recipe?) -> Saved {
   claim result.spells(desk)
@@ -64,7 +65,7 @@ pub fn Saved.set_aside(edit self) {
 
 // A link that this save hasn't taken in is either its draft, or else was written over by another
 // tab, and then it becomes an earlier score.
-pub fn Saved.take_in(edit self, links: [Link]) {
+pub fn Saved.take_in(edit self, links: [LinkNote]) {
   claim every link in links {
     (old @links).has(link.id)
       or link.draft == @draft
@@ -86,12 +87,6 @@ pub fn Saved.take_in(edit self, links: [Link]) {
 fn Saved.keep(edit self, score: Earlier) {
   if is_a_recipe(score.draft) or @earlier.any(kept => kept.draft == score.draft) { return }
   @earlier.push(score)
-}
-
-pub fn Saved.earlier_with(self, links: [Link]) -> List<Earlier> {
-  var whole = copy self
-  whole.take_in(links)
-  whole.earlier
 }
 
 fn is_a_recipe(written: Str) -> Bool {
