@@ -94,6 +94,11 @@ pub fn cards(tab: BrowserTab) -> List<Text> {
   List.filled_by(names.size, i => "{names[i]} {ticks[i]}")
 }
 
+// The cards, without ticks during a contradiction, when those aren't the score's own.
+pub fn own_cards(tab: BrowserTab) -> List<Text> {
+  cards(tab).map(card => card.cut_text(" was tick").0.replace(" tick ?", ""))
+}
+
 // The names of the cards that look pinned.
 pub fn pinned_cards(tab: BrowserTab) -> List<Text> { tab.texts(css(".action.pinned strong")) }
 
