@@ -18,14 +18,17 @@ pub data FakeSpeaker { stalls: List<Stall> = [], speed: F64 = 1.0, step: F64? = 
 pub FakeSpeaker is Speaker {
   fn wake(self) {}
 
-  fn lead(self, now: F64) -> F64? {
-    var played = now
-    for stall in @stalls { played -= (now - stall.from).clamp(0.0, stall.length) }
-    step = @step else return played * @speed - now
-    (played * @speed / step).ceil() * step - now
+  fn lead_ms(self, now_page_ms: F64) -> F64? {
+    var played = now_page_ms
+    for stall in @stalls {
+      played -= (now_page_ms - stall.from).clamp(0.0, stall.length)
+    }
+
+    step = @step else return played * @speed - now_page_ms
+    (played * @speed / step).ceil() * step - now_page_ms
   }
 
-  fn play(self, _sound: Sound, _time: F64) {}
+  fn play(self, _sound: Sound, _start_audio_ms: F64) {}
 }
 
 // At this tempo a tick is a round 100 ms.
@@ -45,7 +48,7 @@ pub fn wait_ticks(count: Int) { wait(1s * count / test_tempo) }
 pub fn heard(tempo: Tempo = test_tempo) -> List<(Sound, F64)> {
   calls = Speaker.play.calls
   calls.map(call => {
-    seconds = (call.args.time - calls[0].args.time) / 1000.0
+    seconds = (call.args.start_audio_ms - calls[0].args.start_audio_ms) / 1000.0
     (call.args.sound, (seconds * F64(tempo)).round_to(3))
   })
 }

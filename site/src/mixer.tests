@@ -17,12 +17,12 @@ data Heard { kind: Kind, start: F64, time: F64 }
 
 fn heard_from(speaker: FakeSpeaker) -> List<Heard> {
   Speaker.play.calls.map(call => {
-    var time = call.args.time / speaker.speed
+    var time = call.args.start_audio_ms / speaker.speed
     for stall in speaker.stalls {
       if time > stall.from { time += stall.length }
     }
 
-    Heard { kind: kind_of(call.args.sound), start: call.args.time, time }
+    Heard { kind: kind_of(call.args.sound), start: call.args.start_audio_ms, time }
   })
 }
 

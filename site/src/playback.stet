@@ -46,8 +46,8 @@ pub fn toggle_mute() { @is_muted = not @is_muted }
 
 pub fn set_tempo(tempo: Tempo) { @saved_tempo.set(tempo) }
 
-// Waits for a frame, and gives the time in milliseconds. The frame's own time won't do, since on a
-// busy page that can be long past.
+// Waits for a frame, and gives the time on the page's clock. The frame's own time won't do, since
+// on a busy page that can be long past.
 fn next_frame() -> F64 {
   _ = await Window.next_frame()
   F64(Clock.monotonic_micros()) / 1000.0
@@ -56,18 +56,18 @@ fn next_frame() -> F64 {
 task perform {
   run while @is_playing
 
-  var last_frame = await next_frame()
+  var last_page_ms = await next_frame()
   loop {
-    now = await next_frame()
+    now_page_ms = await next_frame()
     last_tick = @tick
-    nearly_due = @metronome.advance(now - last_frame, @ticks_a_second)
-    last_frame = now
+    nearly_due = @metronome.advance(now_page_ms - last_page_ms, @ticks_a_second)
+    last_page_ms = now_page_ms
     @blows_landed += @cues.count(
       cue => cue.action.kind.tool == :mallet and last_tick < cue.tick <= @tick
     )
     book_ahead(editor.desk)
-    mixer.listen(now)
-    for beat in nearly_due { sound(beat, now) }
+    mixer.align_clocks(now_page_ms)
+    for beat in nearly_due { sound(beat, now_page_ms) }
     report_overruns()
   }
 }
@@ -96,7 +96,7 @@ fn report_overruns() {
   }
 }
 
-fn sound(beat: Beat, now: F64) {
+fn sound(beat: Beat, now_page_ms: F64) {
   heard = @cues.filter(cue => cue.tick == beat.tick and not @is_muted)
-  mixer.play_tick(heard.map(cue => cue.action), now + beat.delay, @ticks_a_second)
+  mixer.play_tick(heard.map(cue => cue.action), now_page_ms + beat.delay_ms, @ticks_a_second)
 }

@@ -6,12 +6,11 @@ pub port Speaker {
   // A browser allows sound only after a click or a key press, so call this from one.
   wake()
 
-  // How far the audio's own clock is ahead of the page's, which says `now`. It's none while the
-  // audio is suspended. Times are in milliseconds.
-  lead(now: F64) -> F64?
+  // How far the audio's own clock is ahead of the page's, or none while the audio is suspended.
+  lead_ms(now_page_ms: F64) -> F64?
 
-  // The time is on the audio's clock. A sound whose time has gone by is played at once.
-  play(sound: Sound, time: F64)
+  // A sound whose time has gone by is played at once.
+  play(sound: Sound, start_audio_ms: F64)
 }
 
 var audio: AudioContext? = none
@@ -22,9 +21,9 @@ pub data BrowserSpeaker {}
 pub BrowserSpeaker is Speaker {
   fn wake(self) { start_audio() }
 
-  fn lead(self, now: F64) -> F64? { (try read_clock()) - now }
+  fn lead_ms(self, now_page_ms: F64) -> F64? { (try now_audio_ms()) - now_page_ms }
 
-  fn play(self, sound: Sound, time: F64) { schedule(sound, time) }
+  fn play(self, sound: Sound, start_audio_ms: F64) { schedule(sound, start_audio_ms) }
 }
 
 action start_audio() {
@@ -37,17 +36,17 @@ action start_audio() {
   await context.resume() catch _ { return }
 }
 
-fn read_clock() -> F64? {
+fn now_audio_ms() -> F64? {
   context = try @audio
   if context.state == :running { context.current_time * 1000.0 } else { none }
 }
 
-fn schedule(sound: Sound, time: F64) {
+fn schedule(sound: Sound, start_audio_ms: F64) {
   context = @audio else return
   if not @buffers.has(sound) { @buffers[sound] = buffer_of(sound) }
   source = AudioBufferSourceNode(context, buffer: @buffers[sound])
   source.connect(StereoPannerNode(context, pan: side_of(sound))).connect(context.destination)
-  source.start(max(time / 1000.0, 0.0))
+  source.start(max(start_audio_ms / 1000.0, 0.0))
 }
 
 fn buffer_of(sound: Sound) -> AudioBuffer {

@@ -15,7 +15,7 @@ test "a jump in tempo doesn't bring the mallet down before the hand" {
 
   // The strike is two ticks after the pat, which is 83 ms at the fastest tempo.
   calls = Speaker.play.calls
-  expect calls[1].args.time - calls[0].args.time >= 83.0
+  expect calls[1].args.start_audio_ms - calls[0].args.start_audio_ms >= 83.0
 }
 
 type Pause = Int where 0 <= it <= 400
@@ -42,7 +42,9 @@ test "however the tempo changes, each wait is heard for its ticks at the tempos 
 
   paces = List.filled_by(
     calls.size - 1,
-    at => (2000.0 / (calls[at + 1].args.time - calls[at].args.time)).round_to(3),
+    at => (2000.0 / (calls[at + 1].args.start_audio_ms - calls[at].args.start_audio_ms)).round_to(
+      3
+    ),
   )
   tempos = [F64(first)] + changes.map(((_, chosen)) => F64(chosen))
   for pace in paces {
