@@ -5,7 +5,6 @@ import ./editor
 import ./metronome { Beat, Metronome }
 import ./mixer
 import ./overrun_notice
-import ./overruns { Overrun }
 import ./performance { Performance, lead_in }
 import ./speaker { Speaker }
 import ./tempo { Tempo }
@@ -21,11 +20,6 @@ pub var performance = Performance()
 
 var metronome = Metronome(-lead_in, @ticks_a_second)
 
-// The overruns of each booked change that still has some to come, and how many of the first
-// change's have been shown.
-var coming_overruns = List<List<Overrun>>()
-var overruns_shown = 0
-
 pub live cues = @performance.cues()
 pub live tick = @metronome.tick()
 pub live position = @metronome.position()
@@ -37,8 +31,7 @@ pub fn toggle() {
   @is_playing = not @is_playing
   @performance = Performance()
   @metronome = Metronome(-lead_in, @ticks_a_second)
-  @coming_overruns = []
-  @overruns_shown = 0
+  overrun_notice.forget_coming()
   if @is_playing { Speaker.wake() } else { mixer.stop() }
 }
 
@@ -68,7 +61,7 @@ task perform {
     book_ahead(editor.desk)
     mixer.align_clocks(now_page_ms)
     for beat in nearly_due { sound(beat, now_page_ms) }
-    report_overruns()
+    overrun_notice.show_ended(@tick)
   }
 }
 
@@ -78,21 +71,7 @@ fn book_ahead(desk: Desk) {
   booked = @performance.advance(desk, @tick)
   cycles = @performance.cycles
   for at in max(cycles.size - booked, 1)..cycles.size {
-    found = overruns.between(cycles[at - 1], cycles[at])
-    if not found.is_empty() { @coming_overruns.push(found.sorted_by(it => it.second.tick)) }
-  }
-}
-
-// A frame reports on just one change, so that the next can't replace it before it's been drawn.
-fn report_overruns() {
-  change = @coming_overruns.first() else return
-  ended = change.filter(overrun => overrun.second.tick <= @tick)
-  if ended.size == @overruns_shown { return }
-  overrun_notice.show(ended)
-  @overruns_shown = ended.size
-  if ended.size == change.size {
-    @coming_overruns.remove(0)
-    @overruns_shown = 0
+    overrun_notice.watch_change(cycles[at - 1], cycles[at])
   }
 }
 
