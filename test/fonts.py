@@ -61,11 +61,11 @@ def check_selection(tab, selector, width, font):
     tab.set_window(width, 390, font)
     tab.run(f"[...document.querySelectorAll('{selector}')].at(-1).click()")
     tab.settle()
-    [board], [strip] = boxes(tab, ".board-scroll"), boxes(tab, ".inspector")
+    [board], [strip] = boxes(tab, ".board-scroll"), boxes(tab, ".strip")
     selected = boxes(tab, selector)[-1]
     assert lies_within(selected, board), (width, font, selector)
     assert width < 760 or 0 <= selected["top"] and strip["bottom"] <= 390, (width, font, selector)
-    assert tab.run("""[...document.querySelectorAll('html, .inspector, .inspector button')]
+    assert tab.run("""[...document.querySelectorAll('html, .strip, .strip button')]
         .every(it => it.scrollWidth <= it.clientWidth)"""), (width, font, selector)
 
 

@@ -1,13 +1,13 @@
-// Lays out the arcs that link the cards on the board. Those within a cycle go above the cards, and
+// Lays out the arcs that join the cards on the board. Those within a cycle go above the cards, and
 // those that reach into the next cycle go below.
 import ./chain { Bound }
 import ./desk { Desk }
 import ./rhythm { is_asked_for }
 import ./score { Score, Wait }
 
-// An arc is one of the player's waits, the spacing that a chain relies on, or a wait that's still
-// being drawn.
-pub type Subject = wait(position: Size) | spacing | sketch
+// An arc is one of the player's waits, the spacing that a chain relies on, or a new wait that's
+// still being drawn.
+pub type Subject = wait(position: Size) | spacing | new_wait
 
 pub data Arc {
   subject: Subject,
@@ -41,7 +41,7 @@ pub fn of_desk(desk: Desk) -> List<Arc> {
   lay_out(desk.draft, desk.verdict.chain())
 }
 
-// The arc stands for the bound, and links the same two cards. A maximum's bound runs backward.
+// The arc stands for the bound, and joins the same two cards. A maximum's bound runs backward.
 spec fn draws(arc: Arc, bound: Bound) -> Bool {
   arc.is_below == (bound.laps != 0) and match bound.cause {
     :minimum(at) => arc.subject == :wait(at) and arc.from == bound.from and arc.to == bound.to
@@ -89,12 +89,13 @@ pub fn lay_out(score: Score, chain: [Bound]) -> List<Arc> {
   placed
 }
 
-// A sketch goes outside all the other arcs, so that they stay where they are while it's aimed.
-pub fn sketch(wait: Wait, others: [Arc]) -> Arc {
+// A new wait's arc goes outside all the other arcs, so that they stay where they are while it's
+// aimed.
+pub fn of_new_wait(wait: Wait, others: [Arc]) -> Arc {
   is_below = wait.reaches_next_cycle
   level = height(others.filter(arc => arc.is_below == is_below))
   Arc {
-    subject: :sketch,
+    subject: :new_wait,
     from: wait.from,
     to: wait.to,
     label: "",

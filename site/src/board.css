@@ -122,8 +122,8 @@
 }
 
 /* While a wait is being drawn, the whole of each card is its target. */
-.is-linking .action { cursor: crosshair; }
-.is-linking .knob, .is-linking .pin, .is-linking :global(.sortable-handle) { opacity: 0.2; pointer-events: none; }
+.has-new-wait .action { cursor: crosshair; }
+.has-new-wait .knob, .has-new-wait .pin, .has-new-wait :global(.sortable-handle) { opacity: 0.2; pointer-events: none; }
 
 .arcs { position: relative; height: calc(var(--levels) * var(--rise) + 1.375rem); }
 
@@ -142,7 +142,7 @@
 .arc.loop { left: calc((var(--left) + 0.5) * var(--column) - 1.75rem); width: 3.5rem; }
 .arc.in-chain { --line: var(--chain); border-width: 3px; }
 .arc.spacing { border-style: dotted; }
-.arc.sketch { --line: var(--rice); height: calc(var(--level) * var(--rise) + 17px); border-style: dashed; }
+.arc.new-wait { --line: var(--rice); height: calc(var(--level) * var(--rise) + 17px); border-style: dashed; }
 .above .arc { bottom: 4px; border-bottom: 0; border-radius: 14px 14px 0 0; }
 .below .arc { top: 4px; border-top: 0; border-radius: 0 0 14px 14px; }
 

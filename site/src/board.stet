@@ -11,30 +11,26 @@ import ./playback
 // The card that a new wait would end on, if the player picked it now.
 var aim: Action? = none
 
-live link_drag = dragging.drag<Action>(
-  on.lift: begin_link(value),
+live wait_drag = dragging.drag<Action>(
+  on.lift: begin_new_wait(value),
   on.follow: @aim = card_under_pointer(),
-  on.drop: drop_link(),
+  on.drop: drop_new_wait(),
   on.cancel: editor.select(:nothing),
 )
 
-live is_linking = editor.selection is :link_from(_)
+live has_new_wait = editor.selection is :new_wait_from(_)
 
 live settled_arcs = arcs.of_desk(editor.desk)
 
-live all_arcs = if sketched_arc() is some(sketch) {
-  @settled_arcs + [sketch]
-} else {
-  @settled_arcs
+live all_arcs = if new_wait_arc() is some(arc) { @settled_arcs + [arc] } else { @settled_arcs }
+
+fn new_wait_arc() -> Arc? {
+  :new_wait_from(source) = editor.selection else return none
+  arcs.of_new_wait(try editor.score.wait_between(source, try @aim), @settled_arcs)
 }
 
-fn sketched_arc() -> Arc? {
-  :link_from(source) = editor.selection else return none
-  arcs.sketch(try editor.score.wait_between(source, try @aim), @settled_arcs)
-}
-
-fn begin_link(source: Action) {
-  editor.select(:link_from(source))
+fn begin_new_wait(source: Action) {
+  editor.select(:new_wait_from(source))
   @aim = none
 }
 
@@ -42,7 +38,7 @@ fn begin_link(source: Action) {
 // out of sight.
 fn card_under_pointer() -> Action? {
   (board, frame) = (try page.rect(".board"), try page.rect(".board-scroll"))
-  pointer = @link_drag.pointer
+  pointer = @wait_drag.pointer
   if not (frame.x <= pointer.x <= frame.x + frame.width) { return none }
   if not (frame.y <= pointer.y <= frame.y + frame.height) { return none }
   if not (board.y <= pointer.y <= board.y + board.height) { return none }
@@ -51,9 +47,9 @@ fn card_under_pointer() -> Action? {
 }
 
 // A drag that ends where it began was most likely a shaky click, so the player goes on picking.
-fn drop_link() {
+fn drop_new_wait() {
   match @aim {
-    some(target) => if editor.selection != :link_from(target) { editor.link_to(target) }
+    some(target) => if editor.selection != :new_wait_from(target) { editor.finish_new_wait(target) }
     none => editor.select(:nothing)
   }
 
@@ -72,7 +68,7 @@ pub action show_selection() {
   await next_draw()
   id = match editor.selection {
     :nothing => return
-    :action(action) | :link_from(action) => card_id(action)
+    :action(action) | :new_wait_from(action) => card_id(action)
     :wait(at) => "wait-{at}"
   }
 
@@ -89,7 +85,7 @@ fn show_focus() {
 
 pub view Board() {
   <div class="board-scroll" on.focusin={show_focus()}>
-    <div class="board" class.is-linking={@is_linking} style.--count={editor.score.actions.size}>
+    <div class="board" class.has-new-wait={@has_new_wait} style.--count={editor.score.actions.size}>
       <Arcs is_below={false}/>
       <Sortable
         class="cards"
@@ -123,12 +119,12 @@ view Card(action: Action) {
     class.pinned={is_pinned}
     aria-label={action.name()}
     aria-description={tick}
-    aria-pressed={editor.selection == :action(action) or editor.selection == :link_from(action)}
+    aria-pressed={editor.selection == :action(action) or editor.selection == :new_wait_from(action)}
     on.click={
-      if @is_linking { editor.link_to(action) } else { editor.select(:action(action)) }
+      if @has_new_wait { editor.finish_new_wait(action) } else { editor.select(:action(action)) }
       show_selection()
     }
-    on.pointerenter={if not @link_drag.is_lifted { @aim = action }}
+    on.pointerenter={if not @wait_drag.is_lifted { @aim = action }}
     on.focus={@aim = action}
   >
     <KindIcon kind={action.kind}/>
@@ -149,12 +145,12 @@ view Card(action: Action) {
     class="plain knob"
     aria-label="Add a wait after {action.name()}"
     on.click={
-      begin_link(action)
+      begin_new_wait(action)
       show_selection()
     }
     on.pointerdown={
       event.stop_propagation()
-      @link_drag.begin(action, event.handle, on_handle: true)
+      @wait_drag.begin(action, event.handle, on_handle: true)
     }
   >
     <Icon name={icons.arrow_up_right}/>
@@ -177,7 +173,7 @@ view Arcs(is_below: Bool) {
   // while a wait is being changed.
   live own_arcs = arcs.lay_out(editor.score, []).filter(arc => arc.is_below == is_below)
   live levels =
-    max(arcs.height(@own_arcs) + 1, arcs.height(@shown.filter(arc => arc.subject != :sketch)))
+    max(arcs.height(@own_arcs) + 1, arcs.height(@shown.filter(arc => arc.subject != :new_wait)))
 
   <div class="arcs" class.above={not is_below} class.below={is_below} style.--levels={@levels}>
     for arc in @shown key (arc.subject, arc.from, arc.to) {
@@ -186,7 +182,7 @@ view Arcs(is_below: Bool) {
         class.in-chain={arc.is_in_chain}
         class.selected={arc.subject is :wait(at) and editor.selection == :wait(at)}
         class.spacing={arc.subject == :spacing}
-        class.sketch={arc.subject == :sketch}
+        class.new-wait={arc.subject == :new_wait}
         class.leftward={arc.to <= arc.from}
         class.loop={arc.to == arc.from}
         style.--left={arc.left()}
@@ -216,6 +212,6 @@ view ArcLabel(arc: Arc) {
       {arc.label}
     </button>
     :spacing => <span class="arc-label">{arc.label}</span>
-    :sketch => {}
+    :new_wait => {}
   }
 }

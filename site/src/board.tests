@@ -12,7 +12,7 @@ test "a new wait begins at its present length, so the rhythm stays as it was" {
   expect tab.is_visible("What has to wait for Pat 1? Pick its card.")
   tab.click("Splash 1")
   expect tab.is_visible("Wait Pat 1 → Splash 1: 7+") and cards(tab) == before
-  expect tab.texts(css(".inspector h3")) == ["Pat 1 → Splash 1"]
+  expect tab.texts(css(".strip h3")) == ["Pat 1 → Splash 1"]
 }
 
 test "a new wait that's longer than a minimum can be begins at 99" {
@@ -44,10 +44,10 @@ test "a wait that's begun can be given up" {
   tab = open_tab("/")
   tab.click("Add a wait after Pat 1")
   tab.hover("Splash 1")
-  expect tab.count(css(".above .sketch")) == 1
+  expect tab.count(css(".above .new-wait")) == 1
   if each(true, false) { tab.press("escape") } else { tab.click("Cancel") }
   tab.click("Splash 1")
-  expect wait_count(tab) == 5 and tab.count(css(".sketch")) == 0
+  expect wait_count(tab) == 5 and tab.count(css(".new-wait")) == 0
 }
 
 test "a wait is drawn by dragging, which moves no card" {
@@ -55,7 +55,7 @@ test "a wait is drawn by dragging, which moves no card" {
   before = cards(tab)
   tab.drag("Add a wait after Pat 1", "Splash 1")
   expect tab.is_visible("Wait Pat 1 → Splash 1: 7+") and cards(tab) == before
-  expect tab.texts(css(".inspector h3")) == ["Pat 1 → Splash 1"]
+  expect tab.texts(css(".strip h3")) == ["Pat 1 → Splash 1"]
 }
 
 test "a drag that's dropped off the board, or interrupted, draws nothing" {
@@ -64,7 +64,7 @@ test "a drag that's dropped off the board, or interrupted, draws nothing" {
   expect wait_count(tab) == 5 and not tab.is_visible("Cancel")
   tab.finger_down("Add a wait after Pat 1", 10.0, 10.0)
   tab.finger_move("Splash 1", 40.0, 40.0)
-  expect tab.count(css(".sketch")) == 1 and tab.is_visible("Cancel")
+  expect tab.count(css(".new-wait")) == 1 and tab.is_visible("Cancel")
   tab.cancel_touch()
   expect wait_count(tab) == 5 and not tab.is_visible("Cancel")
 }
@@ -112,7 +112,7 @@ test "a drag that's dropped on the strip under a tall board draws nothing" {
   tab.click("Strike 1")
   tab.hover("Add a wait after Strike 1")
   tab.pointer_down()
-  for x in [470.0, 480.0] { tab.point_at(css(".inspector"), x, 20.0) }
+  for x in [470.0, 480.0] { tab.point_at(css(".strip"), x, 20.0) }
   tab.pointer_up()
   expect wait_count(tab) == 20
 }

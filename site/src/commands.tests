@@ -22,7 +22,7 @@ test "undo lets go of a selection that may be gone" {
   tab.click("Add a wait after Counter 1")
   tab.click("Undo")
   tab.click("Pat 1")
-  expect tab.texts(css(".inspector h3")) == ["Pat 1"] and tab.count(css(".arc")) == 5
+  expect tab.texts(css(".strip h3")) == ["Pat 1"] and tab.count(css(".arc")) == 5
 }
 
 test "retyping the same number isn't a step to undo, and Delete in a field stays there" {

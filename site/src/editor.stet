@@ -7,8 +7,8 @@ import ./keeping
 import ./recipes { Recipe }
 import ./score { Score, Ticks, Wait, longest_wait, max_waits }
 
-// `link_from` is a wait that has its first action, while the player picks its second.
-pub type Selection = nothing | action(Action) | wait(position: Size) | link_from(Action)
+// A new wait has its first action, while the player picks its second.
+pub type Selection = nothing | action(Action) | wait(position: Size) | new_wait_from(Action)
 
 // What Undo goes back to: a score with its last valid rhythm, and the recipe that it began as.
 data Version { desk: Desk, recipe: Recipe? }
@@ -132,9 +132,9 @@ pub fn toggle_pin(action: Action) {
   revise(revised)
 }
 
-// Finishes the wait that has been begun. If there's such a wait already, that one is selected.
-pub fn link_to(target: Action) {
-  :link_from(source) = @selection else return
+// If there's such a wait already, that one is selected.
+pub fn finish_new_wait(target: Action) {
+  :new_wait_from(source) = @selection else return
   wait = @score.wait_between(source, target) else return
   if @score.waits.find_where(other => other.has_ends_of(wait)) is some(existing) {
     @selection = :wait(existing)
@@ -175,7 +175,7 @@ pub fn limit_wait(position: Size, has_maximum: Bool) {
 pub fn remove_selected() {
   var revised = copy @score
   match @selection {
-    :nothing | :link_from(_) => return
+    :nothing | :new_wait_from(_) => return
     :action(action) => revised.remove_action(revised.actions.find(action) else return)
     :wait(position) => revised.remove_wait(position)
   }

@@ -15,11 +15,11 @@ fn is_in_sight(tab: BrowserTab, target: Str, window: BoundingBox) -> Bool {
   box = tab.bounding_box(target)
   lies_within(box, window, slack: part_of_a_pixel)
     and lies_within(box, tab.bounding_box(css(".board-scroll")), slack: part_of_a_pixel)
-    and not box.overlaps(tab.bounding_box(css(".inspector")))
+    and not box.overlaps(tab.bounding_box(css(".strip")))
 }
 
 fn shows_controls(tab: BrowserTab, window: BoundingBox) -> Bool {
-  tab.bounding_boxes(css(".inspector button, .inspector input"))
+  tab.bounding_boxes(css(".strip button, .strip input"))
     .all(box => lies_within(box, window, slack: part_of_a_pixel))
 }
 
@@ -35,7 +35,7 @@ test "in a short window, the strip covers no card at first, nor one that's added
   (width, height) = each((1366, 650), (1280, 600), (1024, 650), (844, 390))
   (tab, window) = (open_tab("/"), window_box(width, height))
   tab.resize(width, height)
-  strip = tab.bounding_box(css(".inspector"))
+  strip = tab.bounding_box(css(".strip"))
   expect not tab.bounding_boxes(css(".action")).any(card => card.overlaps(strip))
   tab.click("Add Pat")
   expect is_in_sight(tab, "Pat 2", window) and shows_controls(tab, window)
@@ -59,9 +59,9 @@ test "the strip stays in sight when an edit gives it another row" {
   (tab, window) = (open_tab("/"), window_box(760, 390))
   tab.resize(760, 390)
   tab.click("Wait Splash 1 → Strike 1, next cycle: 5+")
-  height = tab.bounding_box(css(".inspector")).height
+  height = tab.bounding_box(css(".strip")).height
   tab.click("At most")
-  expect tab.bounding_box(css(".inspector")).height > height
+  expect tab.bounding_box(css(".strip")).height > height
   expect is_in_sight(tab, css(".selected button"), window) and shows_controls(tab, window)
 }
 

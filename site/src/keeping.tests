@@ -11,7 +11,7 @@ test "two tabs edit one score, and neither can undo the other's work" {
   second.click("Strike 1")
   second.click("Remove")
   expect cards(first) == cards(second) and cards(first).size == 5
-  expect first.is_disabled("Undo") and first.count(css(".inspector h3")) == 0
+  expect first.is_disabled("Undo") and first.count(css(".strip h3")) == 0
 }
 
 test "what shows is what's saved, even if a change crosses another tab's save" {

@@ -89,8 +89,7 @@ test "the kinds and Remove are all in view at once, and the page doesn't scroll 
   tab.click("Pat 8")
   for kind in ["Call", "Counter"] {
     tab.click(kind)
-    (strip, boxes) =
-      (tab.bounding_box(css(".inspector")), tab.bounding_boxes(css(".inspector button")))
+    (strip, boxes) = (tab.bounding_box(css(".strip")), tab.bounding_boxes(css(".strip button")))
     expect boxes.size == 6 and not tab.overflows_horizontally(css("html"))
     for box in boxes {
       expect 0.0 <= strip.x <= box.x and box.x + box.width <= strip.x + strip.width <= F64(width)

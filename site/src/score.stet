@@ -1,4 +1,4 @@
-// A score is what the player lays out: actions in order, and the waits that link them. It has no
+// A score is what the player lays out: actions in order, and the waits that join them. It has no
 // times in it, and its waits may contradict each other.
 import ./actions { Action, Kind, Number, max_actions }
 

@@ -97,7 +97,7 @@ test "a card of a new kind takes the lowest free number, and one of the same kin
   expect with_kind("s1f.{pats}_0-15-3", 0, :pat) == "p16f.{pats}_0-15-3"
 }
 
-test "a change of kind gives the score that adding, linking and removing would" (
+test "a change of kind gives the score that adding, drawing waits and removing would" (
   sketch: Sketch,
   pins: List<Bool>,
   place: Size,

@@ -50,7 +50,7 @@ pub fn fastest(count: Size, bounds: [Bound]) -> Outcome {
 
     match try_period(count, bounds, period) {
       :settled(starts) => return :timed(Timing { period, starts }, floor)
-      :overrun(found) => {
+      :ruled_out(found) => {
         laps = laps_of(found)
         if laps == 0 { return :stuck([], found) }
         if laps < 0 { return :stuck(floor, found) }
@@ -84,7 +84,7 @@ pub fn fits_within(count: Size, bounds: [Bound], longest: Int?) -> Bool {
 
     decreases period
 
-    :overrun(found) = settle(count, bounds, period) else return true
+    :ruled_out(found) = settle(count, bounds, period) else return true
     prove every timing: Timing {
       if excess(found, timing.period) > 0 {
         not every bound in bounds { holds(bound, timing) }
@@ -113,12 +113,12 @@ pub spec fn is_layout(timing: Timing, count: Size, bounds: [Bound]) -> Bool {
     and every bound in bounds { holds(bound, timing) }
 }
 
-type Attempt = settled(starts: List<Int>) | overrun(List<Bound>)
+type Attempt = settled(starts: List<Int>) | ruled_out(List<Bound>)
 
 spec fn is_sound(attempt: Attempt, count: Size, bounds: [Bound], period: Int) -> Bool {
   match attempt {
     :settled(starts) => is_layout(Timing { period, starts }, count, bounds)
-    :overrun(found) => rules_out(found, bounds, period) and found.size <= count
+    :ruled_out(found) => rules_out(found, bounds, period) and found.size <= count
   }
 }
 
@@ -139,7 +139,7 @@ fn simplest_clash(count: Size, bounds: [Bound]) -> List<Bound>? {
     }
 
     if bound.laps != 0 or not bound.is_maximum() { continue }
-    :overrun(found) = settle(count, (copy forward) + [bound], 1) else continue
+    :ruled_out(found) = settle(count, (copy forward) + [bound], 1) else continue
     if simplest is not some(clash) or found.size < clash.size { simplest = found }
   }
 
@@ -153,7 +153,7 @@ fn try_period(count: Size, bounds: [Bound], period: Int) -> Attempt {
   claim is_sound(result, count, bounds, period)
 
   forward = bounds.filter(bound => not bound.is_maximum())
-  if settle(count, forward, period) is :overrun(found) { return :overrun(found) }
+  if settle(count, forward, period) is :ruled_out(found) { return :ruled_out(found) }
   settle(count, bounds, period)
 }
 
@@ -191,7 +191,7 @@ fn settle(count: Size, bounds: [Bound], period: Int) -> Attempt {
       proof extends(bound, pushed, places, bounds, period)
       proof pigeonhole_in_range(pushed.trail, step => step.from, 0, count)
       if pushed.trail.find_where(step => step.from == bound.to) is some(first) {
-        return :overrun(pushed.trail[first..])
+        return :ruled_out(pushed.trail[first..])
       }
 
       places[bound.to] = pushed

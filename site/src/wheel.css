@@ -11,12 +11,12 @@
 .bead.call .stretch { stroke-width: 22; }
 .badge-icon { color: var(--night); scale: 0.75; }
 
-.chain-link .stretch { stroke: var(--gold); stroke-width: 4; }
-.chain-link g circle { fill: var(--gold); stroke: var(--gold); stroke-width: 1.5; }
-.chain-link text { fill: var(--night); font-size: 12px; font-weight: 700; }
-.chain-link.spacing .stretch { stroke-width: 1.5; }
-.chain-link.spacing g circle { fill: var(--panel); stroke-dasharray: 2 2; }
-.chain-link.spacing text { fill: var(--gold); }
+.chain-step .stretch { stroke: var(--gold); stroke-width: 4; }
+.chain-step g circle { fill: var(--gold); stroke: var(--gold); stroke-width: 1.5; }
+.chain-step text { fill: var(--night); font-size: 12px; font-weight: 700; }
+.chain-step.spacing .stretch { stroke-width: 1.5; }
+.chain-step.spacing g circle { fill: var(--panel); stroke-dasharray: 2 2; }
+.chain-step.spacing text { fill: var(--gold); }
 
 text { text-anchor: middle; }
 .period { fill: var(--rice); font: 700 46px var(--font-heading); }

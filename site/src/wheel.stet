@@ -40,7 +40,7 @@ pub view Wheel() {
         <Bead action={action} start={@rhythm.timing.starts[at]}/>
       }
       if editor.desk.verdict is :solved(_, limit) {
-        for i, bound in limit key i { <ChainLink bound={bound}/> }
+        for i, bound in limit key i { <ChainStep bound={bound}/> }
       }
       <Needle/>
       if not @rhythm.score.actions.is_empty() {
@@ -99,7 +99,7 @@ view Bead(action: Action, start: Int) {
 }
 
 // A maximum runs backward, so it's drawn a little further out.
-view ChainLink(bound: Bound) {
+view ChainStep(bound: Bound) {
   from = degrees(@rhythm.timing.starts[bound.from] + min(bound.ticks, 0))
   sweep = min(degrees(bound.ticks.abs()), 360.0)
   radius = if bound.ticks < 0 { chain_radius + 8.0 } else { chain_radius }
@@ -108,7 +108,7 @@ view ChainLink(bound: Bound) {
 
   (x, y) = point(from + sweep / 2.0, radius)
 
-  <g class="chain-link" class.spacing={bound.cause == :spacing}>
+  <g class="chain-step" class.spacing={bound.cause == :spacing}>
     <Stretch radius={radius} from={from + 1.5} sweep={sweep - 3.0}/>
     if sweep >= 14.0 {
       <g style.translate="{x}px {y}px">

@@ -18,7 +18,7 @@ test "the wheel draws each action at its tick, and as long as its stay" {
   expect tab.attribute(css(".bead.kind-splash .stretch"), "style") == "rotate: 247.5deg;"
   expect tab.attribute(css(".bead.kind-splash .stretch"), "d") == "M0 -102A102 102 0 0 1 93.5 -40.7"
   expect tab.count(css(".bead")) == 5 and tab.count(css(".mark")) == 16
-  expect tab.texts(css(".chain-link text")).sorted() == ["3", "4", "4", "5"]
+  expect tab.texts(css(".chain-step text")).sorted() == ["3", "4", "4", "5"]
 }
 
 test "the wheel marks each tick of a cycle of up to 72, and none of a longer one" {
@@ -61,16 +61,16 @@ test "a change is drawn at once, and played from the next cycle" {
 test "during a contradiction the wheel keeps the last valid rhythm" {
   tab = open_tab("/")
   set_minimum(tab, "Call 1 → Strike 2: 2–3", 7)
-  expect tab.texts(css(".period")) == ["16"] and tab.count(css(".chain-link")) == 0
+  expect tab.texts(css(".period")) == ["16"] and tab.count(css(".chain-step")) == 0
   expect tab.texts(css(".pace")) == ["Last valid: 90 blows a minute"]
 }
 
-test "each link of the chain begins at its own action" {
+test "each step of the chain begins at its own action" {
   tab = open_score("s1.p1_0-1-3.1-0-9n")
 
-  // The pat lands a quarter of the way round, and a link begins a little after its action.
-  expect tab.texts(css(`.chain-link:has([style*="rotate: 1.5deg"])`)) == ["3"]
-  expect tab.texts(css(`.chain-link:has([style*="rotate: 91.5deg"])`)) == ["9"]
+  // The pat lands a quarter of the way round, and a step begins a little after its action.
+  expect tab.texts(css(`.chain-step:has([style*="rotate: 1.5deg"])`)) == ["3"]
+  expect tab.texts(css(`.chain-step:has([style*="rotate: 91.5deg"])`)) == ["9"]
 }
 
 test "an empty score has no needle to spin" {

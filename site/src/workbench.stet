@@ -3,7 +3,7 @@ import icons { Icon }
 import ./actions { Kind, max_actions }
 import ./board { Board, KindIcon }
 import ./editor
-import ./inspector { Inspector }
+import ./strip { Strip }
 
 pub view Workbench() {
   <section class="panel workbench" aria-label="Score">
@@ -45,7 +45,7 @@ pub view Workbench() {
     if editor.score.actions.is_empty() {
       <p class="bare">"The mortar is waiting. Add a strike, and then a pat to turn the dough."</p>
     } else {
-      <div class="bench"><Board/><Inspector/></div>
+      <div class="bench"><Board/><Strip/></div>
     }
   </section>
 }

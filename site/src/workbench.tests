@@ -8,7 +8,7 @@ test "an action is added after the selected one, and makes room for itself" {
   tab.click("Strike 2")
   tab.click("Add Pat")
   expect cards(tab)[3..] == ["Strike 2 tick 8", "Pat 2 tick 10", "Splash 1 tick 12"]
-  expect tab.texts(css(".inspector h3")) == ["Pat 2"]
+  expect tab.texts(css(".strip h3")) == ["Pat 2"]
 }
 
 test "removing an action takes its waits away" {

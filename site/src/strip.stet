@@ -1,4 +1,4 @@
-// The strip under the board, which describes and edits whatever is selected.
+// The strip lies under the board, and describes and edits whatever is selected.
 import icons { Icon }
 import page
 import unicode
@@ -8,7 +8,7 @@ import ./board { KindIcon }
 import ./editor
 import ./score { Ticks, Wait, longest_wait }
 
-pub view Inspector() {
+pub view Strip() {
   // An edit in the strip can move what's selected, or give the strip another row. A narrow window
   // may not have room for both, so it stays on the strip.
   task follow_edits {
@@ -17,12 +17,12 @@ pub view Inspector() {
     if board.is_window_wide() and page.exists("#strip:focus-within") { board.show_selection() }
   }
 
-  <div id="strip" class="inspector" tabindex="-1">
+  <div id="strip" class="strip" tabindex="-1">
     match editor.selection {
       :nothing => <p class="hint">
         "Click a number to change that wait, or a card's arrow to add one. Drag cards to reorder them."
       </p>
-      :link_from(source) => {
+      :new_wait_from(source) => {
         <p class="hint" role="status">"What has to wait for {source.name()}? Pick its card."</p>
         <button on.click={editor.select(:nothing)}>"Cancel"</button>
       }

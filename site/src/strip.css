@@ -1,4 +1,4 @@
-.inspector {
+.strip {
   display: flex;
   flex-wrap: wrap;
   align-items: center;
