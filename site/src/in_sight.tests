@@ -65,6 +65,49 @@ test "the strip stays in sight when an edit gives it another row" {
   expect is_in_sight(tab, css(".selected button"), window) and shows_controls(tab, window)
 }
 
+test "picking what's selected already scrolls back to its controls" {
+  control = each("Strike 2", "Add a wait after Strike 2", "Wait Strike 1 → Pat 1: 4+")
+  (tab, window) = (open_tab("/"), window_box(1366, 500))
+  tab.resize(1366, 500)
+  for _ in 0..2 {
+    tab.press_in(control, "enter")
+    expect shows_controls(tab, window)
+    tab.hover(css("h1"))
+    expect not shows_controls(tab, window)
+  }
+}
+
+test "the page holds still while a wait is dragged, and shows its controls once it's dropped" {
+  target = each("Splash 1", "Pat 1")
+  (tab, window) = (open_tab("/"), window_box(1366, 500))
+  tab.resize(1366, 500)
+  tab.hover("Add a wait after Pat 1")
+  before = tab.bounding_box(css(".board")).y
+  tab.pointer_down()
+  for card in ["Call 1", target] { tab.point_at(card, 40.0, 10.0) }
+  expect tab.is_visible("Cancel") and not shows_controls(tab, window)
+  expect tab.bounding_box(css(".board")).y == before
+  tab.pointer_up()
+  expect tab.is_visible("Cancel") == (target == "Pat 1") and shows_controls(tab, window)
+}
+
+test "the first card of an empty score is scrolled to, with its controls" {
+  (tab, window) = (open_score("_"), window_box(844, 390))
+  tab.resize(844, 390)
+  tab.click("Add Pat")
+  expect is_in_sight(tab, "Pat 1", window) and shows_controls(tab, window)
+}
+
+test "a window is wide from 760, for the layout and for the scrolling alike" {
+  (width, is_wide) = each((759, false), (760, true))
+  (tab, window) = (open_score("s1.p1_0-0-1n{".0-0-1n".repeat(19)}"), window_box(width, 390))
+  tab.resize(width, 390)
+  tab.press_in("Pat 1", "enter")
+  expect is_in_sight(tab, "Pat 1", window) and shows_controls(tab, window) == is_wide
+  expect (tab.bounding_box(css(".wheel")).y == tab.bounding_box(css(".theater")).y) == is_wide
+  expect (tab.bounding_box(css(".kinds")).y < tab.bounding_box("Remove").y + 10.0) == is_wide
+}
+
 test "all of a card is in sight whichever of its buttons the keys have reached" {
   set_time_limit(120s)
   (tab, window) = (open_score(full_score), window_box(844, 390))
