@@ -71,14 +71,24 @@ aside { grid-area: verdict; display: flex; flex-direction: column; gap: 12px; }
 aside > :last-child { flex: 1; }
 .masthead { grid-area: masthead; }
 
-main { grid-template: "masthead" "theater" "workbench" "verdict" "wheel" / minmax(0, 1fr); }
+:root { --bench-height: calc(100dvh - 16px); }
 
-@media (width >= 760px) {
-  main {
-    grid-template:
-      "masthead masthead" "theater wheel" "workbench workbench" "verdict verdict"
-      / minmax(0, 2fr) minmax(0, 1fr);
-  }
+main {
+  grid-template:
+    "masthead masthead" "theater wheel" "workbench workbench" "verdict verdict"
+    / minmax(0, 2fr) minmax(0, 1fr);
+}
+
+/* Only this says when a window is narrow, so everything that changes with that is here.
+   in_sight.stet finds the query by its mark. */
+@media /* narrow */ (width < 760px) {
+  :root { --bench-height: none; }
+  main { grid-template: "masthead" "theater" "workbench" "verdict" "wheel" / minmax(0, 1fr); }
+
+  #strip .kinds { order: 1; flex-basis: 100%; flex-wrap: wrap; }
+  #strip .kinds button { flex: 1; flex-direction: column; gap: 2px; min-width: min-content; height: auto; padding: 6px 0; font-size: 0.8rem; }
+  #strip .kinds + .remove { margin-left: auto; }
+  #strip .description { order: 2; }
 }
 
 @media (width >= 1100px) {

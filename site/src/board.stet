@@ -3,9 +3,10 @@ import icons { Icon }
 import page
 import extra/sortable { Sortable }
 import extra/sortable/dragging
-import ./actions { Action, Kind }
+import ./actions { Action }
 import ./arcs { Arc }
 import ./editor
+import ./kind_icon { KindIcon }
 import ./playback
 
 // The card that a new wait would end on, if the player picked it now.
@@ -18,6 +19,7 @@ live wait_drag = dragging.drag<Action>(
   on.cancel: editor.select(:nothing),
 )
 
+pub live is_dragging_wait = @wait_drag.is_lifted
 live has_new_wait = editor.selection is :new_wait_from(_)
 
 live settled_arcs = arcs.of_desk(editor.desk)
@@ -52,39 +54,14 @@ fn drop_new_wait() {
     some(target) => if editor.selection != :new_wait_from(target) { editor.finish_new_wait(target) }
     none => editor.select(:nothing)
   }
-
-  show_selection()
 }
 
-fn card_id(action: Action) -> HtmlName { "card-{action.kind.name}-{action.number}" }
+pub fn card_id(action: Action) -> HtmlName { "card-{action.kind.name}-{action.number}" }
 
-// In a wide window, the board and the strip together are never taller than it (workbench.css).
-pub fn is_window_wide() -> Bool { Window.matches_media("(width >= 760px)") }
-
-// Scrolls to what's selected, and in a wide window to its controls too.
-pub action show_selection() {
-  restart if running
-
-  await next_draw()
-  id = match editor.selection {
-    :nothing => return
-    :action(action) | :new_wait_from(action) => card_id(action)
-    :wait(at) => "wait-{at}"
-  }
-
-  if is_window_wide() { Window.scroll_into_view("strip") }
-  Window.scroll_into_view(id)
-}
-
-// The browser may show only a part of the card or the number that the keyboard has reached. A press
-// of the pointer mustn't scroll, or its click would miss.
-fn show_focus() {
-  reached = ".sortable-row:has(:focus-visible) .action, .arc-label:focus-visible"
-  for (id, _) in Window.find(reached, "id") { Window.scroll_into_view(id) }
-}
+pub fn wait_id(at: Size) -> HtmlName { "wait-{at}" }
 
 pub view Board() {
-  <div class="board-scroll" on.focusin={show_focus()}>
+  <div class="board-scroll">
     <div class="board" class.has-new-wait={@has_new_wait} style.--count={editor.score.actions.size}>
       <Arcs is_below={false}/>
       <Sortable
@@ -122,9 +99,8 @@ view Card(action: Action) {
     aria-pressed={editor.selection == :action(action) or editor.selection == :new_wait_from(action)}
     on.click={
       if @has_new_wait { editor.finish_new_wait(action) } else { editor.select(:action(action)) }
-      show_selection()
     }
-    on.pointerenter={if not @wait_drag.is_lifted { @aim = action }}
+    on.pointerenter={if not @is_dragging_wait { @aim = action }}
     on.focus={@aim = action}
   >
     <KindIcon kind={action.kind}/>
@@ -144,10 +120,7 @@ view Card(action: Action) {
   <button
     class="plain knob"
     aria-label="Add a wait after {action.name()}"
-    on.click={
-      begin_new_wait(action)
-      show_selection()
-    }
+    on.click={begin_new_wait(action)}
     on.pointerdown={
       event.stop_propagation()
       @wait_drag.begin(action, event.handle, on_handle: true)
@@ -155,15 +128,6 @@ view Card(action: Action) {
   >
     <Icon name={icons.arrow_up_right}/>
   </button>
-}
-
-pub view KindIcon(kind: Kind) {
-  match kind {
-    :strike | :counter => <Icon name={icons.gavel}/>
-    :pat => <Icon name={icons.hand}/>
-    :splash => <Icon name={icons.droplets}/>
-    :call => <Icon name={icons.megaphone}/>
-  }
 }
 
 view Arcs(is_below: Bool) {
@@ -200,14 +164,11 @@ view ArcLabel(arc: Arc) {
 
   match arc.subject {
     :wait(at) => <button
-      id="wait-{at}"
+      id={wait_id(at)}
       class="plain arc-label"
       aria-label="Wait {editor.score.route(arc.from, arc.to)}{cycle}: {arc.label}"
       aria-pressed={editor.selection == :wait(at)}
-      on.click={
-        editor.select(:wait(at))
-        show_selection()
-      }
+      on.click={editor.select(:wait(at))}
     >
       {arc.label}
     </button>

@@ -19,6 +19,9 @@ pub var desk = @keeper.saved_desk()
 pub var recipe = @keeper.saved_recipe()
 pub var selection = Selection.nothing
 
+// This goes up each time that the player picks something, even what's selected already.
+pub var pick_count = 0
+
 var history = History<Version>.new()
 
 pub live can_undo = @history.can_undo()
@@ -84,7 +87,10 @@ fn restore(restored: Version) {
   @selection = :nothing
 }
 
-pub fn select(chosen: Selection) { @selection = chosen }
+pub fn select(chosen: Selection) {
+  @selection = chosen
+  @pick_count += 1
+}
 
 // The new action goes after the selected one, or else at the end.
 pub fn add_action(kind: Kind) {
@@ -95,7 +101,7 @@ pub fn add_action(kind: Kind) {
   }
 
   revise(revised)
-  @selection = :action(added)
+  select(:action(added))
 }
 
 pub fn move_action(from: Size, to: Size) {
@@ -123,6 +129,8 @@ pub fn change_kind(action: Action, kind: Kind) {
   var next = copy @version
   next.desk.change_kind(at, kind)
   add_undo_step(next)
+
+  // The same card stays selected under its new name, so this isn't a pick.
   @selection = :action(next.desk.draft.actions[at])
 }
 
@@ -137,7 +145,7 @@ pub fn finish_new_wait(target: Action) {
   :new_wait_from(source) = @selection else return
   wait = @score.wait_between(source, target) else return
   if @score.waits.find_where(other => other.has_ends_of(wait)) is some(existing) {
-    @selection = :wait(existing)
+    select(:wait(existing))
     return
   }
 
@@ -146,7 +154,7 @@ pub fn finish_new_wait(target: Action) {
   var revised = copy @score
   if revised.add_wait(Wait { ..wait, least }) is some(added) {
     revise(revised)
-    @selection = :wait(added)
+    select(:wait(added))
   } else {
     toasts.show("A score has room for {max_waits} waits. Remove one first.")
     @selection = :nothing

@@ -2,9 +2,9 @@
 import widgets/dialog
 import widgets/shortcuts
 import ./actions { Kind }
-import ./board { KindIcon }
 import ./commands
 import ./finder
+import ./kind_icon { KindIcon }
 
 pub view Help(on.close) {
   <dialog.Dialog class="help stack" aria-label="How it works" on.close={on.close()}>

@@ -33,9 +33,4 @@ label { font-weight: inherit; }
   .kinds + .remove { margin-left: 0; }
 }
 
-@media (width < 760px) {
-  .kinds { order: 1; flex-basis: 100%; flex-wrap: wrap; }
-  .kinds button { flex: 1; flex-direction: column; gap: 2px; min-width: min-content; height: auto; padding: 6px 0; font-size: 0.8rem; }
-  .kinds + .remove { margin-left: auto; }
-  .description { order: 2; }
-}
+/* style.css rearranges these for a narrow window. */

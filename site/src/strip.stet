@@ -1,22 +1,13 @@
 // The strip lies under the board, and describes and edits whatever is selected.
 import icons { Icon }
-import page
 import unicode
 import widgets/toasts
 import ./actions { Action, Kind }
-import ./board { KindIcon }
 import ./editor
+import ./kind_icon { KindIcon }
 import ./score { Ticks, Wait, longest_wait }
 
 pub view Strip() {
-  // An edit in the strip can move what's selected, or give the strip another row. A narrow window
-  // may not have room for both, so it stays on the strip.
-  task follow_edits {
-    restart on editor.score
-
-    if board.is_window_wide() and page.exists("#strip:focus-within") { board.show_selection() }
-  }
-
   <div id="strip" class="strip" tabindex="-1">
     match editor.selection {
       :nothing => <p class="hint">

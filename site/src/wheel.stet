@@ -1,9 +1,9 @@
 // The wheel draws one cycle of the rhythm to scale, clockwise from the top.
 import math { tau }
 import ./actions { Action }
-import ./board { KindIcon }
 import ./chain { Bound }
 import ./editor
+import ./kind_icon { KindIcon }
 import ./playback
 
 const call_radius = 72.0

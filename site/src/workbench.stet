@@ -1,8 +1,10 @@
 // The part of the page where the score is edited.
 import icons { Icon }
 import ./actions { Kind, max_actions }
-import ./board { Board, KindIcon }
+import ./board { Board }
 import ./editor
+import ./in_sight { KeptInSight }
+import ./kind_icon { KindIcon }
 import ./strip { Strip }
 
 pub view Workbench() {
@@ -16,10 +18,7 @@ pub view Workbench() {
           class="add kind-{kind.name}"
           aria-label="Add {kind.label}"
           disabled={not editor.has_room_for_action}
-          on.click={
-            editor.add_action(kind)
-            board.show_selection()
-          }
+          on.click={editor.add_action(kind)}
         >
           <KindIcon kind={kind}/>
           {kind.label}
@@ -45,7 +44,7 @@ pub view Workbench() {
     if editor.score.actions.is_empty() {
       <p class="bare">"The mortar is waiting. Add a strike, and then a pat to turn the dough."</p>
     } else {
-      <div class="bench"><Board/><Strip/></div>
+      <KeptInSight><Board/><Strip/></KeptInSight>
     }
   </section>
 }
