@@ -15,6 +15,12 @@ test "a friend who opens the link gets the same score and tempo" {
 // This is README.md's example.
 const example = "s1.p1_0-1-4.1-0-5n"
 
+test "loosening the example's first wait speeds it up, as README.md says" {
+  tab = open_score(example)
+  tab.click(css(".steps button", text: "Try 3"))
+  expect tab.texts(css(".period")) == ["8"] and tab.texts(css(".pace")) == ["90 blows a minute"]
+}
+
 test "a link opens its score, and the same score again changes only the tempo" {
   tab = open_score(example)
   expect cards(tab) == ["Strike 1 tick 0", "Pat 1 tick 4"]
